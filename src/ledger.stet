@@ -1,0 +1,62 @@
+// The studio's account of its drives, and of which folders are out for editing on them.
+import json { Json }
+import time { Date }
+import uuid { Uuid }
+import ./branches { Branch, is_within, overlap }
+
+// A name becomes part of a review folder's name, which Linux limits to 255 bytes.
+pub type DriveName = Text where is_drive_name(it), "has to be 1 to 100 bytes, with no slash"
+
+fn is_drive_name(name: Str) -> Bool { 1 <= name.size <= 100 and not name.has('/') }
+
+pub data Loan { id: Uuid, folder: Branch, drive: DriveName, due: Date? = none }
+
+// Whether this loan gives its drive the right to edit `path`.
+pub fn Loan.covers(self, path: Str) -> Bool { is_within(path, @folder) }
+
+pub type Ledger {
+  pub readonly drives: Map<Text, Uuid> = Map(),
+  pub readonly loans: List<Loan> = [],
+}
+  // allow(slow-guard): people choose each loan by hand, so there are dozens and not millions.
+  claim every i in 0..@loans.size {
+    every j in 0..i { not overlap(@loans[i].folder, @loans[j].folder) }
+  }
+
+pub Ledger is Json
+
+// No file or folder is ever out on two loans, whichever of its parents they were for.
+pub proof fn nothing_is_out_twice(ledger: Ledger, path: Str, i: Size, j: Size) {
+  require j < i < ledger.loans.size
+  claim not (ledger.loans[i].covers(path) and ledger.loans[j].covers(path))
+
+  branches.shared_path_means_overlap(path, ledger.loans[i].folder, ledger.loans[j].folder)
+}
+
+pub data AlreadyOut { wanted: Text, loan: Loan }
+
+pub fn Ledger.new() -> Ledger { Ledger {} }
+
+// Returns false if another drive has the name.
+pub fn Ledger.add_drive(edit self, name: DriveName, id: Uuid) -> Bool {
+  @drives.get_or_insert(name, id) == id
+}
+
+pub fn Ledger.is_out(self, path: Str) -> Bool { @loans.any(loan => loan.covers(path)) }
+
+pub fn Ledger.lend(edit self, loan: Loan) {
+  claim fails == (old @loans).any(other => overlap(loan.folder, other.folder))
+  claim @loans == if succeeds { old @loans + [loan] } else { old @loans }
+
+  if @loans.first_where(other => overlap(loan.folder, other.folder)) is some(other) {
+    fail AlreadyOut { wanted: loan.folder, loan: other }
+  }
+
+  @loans.push(loan)
+}
+
+pub fn Ledger.end_loan(edit self, id: Uuid) {
+  claim @loans == (old @loans).filter(loan => loan.id != id)
+
+  @loans.retain(loan => loan.id != id)
+}
