@@ -1,0 +1,24 @@
+// A studio and a drive each keep their state in one JSON file, which is replaced whole.
+import file_details
+import io
+import json { Json }
+import ./branches { records_folder }
+import ./refusal { Refusal }
+
+pub fn exist(top: io.Folder, name: Str) -> Bool { top.exists("{records_folder}/{name}") }
+
+pub fn load<T: Json + Owned>(top: io.Folder, name: Str) -> T {
+  path = "{records_folder}/{name}"
+  saved = top.read(path)
+  json.decode_saved<T>(saved) catch e { fail Refusal("{top.name_of(path)} is damaged: {e}") }
+}
+
+pub fn save<T: Json>(top: io.Folder, name: Str, state: T) {
+  top.save("{records_folder}/{name}", json.encode(state))
+}
+
+// A studio inside another could lend the same folders, and a drive inside one could be lent itself.
+pub fn refuse_nesting(place: Path) {
+  found = file_details.find_upward("{place}/..", [".takeaway"]) else return
+  fail Refusal("{place} is inside {io.real_path(found.folder)}, which is a studio or a drive")
+}
