@@ -1,0 +1,161 @@
+// Reads and copies trees of files. No link is ever followed.
+import file_details
+import io
+import sha256 { Sha256 }
+import system
+import unix { FileControl, Metadata }
+import ./contents { Content, Tree }
+import ./refusal { Refusal }
+
+// Lists `folder` and all that's below it, sorted by path. It's empty if `folder` is missing.
+pub fn survey(top: io.Folder, folder: Str) -> List<(Text, Metadata)> {
+  if not top.exists(folder) { return [] }
+
+  // `Folder.walk` passes over a name that it can't look up, which would then count as a deletion.
+  var found = List<(Text, Metadata)>(), waiting: List<Text> = [folder]
+  while waiting.pop() is some(path) {
+    details = details_of(top, path)
+    if details.kind is :folder {
+      for name in top.list_names(path) { waiting.push("{path}/{name}") }
+    }
+
+    found.push((path, details))
+  }
+
+  found.sort_by(((path, _)) => path[..])
+  found
+}
+
+pub fn details_of(top: io.Folder, path: Str) -> Metadata {
+  file_details.metadata_in(top, path) else fail top.error(path, :missing)
+}
+
+// Returns none if nothing is there, or if it could only be reached through a link.
+pub fn find(top: io.Folder, path: Str) -> Metadata? {
+  file_details.metadata_in(top, path) catch io.Error { reason: :link, .. } { none }
+}
+
+pub fn is_folder(top: io.Folder, path: Str) -> Bool { find(top, path)?.kind == :folder }
+
+pub fn content_at(top: io.Folder, path: Str) -> Content? {
+  details = file_details.metadata_in(top, path) catch io.Error { reason: :link, .. } {
+    return :other
+  }
+
+  read_content(top, path, (try details).kind)
+}
+
+fn read_content(top: io.Folder, path: Str, kind: system.FileKind) -> Content {
+  match kind {
+    :folder => :folder
+    :file => read_file(top.open(path), _ => {})
+    :link => :link(link_target(top, path))
+    else => :other
+  }
+}
+
+fn read_file(file: io.File, each_chunk: fn([u8]) fails io.Error) -> Content {
+  var hash = Sha256.new()
+  file.fail_if_changed(() => file.read_with(chunk => {
+    hash.add(chunk)
+    each_chunk(chunk)
+  }))
+
+  :file(hash.digest())
+}
+
+fn link_target(top: io.Folder, path: Str) -> Text {
+  system.decode_file_name(file_details.link_target_in(top, path))
+}
+
+pub fn scan(top: io.Folder, folder: Str) -> Tree {
+  var tree: Tree = Map()
+  for (path, details) in survey(top, folder) { tree[path] = read_content(top, path, details.kind) }
+  tree
+}
+
+// A program that has a file open can go on writing to it, whatever its mode is.
+pub fn refuse_if_in_use(top: io.Folder, folder: Str) {
+  for (path, details) in survey(top, folder) {
+    if details.kind is :file and top.is_open_for_writing(path) == true {
+      fail Refusal("{top.name_of(path)} is open for writing. Close it first")
+    }
+  }
+}
+
+// Where `path` goes when `folder`, which it's within, is put at `destination`.
+pub fn relocated(path: Str, folder: Str, destination: Str) -> Text {
+  "{destination}{path[folder.size..]}"
+}
+
+// Copies a folder to a free name, durably, and returns what it wrote.
+pub fn copy_tree(
+  from: io.Folder,
+  folder: Str,
+  to: io.Folder,
+  destination: Str,
+  is_read_only: Bool,
+) -> Tree {
+  var tree: Tree = Map()
+  for (path, details) in survey(from, folder) {
+    mode = if details.kind is :folder {
+      details.mode | 0o700
+    } else if is_read_only {
+      (details.mode & 0o555) | 0o400
+    } else {
+      details.mode | 0o600
+    }
+
+    tree[path] = copy_entry(from, path, to, relocated(path, folder, destination), mode)
+  }
+
+  to.sync_tree(destination)
+  tree
+}
+
+// Copies a file, a link, or a folder without its contents, and doesn't sync it. A file keeps its
+// time. With `replacing`, it gets that file's owner and permissions in place of `mode`.
+pub fn copy_entry(
+  from: io.Folder,
+  path: Str,
+  to: io.Folder,
+  at: Str,
+  mode: Int,
+  replacing: Str? = none,
+) -> Content {
+  details = details_of(from, path)
+  match details.kind {
+    :folder => {
+      // A drive that ignores case would otherwise merge two folders into one.
+      if to.exists(at) { fail to.error(at, :exists) }
+      to.make_folders(at, mode & 0o777, durable: false)
+      :folder
+    }
+    :file => {
+      target = to.create_new(at, replacing, mode & 0o777)
+      content = read_file(from.open(path), chunk => target.add(chunk))
+      file_details.set_metadata(target, modified: details.modified)
+      target.close()
+      content
+    }
+    :link => {
+      target = link_target(from, path)
+      make_link(to, at, target)
+      :link(target)
+    }
+    else =>
+      fail Refusal("{from.name_of(path)} is a pipe, a socket or a device, and can't be copied")
+  }
+}
+
+// A cue may link to a sample library anywhere, so the target is kept exactly as it is.
+fn make_link(top: io.Folder, path: Str, target: Str) {
+  top.with_parent(path, (parent, name) => {
+    outcome = FileControl.any_link_in(
+      system.raw_name_bytes(target),
+      parent.handle,
+      system.raw_name_bytes(name),
+    )
+    if outcome is :failed(reason) { fail reason }
+  })
+}
