@@ -1,0 +1,129 @@
+// Makes originals read-only, and remembers their modes until they're restored.
+import file_details
+import io
+import json { Json }
+import unix { Metadata }
+import ./branches { is_within }
+import ./ledger { Ledger }
+import ./refusal { Refusal }
+import ./trees
+
+pub type Mode = Int where 0 <= it <= 0o7777
+
+pub fn read_only(mode: Mode) -> Mode {
+  claim (result & 0o222) == 0 and (result | 0o222) == (mode | 0o222)
+
+  mode & 0o7555
+}
+
+data Original { mode: Mode, is_folder: Bool, inode: Int }
+
+pub type Modes { originals: Map<Text, Original> = Map() }
+
+pub Modes is Json
+
+pub fn Modes.new() -> Modes { Modes {} }
+
+// Notes the modes in a folder. Save them before calling `make_read_only`.
+pub fn Modes.remember(edit self, top: io.Folder, folder: Str) {
+  found = trees.survey(top, folder).filter(((_, details)) => has_mode(details))
+  @refuse_renamed(top, found)
+  held = if any_hard_links(found) { @modes_by_file(top, _ => true) } else { Map() }
+  for (path, details) in found {
+    // A file's names share one mode, so another loan may have made it read-only already.
+    mode = held.get((details.device, details.inode)) else details.mode
+    @originals[path] = Original { mode, is_folder: details.kind is :folder, inode: details.inode }
+  }
+}
+
+// A read-only folder can still be renamed, and mustn't go out again under its new name.
+fn Modes.refuse_renamed(self, top: io.Folder, found: [(Text, Metadata)]) {
+  folders = found.filter(((_, details)) => details.kind is :folder and (details.mode & 0o222) == 0)
+  by_inode = Map.of(folders, ((path, details)) => (details.inode, path))
+  for old_path, original in @originals {
+    new_path = by_inode.get(original.inode) else continue
+    if original.is_folder and trees.find(top, old_path)?.inode != original.inode {
+      fail Refusal("{new_path} is already out under its old name, {old_path}")
+    }
+  }
+}
+
+pub fn Modes.make_read_only(self, top: io.Folder, folder: Str) {
+  for path, original in @originals {
+    if is_within(path, folder) { set_mode(top, path, read_only(original.mode)) }
+  }
+
+  // Someone may have added a file before its folder was closed.
+  for (path, details) in trees.survey(top, folder) {
+    if has_mode(details) and not @originals.has(path) { fail top.error(path, :changed) }
+  }
+
+  top.sync_tree(folder)
+}
+
+pub fn Modes.any_to_restore(self, ledger: Ledger) -> Bool {
+  @originals.any((path, _) => not ledger.is_out(path))
+}
+
+// Restores the mode of all that's no longer out, durably, and then forgets it.
+pub fn Modes.restore(edit self, top: io.Folder, ledger: Ledger) {
+  home = @find_all(top, path => not ledger.is_out(path))
+  @restore_each(top, ledger, home)
+  paths = Set.of(home.map(((path, _)) => path))
+  for (path, details) in home {
+    if details.kind is :folder and not paths.has(branches.parent(path)) { top.sync_tree(path) }
+  }
+
+  @originals.retain((path, _) => ledger.is_out(path))
+}
+
+// Call this before replacing or deleting originals, or their other names would stay read-only.
+pub fn Modes.restore_hard_links(self, top: io.Folder, ledger: Ledger) {
+  home = @find_all(top, path => not ledger.is_out(path))
+  linked = home.filter(((_, details)) => is_hard_linked(details))
+  @restore_each(top, ledger, linked)
+  top.sync_all(linked.map(((path, _)) => path))
+}
+
+fn Modes.restore_each(self, top: io.Folder, ledger: Ledger, home: [(Text, Metadata)]) {
+  held = if any_hard_links(home) { @modes_by_file(top, path => ledger.is_out(path)) } else { Map() }
+  for (path, details) in home {
+    original = @originals.get(path) else panic("only remembered paths are restored")
+    if not held.has((details.device, details.inode)) { set_mode(top, path, original.mode) }
+  }
+}
+
+// Looks up the chosen originals, apart from any that have gone or become another kind of thing.
+fn Modes.find_all(self, top: io.Folder, is_chosen: fn(Str) -> Bool) -> List<(Text, Metadata)> {
+  var found = List<(Text, Metadata)>()
+  for path, original in @originals {
+    if not is_chosen(path) { continue }
+    details = trees.find(top, path) else continue
+    if has_mode(details) and (details.kind is :folder) == original.is_folder {
+      found.push((path, details))
+    }
+  }
+
+  found
+}
+
+// The original modes of the chosen paths, by device and inode.
+fn Modes.modes_by_file(self, top: io.Folder, is_chosen: fn(Str) -> Bool) -> Map<(Int, Int), Mode> {
+  Map.of(@find_all(top, is_chosen), ((path, details)) => {
+    original = @originals.get(path) else panic("only remembered paths are found")
+    ((details.device, details.inode), original.mode)
+  })
+}
+
+fn has_mode(details: Metadata) -> Bool { details.kind is :file | :folder }
+
+fn is_hard_linked(details: Metadata) -> Bool { details.kind is :file and details.links > 1 }
+
+fn any_hard_links(found: [(Text, Metadata)]) -> Bool {
+  found.any(((_, details)) => is_hard_linked(details))
+}
+
+// Only an owner may set a mode, so one that's right already is left alone.
+pub fn set_mode(top: io.Folder, path: Str, mode: Mode) {
+  if trees.details_of(top, path).mode != mode { file_details.set_metadata(top, path, mode) }
+}

@@ -1,0 +1,70 @@
+import system { FakeDisk }
+import uuid
+import ./branches { Branch }
+import ./ledger { Loan }
+
+with Fs, Disk, FileInfo, FileControl = FakeDisk.new()
+
+fn top_with_cues() -> io.Folder {
+  top = io.Folder.open_or_create("top")
+  for cue in ["1m1", "1m2"] {
+    top.make_folders(cue)
+    top.save("{cue}/score", "theme")
+  }
+
+  top
+}
+
+fn Modes.lend(edit self, top: io.Folder, folder: Str) {
+  @remember(top, folder)
+  @make_read_only(top, folder)
+}
+
+fn ledger_with(folder: Branch) -> Ledger {
+  var ledger = Ledger.new()
+  ledger.lend(Loan { id: uuid.nil, folder, drive: "red" })
+  ledger
+}
+
+fn mode_of(top: io.Folder, path: Str) -> Int { trees.details_of(top, path).mode }
+
+test "every bit of a mode comes back, once its folder is home" {
+  top = top_with_cues()
+  (mode, while_out) = each((0o666, 0o444), (0o440, 0o440), (0o2770, 0o2550))
+  set_mode(top, "1m1/score", mode)
+  var modes = Modes.new()
+  for cue in ["1m1", "1m2"] { modes.lend(top, cue) }
+  expect (mode_of(top, "1m1"), mode_of(top, "1m1/score")) == (0o555, while_out)
+
+  modes.restore(top, ledger_with("1m2"))
+  expect (mode_of(top, "1m1"), mode_of(top, "1m1/score")) == (0o755, mode)
+  expect (mode_of(top, "1m2"), mode_of(top, "1m2/score")) == (0o555, 0o444)
+}
+
+test "a file with a name in two cues is read-only until both are home" {
+  top = top_with_cues()
+  file_details.make_hard_link_in(top, "1m1/score", "1m2/same")
+  var modes = Modes.new()
+  for cue in ["1m1", "1m2"] { modes.lend(top, cue) }
+
+  modes.restore(top, ledger_with(each("1m1", "1m2")))
+  expect mode_of(top, "1m2/same") == 0o444
+  modes.restore(top, Ledger.new())
+  expect mode_of(top, "1m2/same") == 0o644
+}
+
+test "a renamed folder can't go out a second time" {
+  top = top_with_cues()
+  var modes = Modes.new()
+  modes.lend(top, "1m1")
+  top.rename("1m1", "opening")
+  expect modes.remember(top, "opening") fails Refusal { .. }
+}
+
+test "a file that arrives while its folder is being lent is noticed" {
+  top = top_with_cues()
+  var modes = Modes.new()
+  modes.remember(top, "1m1")
+  top.save("1m1/late", "")
+  expect modes.make_read_only(top, "1m1") fails io.Error { reason: :changed, .. }
+}
