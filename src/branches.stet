@@ -41,3 +41,14 @@ pub fn parent(path: Str) -> Str {
 pub fn join(folder: Str, name: Str) -> Text {
   if folder.is_empty() { name } else { "{folder}/{name}" }
 }
+
+// The folders above `path`, nearest first, without the top.
+pub fn ancestors(path: Str) -> List<Str> {
+  var above = List<Str>(), folder = parent(path)
+  while not folder.is_empty() {
+    above.push(folder)
+    folder = parent(folder)
+  }
+
+  above
+}

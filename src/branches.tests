@@ -10,3 +10,4 @@ expect overlap("cues", "cues/1m1") and overlap("cues/1m1", "cues") and overlap("
 expect not overlap("cues/1m1", "cues/1m10")
 expect parent("cues/1m1/audio") == "cues/1m1" and parent("cues") == ""
 expect join("", "cues") == "cues" and join("cues", "1m1") == "cues/1m1"
+expect ancestors("film/reel1/1m1") == ["film/reel1", "film"]

@@ -2,18 +2,36 @@
 // references to shared sounds still work.
 import io
 import json { Json }
+import time { Date }
 import uuid { Uuid }
-import ./branches { records_folder }
+import ./branches { Branch, overlap, records_folder }
+import ./contents { Tree }
 import ./ledger { DriveName }
 import ./records
 import ./refusal { Refusal }
+import ./trees
 
 const state_file = "drive.json"
+const incoming_folder = "{records_folder}/incoming"
 
 // A drive is known by its label, wherever it's mounted.
 pub data Label { studio: Uuid, id: Uuid, name: DriveName }
 
-data State { label: Label }
+pub type Role = editing | reference
+
+// A folder that a drive carries.
+pub data Parcel {
+  id: Uuid,  // for an editing copy, the id of its loan
+  folder: Branch,
+  role: Role,
+  due: Date?,
+  lent: Tree,  // what it held when it left the studio
+
+  // A new copy stays hidden in this batch until its giver has durably recorded giving it.
+  batch: Uuid?,
+}
+
+data State { label: Label, parcels: List<Parcel> = [] }
 
 State is Json { is_saved = true }
 
@@ -22,6 +40,7 @@ pub type Drive { pub readonly top: io.Folder, state: State, lock: io.Lock }
 
 pub fn is_drive(top: io.Folder) -> Bool { records.exist(top, state_file) }
 
+// Opens a drive, and finishes what it can of an interrupted run.
 pub fn Drive.open(path: Path) -> Drive {
   top = io.Folder.open_to_edit(path)
   if not is_drive(top) {
@@ -30,7 +49,9 @@ pub fn Drive.open(path: Path) -> Drive {
 
   lock = top.lock()
   state = records.load<State>(top, state_file)
-  Drive { top, state, lock }
+  var drive = Drive { top, state, lock }
+  drive.settle()
+  drive
 }
 
 // Gives a drive the label that `choose` returns, which is passed the one that it has.
@@ -38,10 +59,114 @@ pub fn write_label<E>(top: io.Folder, choose: fn(Label?) -> Label fails E) {
   _lock = top.lock()
   had: State? = if is_drive(top) { records.load<State>(top, state_file) } else { none }
   label = choose(had?.label)
+  var state = had else State { label }
+  if state.label != label and not state.parcels.is_empty() {
+    fail Refusal("{top.name} is in use as {state.label.name}. Return it first")
+  }
+
+  state.label = label
   top.make_folders(records_folder)
-  records.save(top, state_file, State { label })
+  records.save(top, state_file, state)
 }
 
 pub fn Drive.label(self) -> Label { @state.label }
 
 pub fn Drive.name(self) -> DriveName { @state.label.name }
+
+pub fn Drive.parcels(self) -> [Parcel] { @state.parcels }
+
+fn Drive.save(self) { records.save(@top, state_file, @state) }
+
+fn Drive.settle(edit self) {
+  for parcel in @state.parcels.filter(parcel => parcel.batch is not none) {
+    // A reference copy needs nobody's permission, and one that has left its batch was accepted.
+    if parcel.role is :reference or not @is_staged(parcel) { @accept(parcel) }
+  }
+
+  @sweep()
+}
+
+// After a failure, goes by what was really saved. If this fails too, the next run does it.
+pub fn Drive.recover(edit self) {
+  {
+    @state = records.load<State>(@top, state_file)
+    @settle()
+  } catch _ {
+    Log.line("takeaway: the next command will finish tidying the drive")
+  }
+}
+
+// Fails unless a copy of `folder` can be put in its place without disturbing anything.
+pub fn Drive.require_room_for(self, folder: Str) {
+  if @state.parcels.first_where(parcel => overlap(parcel.folder, folder)) is some(parcel) {
+    fail Refusal("{@name()} already carries {parcel.folder}. Return that first")
+  }
+
+  if @obstacle_to(folder) is some(path) { fail Refusal("{@top.name_of(path)} is in the way") }
+}
+
+fn Drive.obstacle_to(self, folder: Str) -> Text? {
+  for above in reverse branches.ancestors(folder) {
+    if @top.exists(above) and not trees.is_folder(@top, above) { return above }
+  }
+
+  if @top.exists(folder) { folder } else { none }
+}
+
+// Whether a cue on this drive would find `folder` there.
+pub fn Drive.has_copy_of(self, folder: Str) -> Bool {
+  @state.parcels.any(parcel => parcel.batch is none and branches.is_within(folder, parcel.folder))
+}
+
+// Makes a hidden copy of a folder, and returns what it holds. The copy has its whole path within
+// the batch, so that a name that this drive can't store fails now, before anything is given away.
+pub fn Drive.stage(self, batch: Uuid, from: io.Folder, folder: Str, role: Role) -> Tree {
+  staged = staged_path(batch, folder)
+  @top.make_folders(branches.parent(staged))
+  tree = trees.copy_tree(from, folder, @top, staged, is_read_only: role is :reference)
+  trees.sync_ancestors(@top, staged)
+  tree
+}
+
+fn staged_path(batch: Uuid, folder: Str) -> Text { "{incoming_folder}/{batch}/{folder}" }
+
+fn Drive.is_staged(self, parcel: Parcel) -> Bool {
+  parcel.batch is some(batch) and @top.exists(staged_path(batch, parcel.folder))
+}
+
+// Records staged copies, which are then kept until they're accepted or forgotten.
+pub fn Drive.announce(edit self, parcels: [Parcel]) {
+  @state.parcels.extend(parcels)
+  @save()
+}
+
+// Moves an announced copy to where people can work on it.
+pub fn Drive.accept(edit self, parcel: Parcel) {
+  if parcel.batch is some(batch) and @is_staged(parcel) {
+    above = branches.parent(parcel.folder)
+    if not above.is_empty() { @top.make_folders(above, durable: false) }
+    trees.sync_ancestors(@top, parcel.folder)
+    @top.rename_new(staged_path(batch, parcel.folder), parcel.folder)
+  }
+
+  trees.sync_ancestors(@top, parcel.folder)
+  for edit carried in @state.parcels {
+    if carried.id == parcel.id { carried.batch = none }
+  }
+
+  @save()
+}
+
+pub fn Drive.forget(edit self, id: Uuid) {
+  @state.parcels.retain(parcel => parcel.id != id)
+  @save()
+}
+
+// Removes the batches that no parcel is waiting in.
+pub fn Drive.sweep(self) {
+  if not @top.exists(incoming_folder) { return }
+  for name in @top.list_names(incoming_folder) {
+    is_needed = @state.parcels.any(parcel => parcel.batch is some(batch) and "{batch}" == name)
+    if not is_needed { @top.remove_tree("{incoming_folder}/{name}") }
+  }
+}

@@ -2,17 +2,45 @@
 import cli
 import io
 import printf
+import time { Date }
+import ./branches { Branch }
+import ./drives { Drive }
 import ./ledger { DriveName }
+import ./lending
+import ./meeting
+import ./output { say }
 import ./refusal { Refusal }
 import ./setup
 import ./studios { Studio }
 
 // Lends folders of a studio to travel drives, and brings the work home.
 type Command =
-  | init(studio: cli.File)                                     // make a folder a studio
-  | label(studio: cli.File, drive: cli.File, name: DriveName)  // prepare a travel drive
+  | init(studio: cli.File)                                              // make a folder a studio
+  | label(studio: cli.File, drive: cli.File, name: DriveName)           // prepare a travel drive
+  | lend(studio: cli.File, drive: cli.File, folders: List<Text>, Lend)  // take folders away to edit
+
+data Lend {
+  references: List<Text>,  // also copy this folder, for reference only
+  due: Date?,              // when the folders are expected back, as 2027-03-01
+}
 
 Command is cli.Cli
+Lend is cli.Cli { references as "--ref FOLDER", due as "--due DATE" }
+
+fn parse_folders(typed: [Text]) -> List<Branch> {
+  folders = typed.map(text => {
+    branches.parse(text)
+      else fail Refusal("{text} isn't a folder's path from the top of the studio")
+  })
+
+  for index, folder in folders {
+    if folders[..index].first_where(other => branches.overlap(folder, other)) is some(other) {
+      fail Refusal("{other} and {folder} overlap. Name only one of them")
+    }
+  }
+
+  folders
+}
 
 // A copy onto a place that holds the original would never end, or would lock against itself.
 fn require_apart(first: cli.File, second: cli.File) {
@@ -21,8 +49,12 @@ fn require_apart(first: cli.File, second: cli.File) {
   }
 }
 
-// File names come from other people's drives, so they mustn't control the terminal.
-fn say(line: Str) { Console.print(printf.replace_control_chars(line)) }
+fn open_both(home: cli.File, mount: cli.File) -> (Studio, Drive) {
+  require_apart(home, mount)
+  var studio = Studio.open(home.path()), drive = Drive.open(mount.path())
+  meeting.catch_up(edit studio, edit drive)
+  (studio, drive)
+}
 
 fn run(command: Command) {
   match command {
@@ -32,6 +64,12 @@ fn run(command: Command) {
       var studio = Studio.open(home.path())
       setup.label(edit studio, mount.path(), name)
       say("{mount.text()} is now {name}")
+    }
+    :lend(home, mount, typed, options) => {
+      named = parse_folders(typed + options.references)
+      if named.is_empty() { fail Refusal("name at least one folder to lend") }
+      var (studio, drive) = open_both(home, mount)
+      lending.lend(edit studio, edit drive, named[..typed.size], named[typed.size..], options.due)
     }
   }
 }

@@ -10,6 +10,9 @@ pub fn exist(top: io.Folder, name: Str) -> Bool { top.exists("{records_folder}/{
 pub fn load<T: Json + Owned>(top: io.Folder, name: Str) -> T {
   path = "{records_folder}/{name}"
   saved = top.read(path)
+
+  // The last run may have been killed before its save was durable, and this one will act on it.
+  top.sync(records_folder)
   json.decode_saved<T>(saved) catch e { fail Refusal("{top.name_of(path)} is damaged: {e}") }
 }
 

@@ -4,12 +4,13 @@ import json { Json }
 import uuid { Uuid }
 import ./branches { records_folder }
 import ./ledger { Ledger }
+import ./modes { Modes }
 import ./records
 import ./refusal { Refusal }
 
 const state_file = "studio.json"
 
-pub data State { id: Uuid, ledger: Ledger }
+pub data State { id: Uuid, ledger: Ledger, modes: Modes }
 
 State is Json { is_saved = true }
 
@@ -25,12 +26,13 @@ pub fn create(top: io.Folder) {
   state = if is_studio(top) {
     records.load<State>(top, state_file)
   } else {
-    State { id: uuid.v4(Random.bytes(16)), ledger: Ledger.new() }
+    State { id: uuid.v4(Random.bytes(16)), ledger: Ledger.new(), modes: Modes.new() }
   }
 
   records.save(top, state_file, state)
 }
 
+// Opens a studio, and finishes or undoes whatever an interrupted run left there.
 pub fn Studio.open(path: Path) -> Studio {
   top = io.Folder.open_to_edit(path)
   if not is_studio(top) {
@@ -39,7 +41,26 @@ pub fn Studio.open(path: Path) -> Studio {
 
   lock = top.lock()
   state = records.load<State>(top, state_file)
-  Studio { top, state, lock }
+  var studio = Studio { top, state, lock }
+  studio.settle()
+  studio
 }
 
 pub fn Studio.save(self) { records.save(@top, state_file, @state) }
+
+// Makes the files agree with the saved state. It can be stopped anywhere and run again.
+pub fn Studio.settle(edit self) {
+  if not @state.modes.any_to_restore(@state.ledger) { return }
+  @state.modes.restore(@top, @state.ledger)
+  @save()
+}
+
+// After a failure, goes by what was really saved. If this fails too, the next run does it.
+pub fn Studio.recover(edit self) {
+  {
+    @state = records.load<State>(@top, state_file)
+    @settle()
+  } catch _ {
+    Log.line("takeaway: the next command will finish tidying the studio")
+  }
+}

@@ -4,6 +4,7 @@ import io
 import sha256 { Sha256 }
 import system
 import unix { FileControl, Metadata }
+import ./branches
 import ./contents { Content, Tree }
 import ./refusal { Refusal }
 
@@ -158,4 +159,10 @@ fn make_link(top: io.Folder, path: Str, target: Str) {
     )
     if outcome is :failed(reason) { fail reason }
   })
+}
+
+// Makes every name on the way to `path` durable, even one that a killed run made.
+pub fn sync_ancestors(top: io.Folder, path: Str) {
+  for above in branches.ancestors(path) { top.sync(above) }
+  top.sync()
 }

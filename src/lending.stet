@@ -1,0 +1,125 @@
+// The command `lend`. It takes effect when the ledger is saved. If it stops before that, the studio
+// restores the modes that no loan accounts for, and the drive drops its hidden copies.
+import io
+import time { Date }
+import uuid
+import ./branches { Branch, records_folder }
+import ./drives { Drive, Parcel, Role }
+import ./ledger { AlreadyOut, Loan }
+import ./output { say }
+import ./refusal { Refusal }
+import ./studios { Studio }
+import ./trees
+
+pub fn lend(
+  edit studio: Studio,
+  edit drive: Drive,
+  folders: [Branch],
+  references: [Branch],
+  due: Date?,
+) {
+  needed = references.filter(folder => not drive.has_copy_of(folder))
+  hand_out(edit studio, edit drive, folders, needed, due) catch failure {
+    studio.recover()
+    drive.recover()
+    fail failure
+  }
+
+  for folder in folders { say("lent {folder} to {drive.name()}") }
+  for folder in references {
+    if needed.has(folder) {
+      say("copied {folder} to {drive.name()} for reference")
+    } else {
+      say("{drive.name()} keeps the copy of {folder} that it already has")
+    }
+  }
+}
+
+fn hand_out(
+  edit studio: Studio,
+  edit drive: Drive,
+  folders: [Branch],
+  references: [Branch],
+  due: Date?,
+) {
+  loans =
+    folders.map(folder => Loan { id: uuid.v4(Random.bytes(16)), folder, drive: drive.name(), due })
+  var ledger = copy studio.state.ledger
+  for loan in loans {
+    ledger.lend(loan) catch AlreadyOut(clash) {
+      fail Refusal("can't lend {clash.wanted}: {clash.loan.folder} is out on {clash.loan.drive}")
+    }
+  }
+
+  for folder in folders + references {
+    require_own_folder(studio.top, folder)
+    drive.require_room_for(folder)
+  }
+
+  // The originals are closed first, so that they can't change behind the copy.
+  close_originals(edit studio, folders)
+
+  batch = uuid.v4(Random.bytes(16))
+  var parcels = List<Parcel>()
+  for loan in loans {
+    lent = drive.stage(batch, studio.top, loan.folder, :editing)
+    parcels.push(Parcel { id: loan.id, folder: loan.folder, role: :editing, due, lent, batch })
+  }
+
+  for folder in references {
+    lent = drive.stage(batch, studio.top, folder, :reference)
+    id = uuid.v4(Random.bytes(16))
+    parcels.push(Parcel { id, folder, role: :reference, due: none, lent, batch })
+  }
+
+  drive.announce(parcels)
+  studio.state.ledger = ledger
+  studio.save()
+  for parcel in parcels { drive.accept(parcel) }
+  drive.sweep()
+}
+
+fn close_originals(edit studio: Studio, folders: [Branch]) {
+  for folder in folders {
+    require_one_disk(studio.top, folder)
+    studio.state.modes.remember(studio.top, folder)
+  }
+
+  studio.save()
+  for folder in folders {
+    studio.state.modes.make_read_only(studio.top, folder)
+    trees.refuse_if_in_use(studio.top, folder)
+  }
+}
+
+// A studio may have been made above an older one, whose ledger it knows nothing about.
+fn require_own_folder(top: io.Folder, folder: Str) {
+  if not trees.is_folder(top, folder) or not is_spelled_exactly(top, folder) {
+    fail Refusal("{folder} isn't a folder in the studio")
+  }
+
+  is_shared = branches.ancestors(folder).any(above => top.exists("{above}/{records_folder}"))
+    or trees.survey(top, folder).any(((path, _)) => path.ends_with("/{records_folder}"))
+  if is_shared { fail Refusal("{folder} overlaps another studio or drive") }
+}
+
+// On a disk that ignores case, one folder could otherwise go out under two spellings.
+fn is_spelled_exactly(top: io.Folder, folder: Str) -> Bool {
+  var above = ""
+  for name in folder.split('/') {
+    if not top.list_names(above).has(name) { return false }
+    above = branches.join(above, name)
+  }
+
+  true
+}
+
+// Work comes home by renames from beside the folder, and a rename can't cross disks.
+fn require_one_disk(top: io.Folder, folder: Str) {
+  device = trees.details_of(top, branches.parent(folder)).device
+  for (path, details) in trees.survey(top, folder) {
+    if details.kind is :folder and details.device != device {
+      fail Refusal("another disk is mounted at {path}. Lend the folders inside it instead")
+    }
+  }
+}

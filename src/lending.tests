@@ -1,0 +1,86 @@
+import file_details
+import server/scenarios { main_host, run_command, write_file }
+import ./main { in_studio }
+import ./scene { files_in, mode_of, output_of, read_only_paths, refusal_of, succeed }
+
+test "a cue is copied with its sounds, and only its originals become read-only" with scenarios {
+  in_studio(() => {
+    expect output_of("lend studio red reel1/1m1/ --ref sounds")
+      == ["lent reel1/1m1 to red", "copied sounds to red for reference"]
+    expect files_in("red") == [
+      "own=",
+      "reel1/1m1/score=theme",
+      "reel1/1m1/takes/a=take a",
+      "sounds/harp=harp",
+      "sounds/horn=horn",
+    ]
+    expect read_only_paths()
+      == ["reel1/1m1", "reel1/1m1/score", "reel1/1m1/takes", "reel1/1m1/takes/a"]
+    expect (mode_of("red/reel1/1m1/score"), mode_of("red/sounds/harp")) == (0o644, 0o444)
+  })
+}
+
+test "a folder that's out can't be lent by any route, but can be a reference" with scenarios {
+  in_studio(() => {
+    succeed("lend studio red reel1/1m1")
+    for folder in ["reel1", "reel1/1m1", "reel1/1m1/takes"] {
+      expect refusal_of("lend studio blue reel2 {folder}")
+        == "can't lend {folder}: reel1/1m1 is out on red"
+    }
+
+    file_details.make_symlink("reel1", "studio/alias")
+    expect refusal_of("lend studio blue alias/1m1") == "alias/1m1 isn't a folder in the studio"
+    expect refusal_of("lend studio blue reel2/../reel1").contains("isn't a folder's path")
+    expect files_in("blue") == ["own="]
+    succeed("lend studio blue reel1/1m2 --ref reel1/1m1")
+  })
+}
+
+test "a disk that ignores case doesn't give a folder a second name" with scenarios {
+  in_studio(() => {
+    main_host().edit_disk(disk => { disk.ignores_case = true })
+    succeed("lend studio red reel1")
+    expect refusal_of("lend studio blue Reel1") == "Reel1 isn't a folder in the studio"
+  })
+}
+
+test "a studio that's made above another can't lend its folders" with scenarios {
+  in_studio(() => {
+    write_file("outer/inner/cue/score", "")
+    for command in ["init outer/inner", "init outer", "label outer green green"] {
+      succeed(command)
+    }
+
+    expect refusal_of("lend outer green {each("inner", "inner/cue")}").contains("another studio")
+    expect refusal_of("lend outer red inner") == "red isn't one of this studio's drives"
+  })
+}
+
+test "nothing on the drive is overwritten" with scenarios {
+  in_studio(() => {
+    write_file("red/reel1", "mine")
+    expect refusal_of("lend studio red {each("reel1", "reel1/1m1")}") == "red/reel1 is in the way"
+    succeed("lend studio red --ref sounds")
+    expect output_of("lend studio red --ref sounds")
+      == ["red keeps the copy of sounds that it already has"]
+    expect refusal_of("lend studio red sounds") == "red already carries sounds. Return that first"
+    expect refusal_of("label studio red ruby") == "red is in use as red. Return it first"
+  })
+}
+
+test "a mount point with no drive gets no copies" with scenarios {
+  in_studio(() => {
+    expect refusal_of("lend studio green reel1").contains("Is it mounted?")
+  })
+}
+
+test "a drive that fills up leaves everything as it was" with scenarios {
+  in_studio(() => {
+    write_file("studio/sounds/organ", "x".repeat(50_000))
+    main_host().edit_disk(disk => { disk.free_bytes = 20_000 })
+    expect run_command("lend studio red reel1 --ref sounds").exit_code == 1
+    expect read_only_paths() == [] and files_in("red") == ["own="]
+    expect io.list_names("red/.takeaway/incoming") == []
+    succeed("lend studio blue reel1")
+  })
+}

@@ -1,0 +1,21 @@
+// What a studio and a drive settle between them whenever a command has both.
+import ./drives { Drive }
+import ./refusal { Refusal }
+import ./studios { Studio }
+
+pub fn catch_up(edit studio: Studio, edit drive: Drive) {
+  label = drive.label()
+  if label.studio != studio.state.id or studio.state.ledger.drives.get(label.name) != label.id {
+    fail Refusal("{drive.top.name} isn't one of this studio's drives")
+  }
+
+  for parcel in drive.parcels().filter(parcel => parcel.batch is not none) {
+    if studio.state.ledger.loans.any(loan => loan.id == parcel.id) {
+      drive.accept(parcel)
+    } else {
+      drive.forget(parcel.id)
+    }
+  }
+
+  drive.sweep()
+}
