@@ -1,0 +1,78 @@
+// Decides what a copy that has come back may change in the studio.
+import json { Json }
+import ./contents { Content, Tree }
+import ./ledger { Loan }
+
+// What a copy is to the studio when it comes back.
+pub type Standing = current(Loan) | reference
+
+// One change to the studio. `none` means that nothing is at the path.
+pub data Step { path: Text, from: Content?, to: Content? }
+
+pub Step is Json
+
+// Returns the changes to make, in order. A folder is emptied before it's deleted, and made before
+// it's filled.
+pub fn plan(standing: Standing, lent: Tree, returned: Tree) -> List<Step> {
+  // Only a current loan changes anything, and only in its own folder.
+  claim every step in result { standing is :current(loan) and loan.covers(step.path) }
+
+  // Every change was made on the drive, and replaces nothing but what was lent.
+  claim every step in result { is_drives_work(step, lent, returned) }
+
+  // No edit, addition or deletion is left out.
+  claim if standing is :current(loan) {
+    every path, content in returned {
+      if loan.covers(path) and lent.get(path) != content {
+        any step in result { step.path == path and step.to == content }
+      }
+    }
+  }
+
+  claim if standing is :current(loan) {
+    every path, _ in lent {
+      if loan.covers(path) and not returned.has(path) {
+        any step in result { step.path == path and step.to is none }
+      }
+    }
+  }
+
+  :current(loan) = standing else return []
+  var steps = List<Step>()
+  for path, before in lent {
+    after = returned.get(path)
+    if loan.covers(path) and after != before and not is_edit(before, after) {
+      steps.push(Step { path, from: before, to: none })
+    }
+  }
+
+  steps.reverse()
+  for path, after in returned {
+    before = lent.get(path)
+    if loan.covers(path) and before != after {
+      steps.push(Step { path, from: if is_edit(before, after) { before } else { none }, to: after })
+    }
+  }
+
+  steps
+}
+
+spec fn is_drives_work(step: Step, lent: Tree, returned: Tree) -> Bool {
+  lent.get(step.path) != returned.get(step.path)
+    and (step.from is none or step.from == lent.get(step.path))
+    and (step.to is none or step.to == returned.get(step.path))
+}
+
+// A file replaces a file in one step. Any other change is a deletion and then an addition.
+fn is_edit(before: Content?, after: Content?) -> Bool {
+  before is some(:file(_)) and after is some(:file(_))
+}
+
+pub type Verdict = due | done | conflict
+
+// Says what to do about a step, given what's in the studio now.
+pub fn Step.verdict(self, found: Content?) -> Verdict {
+  claim (result is :due) == (found == @from)
+
+  if found == @from { :due } else if found == @to { :done } else { :conflict }
+}
