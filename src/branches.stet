@@ -52,3 +52,5 @@ pub fn ancestors(path: Str) -> List<Str> {
 
   above
 }
+
+pub fn last_name(path: Str) -> Str { path.cut_last('/').1 else path }

@@ -38,6 +38,16 @@ pub fn find(top: io.Folder, path: Str) -> Metadata? {
 
 pub fn is_folder(top: io.Folder, path: Str) -> Bool { find(top, path)?.kind == :folder }
 
+// Returns `path` if it's a folder, and otherwise the nearest folder above it, which may be the top.
+pub fn nearest_folder(top: io.Folder, path: Str) -> Text {
+  var nearest = path
+  while not nearest.is_empty() and not is_folder(top, nearest) {
+    nearest = branches.parent(nearest)
+  }
+
+  nearest
+}
+
 pub fn content_at(top: io.Folder, path: Str) -> Content? {
   details = file_details.metadata_in(top, path) catch io.Error { reason: :link, .. } {
     return :other

@@ -1,0 +1,162 @@
+// Brings a drive's work into the studio. It's first copied to a hidden folder beside the cue, so
+// that the drive isn't needed from then on. Steps move things from there into the cue, and whatever
+// they leave behind becomes the review folder.
+import file_details
+import io
+import json { Json }
+import unix { Process }
+import ./branches { records_folder }
+import ./contents { Content, Tree }
+import ./merge { Step }
+import ./modes { Mode }
+import ./trees
+
+pub data Delivery { folder: Text, staging: Text, drive: Text, steps: List<Step> }
+
+pub Delivery is Json
+
+pub data Outcome {
+  refused: Set<Text>,  // the paths of the steps that the studio's own changes were in the way of
+  review: Text?,
+}
+
+// Where to stage work for `folder`: beside it, or as near as is left if its parent has gone.
+pub fn staging_for(top: io.Folder, folder: Str) -> Text {
+  branches.join(trees.nearest_folder(top, branches.parent(folder)), "{records_folder}-incoming")
+}
+
+// The owner and permissions of a cue's folder. New files follow them, since a drive's own mean
+// nothing in the studio.
+pub data Access { user: Int, group: Int, mode: Mode }
+
+fn Access.give_to(self, top: io.Folder, path: Str, content: Content, is_program: Bool) {
+  // Only root can give a file away, and only a member of a group can give it to that group.
+  user: Int? = if Process.user() == 0 { @user } else { none }
+  file_details.set_metadata(
+    top,
+    path,
+    user: user,
+    group: @group,
+  ) catch io.Error { reason: :denied, .. } {}
+  match content {
+    :folder => modes.set_mode(top, path, @mode | 0o700)
+    :file(_) => modes.set_mode(top, path, (@mode | 0o700) & if is_program { 0o777 } else { 0o666 })
+    :link(_) | :other => {}
+  }
+}
+
+// Copies `wanted` from the drive to the staging folder, durably. It has to include the parents.
+pub fn Delivery.stage(
+  self,
+  top: io.Folder,
+  from: io.Folder,
+  wanted: Tree,
+  access: Access,
+  keeps_modes: Bool,
+) {
+  edits = Map.of(
+    @steps.filter(step => step.from is not none and step.to is not none),
+    step => (step.path, step),
+  )
+  for path, content in wanted {
+    staged = @staged_path(path)
+    is_replacement =
+      edits.get(path) is some(step) and step.verdict(trees.content_at(top, path)) is :due
+    replacing: Str? = if is_replacement { path } else { none }
+    if trees.copy_entry(from, path, top, staged, 0o700, replacing) != content {
+      fail from.error(path, :changed)
+    }
+
+    if not is_replacement {
+      is_program = keeps_modes and (trees.details_of(from, path).mode & 0o100) != 0
+      access.give_to(top, staged, content, is_program)
+    }
+  }
+
+  if not wanted.is_empty() { top.sync_tree(@staging) }
+  top.sync(branches.parent(@staging))
+}
+
+fn Delivery.staged_path(self, path: Str) -> Text { trees.relocated(path, @folder, @staging) }
+
+// The folders that have to be writable for `apply`.
+pub fn Delivery.folders_to_change(self) -> List<Text> {
+  var folders = Set<Text>()
+  folders.add(branches.parent(@staging))
+  for step in @steps { folders.add(branches.parent(step.path)) }
+  folders.keys()
+}
+
+// Makes the changes, durably. It can be stopped anywhere and run again.
+pub fn Delivery.apply(self, top: io.Folder) -> Outcome {
+  var refused = Set<Text>()
+  for step in @steps {
+    if not take_step(top, step, @staged_path(step.path)) { refused.add(step.path) }
+  }
+
+  if not @steps.is_empty() and trees.is_folder(top, @folder) { top.sync_tree(@folder) }
+  review = @put_rest_beside(top)
+  top.sync(branches.parent(@staging))
+  Outcome { refused, review }
+}
+
+// Returns false if the studio has changed in a way that the step would undo.
+fn take_step(top: io.Folder, step: Step, staged: Str) -> Bool {
+  // A path is only replaced or deleted just after it was seen to hold what the step expects.
+  claim before change_path(_, made, _) {
+    made == step and last trees.content_at(path: step.path) returned found and found == step.from
+  }
+
+  claim never uses files except [files.read, change_path]
+
+  // It has already been moved in, by an earlier run or along with its new folder.
+  if step.to is not none and trees.find(top, staged) is none { return true }
+
+  match step.verdict(trees.content_at(top, step.path)) {
+    :due => change_path(top, step, staged)
+    :done => true
+    :conflict => false
+  }
+}
+
+fn change_path(top: io.Folder, step: Step, staged: Str) -> Bool {
+  if step.from is some(:file(_)) and top.is_open_for_writing(step.path) == true { return false }
+  match (step.from, step.to) {
+    (some(:folder), _) => return top.remove_folder_if_empty(step.path, durable: false)
+    (some(_), none) => top.remove(step.path, durable: false)
+    (some(_), some(_)) => top.rename(staged, step.path, durable: false)
+    (none, _) => {
+      if not trees.is_folder(top, branches.parent(step.path)) { return false }
+      top.rename_new(staged, step.path, durable: false)
+    }
+  }
+
+  true
+}
+
+// Returns the review folder, if anything was left to put there.
+fn Delivery.put_rest_beside(self, top: io.Folder) -> Text? {
+  if not @steps.is_empty() { @remove_emptied_folders(top) }
+  if not top.exists(@staging) { return none }
+
+  // The cue's name is cut to leave room for the drive's, within Linux's 255 bytes.
+  name = "{branches.last_name(@folder).first_bytes(120)}.review-{@drive}"
+  first_choice = branches.join(branches.parent(@staging), name)
+  var review = copy first_choice, number = 1
+  while top.exists(review) {
+    number += 1
+    review = "{first_choice}-{number}"
+  }
+
+  top.rename_new(@staging, review)
+  review
+}
+
+fn Delivery.remove_emptied_folders(self, top: io.Folder) {
+  for (staged, details) in reverse trees.survey(top, @staging) {
+    if details.kind is :folder
+        and trees.is_folder(top, trees.relocated(staged, @staging, @folder)) {
+      _ = top.remove_folder_if_empty(staged, durable: false)
+    }
+  }
+}

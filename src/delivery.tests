@@ -1,0 +1,64 @@
+import system { FakeDisk }
+import uuid
+import ./ledger { Loan }
+import ./scene { files_in, mode_of }
+
+with Fs, Disk, FileInfo, FileControl = FakeDisk.new(), Process = unix.FakeProcess.new()
+
+// Gives a studio and a drive the same cue, lets `work` change both, and delivers the drive's.
+fn deliver<E>(work: fn(io.Folder, io.Folder) fails E) -> Outcome {
+  (studio, drive) = (io.Folder.open_or_create("studio"), io.Folder.open_or_create("drive"))
+  studio.make_folders("cue/takes")
+  studio.save("cue/score", "theme")
+  studio.save("cue/takes/a", "a")
+  lent = trees.copy_tree(studio, "cue", drive, "cue", false)
+  work(studio, drive)
+
+  returned = trees.scan(drive, "cue")
+  steps = merge.plan(:current(Loan { id: uuid.nil, folder: "cue", drive: "red" }), lent, returned)
+  delivery = Delivery { folder: "cue", staging: staging_for(studio, "cue"), drive: "red", steps }
+  var wanted = copy returned
+  wanted.retain((path, content) => content is :folder or lent.get(path) != content)
+  delivery.stage(studio, drive, wanted, Access { user: 0, group: 0, mode: 0o770 }, true)
+  delivery.apply(studio)
+}
+
+test "edits, additions and deletions arrive, and new files get the cue's permissions" {
+  outcome = deliver((_, drive) => {
+    drive.save("cue/score", "theme 2")
+    drive.remove_tree("cue/takes")
+    drive.make_folders("cue/mix")
+    drive.save("cue/mix/left", "l", mode: 0o600)
+    drive.save("cue/bounce", "#!", mode: 0o700)
+  })
+
+  expect outcome == Outcome { refused: Set(), review: none }
+  expect files_in("studio") == ["cue/bounce=#!", "cue/mix/left=l", "cue/score=theme 2"]
+  expect io.list_names("studio") == ["cue"] and not io.exists("studio/cue/takes")
+  expect (mode_of("studio/cue/mix/left"), mode_of("studio/cue/bounce")) == (0o660, 0o770)
+}
+
+test "what changed in the studio stays, and the drive's version goes beside it" {
+  outcome = deliver((studio, drive) => {
+    studio.save("cue/score", "home")
+    drive.save("cue/score", "away")
+    studio.save("cue/takes/b", "b")
+    drive.remove_tree("cue/takes")
+    drive.save("cue/takes", "a file now")
+  })
+
+  expect outcome.review == "cue.review-red"
+  expect files_in("studio/cue") == ["score=home", "takes/b=b"]
+  expect files_in("studio/cue.review-red") == ["score=away", "takes=a file now"]
+}
+
+test "an addition isn't written through a link that has replaced its folder" {
+  _ = deliver((studio, drive) => {
+    studio.rename("cue/takes", "elsewhere")
+    file_details.make_symlink_below(studio, "cue/takes", "../elsewhere")
+    drive.save("cue/takes/b", "b")
+  })
+
+  expect files_in("studio/elsewhere") == ["a=a"]
+  expect files_in("studio/cue.review-red") == ["takes/b=b"]
+}
