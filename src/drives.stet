@@ -170,3 +170,19 @@ pub fn Drive.sweep(self) {
     if not is_needed { @top.remove_tree("{incoming_folder}/{name}") }
   }
 }
+
+// A disk such as exFAT shows every file as a program, even the records.
+pub fn Drive.keeps_modes(self) -> Bool {
+  (trees.details_of(@top, "{records_folder}/{state_file}").mode & 0o111) == 0
+}
+
+// Removes a parcel's folder, now that `delivered` is safe elsewhere. Returns false, and keeps it
+// whole, if it has any newer work.
+pub fn Drive.clear(edit self, id: Uuid, folder: Str, delivered: Tree) -> Bool {
+  if not @state.parcels.any(parcel => parcel.id == id) { return true }
+  if not trees.remove_if_unchanged(@top, folder, delivered) { return false }
+  for above in branches.ancestors(folder) { _ = @top.remove_folder_if_empty(above, durable: false) }
+  trees.sync_ancestors(@top, folder)
+  @forget(id)
+  true
+}

@@ -10,6 +10,7 @@ import ./lending
 import ./meeting
 import ./output { say }
 import ./refusal { Refusal }
+import ./returning
 import ./setup
 import ./studios { Studio }
 
@@ -18,13 +19,14 @@ type Command =
   | init(studio: cli.File)                                              // make a folder a studio
   | label(studio: cli.File, drive: cli.File, name: DriveName)           // prepare a travel drive
   | lend(studio: cli.File, drive: cli.File, folders: List<Text>, Lend)  // take folders away to edit
+  | bring_home(studio: cli.File, drive: cli.File)                       // bring a drive's work home
 
 data Lend {
   references: List<Text>,  // also copy this folder, for reference only
   due: Date?,              // when the folders are expected back, as 2027-03-01
 }
 
-Command is cli.Cli
+Command is cli.Cli { bring_home as "return" }
 Lend is cli.Cli { references as "--ref FOLDER", due as "--due DATE" }
 
 fn parse_folders(typed: [Text]) -> List<Branch> {
@@ -70,6 +72,10 @@ fn run(command: Command) {
       if named.is_empty() { fail Refusal("name at least one folder to lend") }
       var (studio, drive) = open_both(home, mount)
       lending.lend(edit studio, edit drive, named[..typed.size], named[typed.size..], options.due)
+    }
+    :bring_home(home, mount) => {
+      var (studio, drive) = open_both(home, mount)
+      returning.bring_home(edit studio, edit drive)
     }
   }
 }

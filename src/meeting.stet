@@ -1,5 +1,6 @@
 // What a studio and a drive settle between them whenever a command has both.
 import ./drives { Drive }
+import ./output { say }
 import ./refusal { Refusal }
 import ./studios { Studio }
 
@@ -18,4 +19,19 @@ pub fn catch_up(edit studio: Studio, edit drive: Drive) {
   }
 
   drive.sweep()
+  clear_returned(edit studio, edit drive)
+}
+
+// Removes from the drive what the studio has receipts for.
+pub fn clear_returned(edit studio: Studio, edit drive: Drive) {
+  receipts = studio.state.receipts.filter(receipt => receipt.drive == drive.name())
+  if receipts.is_empty() { return }
+  for receipt in receipts {
+    if not drive.clear(receipt.parcel, receipt.folder, receipt.tree) {
+      say("{receipt.folder} changed on {drive.name()} after it came home, and needs another return")
+    }
+  }
+
+  studio.state.receipts.retain(receipt => receipt.drive != drive.name())
+  studio.save()
 }

@@ -3,8 +3,29 @@ import json { Json }
 import ./contents { Content, Tree }
 import ./ledger { Loan }
 
-// What a copy is to the studio when it comes back.
-pub type Standing = current(Loan) | reference
+// What a copy is to the studio when it comes back. It has `lapsed` if its loan has ended.
+pub type Standing = current(Loan) | reference | lapsed
+
+// Whether the studio has to take in something from the drive before the drive's copy is removed.
+// What no step then uses is placed for review.
+pub fn is_wanted(
+  standing: Standing,
+  has_work: Bool,
+  lent: Content?,
+  in_studio: Content?,
+  returned: Content,
+) -> Bool {
+  // Work is only left behind if the studio already has the very same.
+  claim if has_work and returned != lent and returned != in_studio { result }
+
+  match standing {
+    :current(_) => returned != in_studio
+    :reference => returned != lent
+
+    // A session can only be heard with all of its files, so the unchanged ones come too.
+    :lapsed => has_work
+  }
+}
 
 // One change to the studio. `none` means that nothing is at the path.
 pub data Step { path: Text, from: Content?, to: Content? }

@@ -61,6 +61,8 @@ pub fn Modes.make_read_only(self, top: io.Folder, folder: Str) {
   top.sync_tree(folder)
 }
 
+pub fn Modes.original_of(self, path: Str) -> Mode? { @originals.get(path)?.mode }
+
 pub fn Modes.any_to_restore(self, ledger: Ledger) -> Bool {
   @originals.any((path, _) => not ledger.is_out(path))
 }

@@ -3,14 +3,30 @@ import io
 import json { Json }
 import uuid { Uuid }
 import ./branches { records_folder }
+import ./contents { Tree }
+import ./delivery { Access, Delivery, Outcome }
 import ./ledger { Ledger }
-import ./modes { Modes }
+import ./modes { Mode, Modes }
 import ./records
 import ./refusal { Refusal }
+import ./trees
 
 const state_file = "studio.json"
 
-pub data State { id: Uuid, ledger: Ledger, modes: Modes }
+pub data State {
+  id: Uuid,
+  ledger: Ledger,
+  modes: Modes,
+  receipts: List<Receipt> = [],
+
+  // The rest describe a return that's under way. Each is saved before it's acted on.
+  staging: Text? = none,
+  delivery: Delivery? = none,
+  opened: Map<Text, Mode> = Map(),  // read-only folders that had to be made writable
+}
+
+// Says that the studio has all it needs of `tree`, so the drive's copy can be removed.
+pub data Receipt { drive: Text, parcel: Uuid, folder: Text, tree: Tree }
 
 State is Json { is_saved = true }
 
@@ -42,24 +58,87 @@ pub fn Studio.open(path: Path) -> Studio {
   lock = top.lock()
   state = records.load<State>(top, state_file)
   var studio = Studio { top, state, lock }
-  studio.settle()
+  if studio.settle()?.review is some(review) {
+    Log.line("takeaway: an interrupted return has left {review} for review")
+  }
+
   studio
 }
 
 pub fn Studio.save(self) { records.save(@top, state_file, @state) }
 
 // Makes the files agree with the saved state. It can be stopped anywhere and run again.
-pub fn Studio.settle(edit self) {
-  if not @state.modes.any_to_restore(@state.ledger) { return }
+// Originals become writable last, so that nobody starts work on a cue that's half home.
+pub fn Studio.settle(edit self) -> Outcome? {
+  if @state.staging is none and not @state.modes.any_to_restore(@state.ledger) { return none }
+
+  var outcome: Outcome? = none
+  if (copy @state.delivery) is some(delivery) {
+    @state.modes.restore_hard_links(@top, @state.ledger)
+    @open_folders(delivery.folders_to_change())
+    outcome = delivery.apply(@top)
+  } else if (copy @state.staging) is some(staging) {
+    @open_folders([branches.parent(staging)])
+    @top.remove_tree(staging)
+  }
+
+  @close_folders()
   @state.modes.restore(@top, @state.ledger)
+  (@state.staging, @state.delivery) = (none, none)
   @save()
+  outcome
+}
+
+// Returns a free name beside `folder`, which `settle` clears unless a delivery is saved by then.
+pub fn Studio.begin_staging(edit self, folder: Str) -> Text {
+  staging = delivery.staging_for(@top, folder)
+  if @top.exists(staging) { fail Refusal("{@top.name_of(staging)} is in the way") }
+  @state.staging = staging
+  @save()
+  @open_folders([branches.parent(staging)])
+  staging
+}
+
+fn Studio.open_folders(edit self, folders: [Text]) {
+  var closed = List<(Text, Mode)>()
+  for folder in folders {
+    details = trees.find(@top, folder) else continue
+    if details.kind is :folder and (details.mode & 0o200) == 0 {
+      closed.push((folder, details.mode))
+    }
+  }
+
+  if closed.is_empty() { return }
+  for (folder, mode) in closed { @state.opened[folder] = mode }
+  @save()
+  for (folder, mode) in closed { modes.set_mode(@top, folder, mode | 0o200) }
+}
+
+fn Studio.close_folders(edit self) {
+  var remaining = List<Text>()
+  for folder, mode in @state.opened {
+    if not trees.is_folder(@top, folder) { continue }
+    modes.set_mode(@top, folder, mode)
+    remaining.push(folder)
+  }
+
+  @top.sync_all(remaining)
+  @state.opened = Map()
+}
+
+// Who may use `folder` when it's home. If it has gone, the nearest folder above it stands in.
+pub fn Studio.access_of(self, folder: Str) -> Access {
+  nearest = trees.nearest_folder(@top, folder)
+  details = trees.details_of(@top, nearest)
+  mode = @state.modes.original_of(nearest) else details.mode
+  Access { user: details.user, group: details.group, mode }
 }
 
 // After a failure, goes by what was really saved. If this fails too, the next run does it.
 pub fn Studio.recover(edit self) {
   {
     @state = records.load<State>(@top, state_file)
-    @settle()
+    _ = @settle()
   } catch _ {
     Log.line("takeaway: the next command will finish tidying the studio")
   }

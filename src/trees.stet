@@ -176,3 +176,28 @@ pub fn sync_ancestors(top: io.Folder, path: Str) {
   for above in branches.ancestors(path) { top.sync(above) }
   top.sync()
 }
+
+// Removes a folder, unless something in it isn't in `expected`. It doesn't sync.
+pub fn remove_if_unchanged(top: io.Folder, folder: Str, expected: Tree) -> Bool {
+  found = survey(top, folder)
+  for (path, details) in found {
+    if expected.get(path) != read_content(top, path, details.kind) { return false }
+  }
+
+  refuse_if_in_use(top, folder)
+  for (path, details) in found {
+    if details.kind is :folder and (details.mode & 0o200) == 0 {
+      file_details.set_metadata(top, path, details.mode | 0o200)
+    }
+  }
+
+  for (path, details) in reverse found {
+    now = details_of(top, path)
+    is_untouched =
+      (now.inode, now.size, now.modified) == (details.inode, details.size, details.modified)
+    if now.kind is not :folder and not is_untouched { fail top.error(path, :changed) }
+    top.remove(path, durable: false)
+  }
+
+  true
+}

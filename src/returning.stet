@@ -1,0 +1,114 @@
+// The command `return`. Each folder comes home by itself: its work is staged in the studio, one
+// save ends the loan and commits to the delivery, and only after that is the drive's copy removed.
+import ./branches
+import ./contents { Content, Tree }
+import ./delivery { Delivery, Outcome }
+import ./drives { Drive, Parcel }
+import ./ledger { Ledger }
+import ./meeting
+import ./merge { Standing, Step }
+import ./output { say }
+import ./refusal { Refusal }
+import ./studios { Receipt, Studio }
+import ./trees
+
+pub fn bring_home(edit studio: Studio, edit drive: Drive) {
+  parcels = drive.parcels().filter(parcel => parcel.batch is none)
+  if parcels.is_empty() { say("{drive.name()} carries nothing") }
+  for parcel in parcels {
+    bring_folder(edit studio, edit drive, parcel, parcel.folder) catch failure {
+      studio.recover()
+      fail failure
+    }
+  }
+}
+
+fn standing_of(parcel: Parcel, ledger: Ledger) -> Standing {
+  claim (result is :current(_))
+    == (parcel.role is :editing and ledger.loans.any(loan => loan.id == parcel.id))
+  claim if result is :current(loan) { ledger.loans.has(loan) and loan.id == parcel.id }
+
+  if parcel.role is :reference { return :reference }
+  loan = ledger.loans.first_where(loan => loan.id == parcel.id) else return :lapsed
+  :current(loan)
+}
+
+fn bring_folder(edit studio: Studio, edit drive: Drive, parcel: Parcel, folder: Str) {
+  standing = standing_of(parcel, studio.state.ledger)
+  lent = parcel.lent
+  if standing is :current(_) { require_both_in_place(studio, drive, folder) }
+  trees.refuse_if_in_use(drive.top, folder)
+  returned = trees.scan(drive.top, folder)
+  wanted = wanted_entries(studio, standing, lent, returned)
+  steps = merge.plan(standing, lent, returned)
+
+  delivery = Delivery { folder, staging: studio.begin_staging(folder), drive: drive.name(), steps }
+  delivery.stage(studio.top, drive.top, wanted, studio.access_of(folder), drive.keeps_modes())
+
+  if standing is :current(loan) { studio.state.ledger.end_loan(loan.id) }
+  studio.state.delivery = delivery
+  studio.state.receipts.push(Receipt {
+    drive: drive.name(),
+    parcel: parcel.id,
+    folder,
+    tree: returned,
+  })
+
+  studio.save()
+
+  outcome = studio.settle() else panic("a delivery was just saved")
+  report(standing, delivery, outcome)
+  meeting.clear_returned(edit studio, edit drive)
+}
+
+// A folder that's missing was more likely moved than deleted, so neither side takes it as a change.
+fn require_both_in_place(studio: Studio, drive: Drive, folder: Str) {
+  advice = "Put it back, or if it's lost, write it off"
+  if not trees.is_folder(drive.top, folder) {
+    fail Refusal("{folder} is missing from {drive.name()}. {advice}")
+  }
+
+  if not trees.is_folder(studio.top, folder) {
+    fail Refusal("{folder} is missing from the studio. {advice}")
+  }
+}
+
+// What has to be copied from the drive, with the folders that it's in.
+fn wanted_entries(studio: Studio, standing: Standing, lent: Tree, returned: Tree) -> Tree {
+  has_work = returned != lent
+  var paths = Set<Text>()
+  for path, content in returned {
+    // Only a current loan is compared with the studio, which spares reading a whole sound library.
+    in_studio = if standing is :current(_) { trees.content_at(studio.top, path) } else { none }
+    if merge.is_wanted(standing, has_work, lent.get(path), in_studio, content) {
+      paths.add(path)
+      for above in branches.ancestors(path) { paths.add(above) }
+    }
+  }
+
+  var wanted = copy returned
+  wanted.retain((path, _) => paths.has(path))
+  wanted
+}
+
+fn report(standing: Standing, delivery: Delivery, outcome: Outcome) {
+  say(match standing {
+    :current(_) => "returned {delivery.folder} from {delivery.drive}"
+    :reference => "took the reference copy of {delivery.folder} off {delivery.drive}"
+    :lapsed => "took {delivery.folder} off {delivery.drive}, whose loan had ended"
+  })
+
+  for step in delivery.steps {
+    if outcome.refused.has(step.path) {
+      say("  kept {step.path}, which changed in the studio")
+    } else {
+      say("  {verb_for(step)} {step.path}")
+    }
+  }
+
+  if outcome.review is some(review) { say("  for review: {review}") }
+}
+
+fn verb_for(step: Step) -> Str {
+  if step.from is none { "added" } else if step.to is none { "deleted" } else { "edited" }
+}

@@ -1,0 +1,91 @@
+import file_details
+import io
+import server/scenarios { read_file, write_file }
+import ./main { in_studio }
+import ./scene { files_in, mode_of, output_of, read_only_paths, refusal_of, succeed }
+
+test "edits, additions and deletions come home, and the old modes are back" with scenarios {
+  in_studio(() => {
+    file_details.chmod("studio/reel1/1m1/score", 0o660)
+    file_details.chmod("studio/reel1/1m1/takes", 0o550)
+    succeed("lend studio red reel1/1m1")
+    write_file("red/reel1/1m1/score", "THEME")
+    write_file("red/reel1/1m1/takes/b", "take b")
+    io.remove("red/reel1/1m1/takes/a")
+
+    expect output_of("return studio red") == [
+      "returned reel1/1m1 from red",
+      "  deleted reel1/1m1/takes/a",
+      "  edited reel1/1m1/score",
+      "  added reel1/1m1/takes/b",
+    ]
+    expect files_in("studio/reel1") == ["1m1/score=THEME", "1m1/takes/b=take b", "1m2/score=chase"]
+    expect mode_of("studio/reel1/1m1/score") == 0o660 and mode_of("studio/reel1/1m1") == 0o755
+    expect mode_of("studio/reel1/1m1/takes") == 0o550
+    expect io.list_names("red") == [".takeaway", "own"]
+    expect output_of("return studio red") == ["red carries nothing"]
+    succeed("lend studio blue reel1")
+  })
+}
+
+test "changes to a reference copy go beside the studio's sounds" with scenarios {
+  in_studio(() => {
+    succeed("lend studio red --ref sounds --ref reel2")
+    write_file("red/sounds/harp", "detuned")
+    write_file("red/sounds/gong", "gong")
+    io.remove("red/sounds/horn")
+    write_file("studio/reel2/2m1/score", "new finale")
+
+    expect output_of("return studio red") == [
+      "took the reference copy of sounds off red",
+      "  for review: sounds.review-red",
+      "took the reference copy of reel2 off red",
+    ]
+    expect files_in("studio/sounds") == ["harp=harp", "horn=horn"]
+    expect files_in("studio/sounds.review-red") == ["gong=gong", "harp=detuned"]
+    expect files_in("studio/reel2") == ["2m1/score=new finale"]
+  })
+}
+
+test "an original that was forced open and changed is kept, and so is the drive's" with scenarios {
+  in_studio(() => {
+    succeed("lend studio red reel1")
+    for path in ["1m1/score", "1m1/takes/a", "1m2/score"] {
+      write_file("studio/reel1/{path}", "home")
+    }
+
+    write_file("red/reel1/1m1/score", "away")
+    io.remove("red/reel1/1m1/takes/a")
+
+    expect output_of("return studio red") == [
+      "returned reel1 from red",
+      "  kept reel1/1m1/takes/a, which changed in the studio",
+      "  kept reel1/1m1/score, which changed in the studio",
+      "  for review: reel1.review-red",
+    ]
+    expect files_in("studio/reel1") == ["1m1/score=home", "1m1/takes/a=home", "1m2/score=home"]
+    expect files_in("studio/reel1.review-red") == ["1m1/score=away", "1m2/score=chase"]
+  })
+}
+
+test "a cue that was renamed isn't taken for deleted" with scenarios {
+  in_studio(() => {
+    succeed("lend studio red reel2")
+    place = each("red", "studio")
+    io.rename("./{place}/reel2", "./{place}/last")
+    expect refusal_of("return studio red").starts_with("reel2 is missing from")
+    io.rename("./{place}/last", "./{place}/reel2")
+    succeed("return studio red")
+    expect read_file("studio/reel2/2m1/score") == "finale"
+  })
+}
+
+test "another name of an edited file becomes writable again" with scenarios {
+  in_studio(() => {
+    file_details.make_hard_link("studio/sounds/harp", "studio/reel2/harp")
+    succeed("lend studio red reel2")
+    write_file("red/reel2/harp", "trimmed")
+    succeed("return studio red")
+    expect read_only_paths() == [] and io.read_text("studio/sounds/harp") == "harp"
+  })
+}
