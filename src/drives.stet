@@ -73,12 +73,18 @@ pub fn Drive.label(self) -> Label { @state.label }
 
 pub fn Drive.name(self) -> DriveName { @state.label.name }
 
-pub fn Drive.parcels(self) -> [Parcel] { @state.parcels }
+// The parcels that are in their places.
+pub fn Drive.carried(self) -> List<Parcel> { @state.parcels.filter(parcel => parcel.batch is none) }
+
+// The parcels that are still hidden, because the command that brought them was interrupted.
+pub fn Drive.arriving(self) -> List<Parcel> {
+  @state.parcels.filter(parcel => parcel.batch is not none)
+}
 
 fn Drive.save(self) { records.save(@top, state_file, @state) }
 
 fn Drive.settle(edit self) {
-  for parcel in @state.parcels.filter(parcel => parcel.batch is not none) {
+  for parcel in @arriving() {
     // A reference copy needs nobody's permission, and one that has left its batch was accepted.
     if parcel.role is :reference or not @is_staged(parcel) { @accept(parcel) }
   }
@@ -113,9 +119,11 @@ fn Drive.obstacle_to(self, folder: Str) -> Text? {
   if @top.exists(folder) { folder } else { none }
 }
 
-// Whether a cue on this drive would find `folder` there.
-pub fn Drive.has_copy_of(self, folder: Str) -> Bool {
-  @state.parcels.any(parcel => parcel.batch is none and branches.is_within(folder, parcel.folder))
+// The carried parcel that `folder` is within.
+pub fn Drive.parcel_with(self, folder: Str) -> Parcel? {
+  @state.parcels.first_where(
+    parcel => parcel.batch is none and branches.is_within(folder, parcel.folder)
+  )
 }
 
 // Makes a hidden copy of a folder, and returns what it holds. The copy has its whole path within
@@ -176,13 +184,21 @@ pub fn Drive.keeps_modes(self) -> Bool {
   (trees.details_of(@top, "{records_folder}/{state_file}").mode & 0o111) == 0
 }
 
-// Removes a parcel's folder, now that `delivered` is safe elsewhere. Returns false, and keeps it
-// whole, if it has any newer work.
+// Removes all or part of a parcel, now that `delivered` is safe elsewhere. Returns false, and
+// removes nothing, if `folder` has any newer work.
 pub fn Drive.clear(edit self, id: Uuid, folder: Str, delivered: Tree) -> Bool {
-  if not @state.parcels.any(parcel => parcel.id == id) { return true }
+  index = @state.parcels.find_where(parcel => parcel.id == id) else return true
   if not trees.remove_if_unchanged(@top, folder, delivered) { return false }
-  for above in branches.ancestors(folder) { _ = @top.remove_folder_if_empty(above, durable: false) }
+  if @state.parcels[index].folder == folder {
+    _ = @state.parcels.remove(index)
+    for above in branches.ancestors(folder) {
+      _ = @top.remove_folder_if_empty(above, durable: false)
+    }
+  } else {
+    @state.parcels[index].lent.retain((path, _) => not branches.is_within(path, folder))
+  }
+
   trees.sync_ancestors(@top, folder)
-  @forget(id)
+  @save()
   true
 }

@@ -9,10 +9,20 @@ pub type DriveName = Text where is_drive_name(it), "has to be 1 to 100 bytes, wi
 
 fn is_drive_name(name: Str) -> Bool { 1 <= name.size <= 100 and not name.has('/') }
 
-pub data Loan { id: Uuid, folder: Branch, drive: DriveName, due: Date? = none }
+pub data Loan {
+  id: Uuid,
+  folder: Branch,
+  drive: DriveName,
+  due: Date? = none,
+  home: List<Text> = [],  // the folders within it that came back early
+}
 
 // Whether this loan gives its drive the right to edit `path`.
-pub fn Loan.covers(self, path: Str) -> Bool { is_within(path, @folder) }
+pub fn Loan.covers(self, path: Str) -> Bool {
+  claim if result { is_within(path, @folder) }
+
+  is_within(path, @folder) and not @home.any(early => is_within(path, early))
+}
 
 pub type Ledger {
   pub readonly drives: Map<Text, Uuid> = Map(),
@@ -59,4 +69,18 @@ pub fn Ledger.end_loan(edit self, id: Uuid) {
   claim @loans == (old @loans).filter(loan => loan.id != id)
 
   @loans.retain(loan => loan.id != id)
+}
+
+// Ends a loan for `folder` alone, which is within it.
+pub fn Ledger.end_part(edit self, id: Uuid, folder: Str) {
+  claim @loans.size == old @loans.size
+  claim every i in 0..@loans.size {
+    was = (old @loans)[i]
+    @loans[i].folder == was.folder
+      and if was.id == id { @loans[i].home.has(folder) } else { @loans[i] == was }
+  }
+
+  for edit loan in @loans {
+    if loan.id == id { loan.home.push_unique(folder) }
+  }
 }

@@ -18,7 +18,7 @@ pub fn lend(
   references: [Branch],
   due: Date?,
 ) {
-  needed = references.filter(folder => not drive.has_copy_of(folder))
+  needed = references.filter(folder => drive.parcel_with(folder) is none)
   hand_out(edit studio, edit drive, folders, needed, due) catch failure {
     studio.recover()
     drive.recover()
@@ -94,24 +94,13 @@ fn close_originals(edit studio: Studio, folders: [Branch]) {
 
 // A studio may have been made above an older one, whose ledger it knows nothing about.
 fn require_own_folder(top: io.Folder, folder: Str) {
-  if not trees.is_folder(top, folder) or not is_spelled_exactly(top, folder) {
+  if not trees.is_folder_as_spelled(top, folder) {
     fail Refusal("{folder} isn't a folder in the studio")
   }
 
   is_shared = branches.ancestors(folder).any(above => top.exists("{above}/{records_folder}"))
     or trees.survey(top, folder).any(((path, _)) => path.ends_with("/{records_folder}"))
   if is_shared { fail Refusal("{folder} overlaps another studio or drive") }
-}
-
-// On a disk that ignores case, one folder could otherwise go out under two spellings.
-fn is_spelled_exactly(top: io.Folder, folder: Str) -> Bool {
-  var above = ""
-  for name in folder.split('/') {
-    if not top.list_names(above).has(name) { return false }
-    above = branches.join(above, name)
-  }
-
-  true
 }
 
 // Work comes home by renames from beside the folder, and a rename can't cross disks.

@@ -19,7 +19,8 @@ type Command =
   | init(studio: cli.File)                                              // make a folder a studio
   | label(studio: cli.File, drive: cli.File, name: DriveName)           // prepare a travel drive
   | lend(studio: cli.File, drive: cli.File, folders: List<Text>, Lend)  // take folders away to edit
-  | bring_home(studio: cli.File, drive: cli.File)                       // bring a drive's work home
+  // bring some or all work home
+  | bring_home(studio: cli.File, drive: cli.File, folders: List<Text>)
 
 data Lend {
   references: List<Text>,  // also copy this folder, for reference only
@@ -73,9 +74,10 @@ fn run(command: Command) {
       var (studio, drive) = open_both(home, mount)
       lending.lend(edit studio, edit drive, named[..typed.size], named[typed.size..], options.due)
     }
-    :bring_home(home, mount) => {
+    :bring_home(home, mount, typed) => {
+      folders = parse_folders(typed)
       var (studio, drive) = open_both(home, mount)
-      returning.bring_home(edit studio, edit drive)
+      returning.bring_home(edit studio, edit drive, folders)
     }
   }
 }

@@ -10,7 +10,7 @@ pub fn catch_up(edit studio: Studio, edit drive: Drive) {
     fail Refusal("{drive.top.name} isn't one of this studio's drives")
   }
 
-  for parcel in drive.parcels().filter(parcel => parcel.batch is not none) {
+  for parcel in drive.arriving() {
     if studio.state.ledger.loans.any(loan => loan.id == parcel.id) {
       drive.accept(parcel)
     } else {

@@ -1,6 +1,6 @@
 // The command `return`. Each folder comes home by itself: its work is staged in the studio, one
 // save ends the loan and commits to the delivery, and only after that is the drive's copy removed.
-import ./branches
+import ./branches { Branch, is_within }
 import ./contents { Content, Tree }
 import ./delivery { Delivery, Outcome }
 import ./drives { Drive, Parcel }
@@ -12,15 +12,47 @@ import ./refusal { Refusal }
 import ./studios { Receipt, Studio }
 import ./trees
 
-pub fn bring_home(edit studio: Studio, edit drive: Drive) {
-  parcels = drive.parcels().filter(parcel => parcel.batch is none)
-  if parcels.is_empty() { say("{drive.name()} carries nothing") }
-  for parcel in parcels {
-    bring_folder(edit studio, edit drive, parcel, parcel.folder) catch failure {
+// Brings home what's within the `named` folders, or everything if there are none.
+pub fn bring_home(edit studio: Studio, edit drive: Drive, named: [Branch]) {
+  var folders = List<Text>()
+  for folder in named { folders.append(folders_meant_by(folder, studio, drive)) }
+  if named.is_empty() {
+    for parcel in drive.carried() { folders.push(parcel.folder) }
+    if folders.is_empty() { say("{drive.name()} carries nothing") }
+  }
+
+  for folder in folders {
+    bring_folder(edit studio, edit drive, folder) catch failure {
       studio.recover()
       fail failure
     }
   }
+}
+
+// A name can stand for the parcels within it, or for a part of one parcel.
+fn folders_meant_by(named: Str, studio: Studio, drive: Drive) -> List<Text> {
+  var folders = List<Text>()
+  for parcel in drive.carried() {
+    if is_within(parcel.folder, named) {
+      folders.push(parcel.folder)
+    } else if is_within(named, parcel.folder) and trees.is_folder_as_spelled(drive.top, named) {
+      if parcel.role is :reference {
+        fail Refusal("the reference copy of {parcel.folder} can only be returned whole")
+      }
+
+      folders.push(named)
+    }
+  }
+
+  if folders.is_empty() {
+    if studio.state.ledger.is_out(named) or not trees.is_folder(studio.top, named) {
+      fail Refusal("{named} isn't on {drive.name()}")
+    }
+
+    say("{drive.name()} has nothing left of {named}")
+  }
+
+  folders
 }
 
 fn standing_of(parcel: Parcel, ledger: Ledger) -> Standing {
@@ -33,10 +65,15 @@ fn standing_of(parcel: Parcel, ledger: Ledger) -> Standing {
   :current(loan)
 }
 
-fn bring_folder(edit studio: Studio, edit drive: Drive, parcel: Parcel, folder: Str) {
+fn bring_folder(edit studio: Studio, edit drive: Drive, folder: Str) {
+  parcel = drive.parcel_with(folder) else panic("only folders on the drive are chosen")
   standing = standing_of(parcel, studio.state.ledger)
-  lent = parcel.lent
-  if standing is :current(_) { require_both_in_place(studio, drive, folder) }
+  var lent = copy parcel.lent
+  lent.retain((path, _) => is_within(path, folder))
+  if standing is :current(_) {
+    require_both_in_place(studio, drive, folder, is_new: lent.is_empty())
+  }
+
   trees.refuse_if_in_use(drive.top, folder)
   returned = trees.scan(drive.top, folder)
   wanted = wanted_entries(studio, standing, lent, returned)
@@ -45,7 +82,14 @@ fn bring_folder(edit studio: Studio, edit drive: Drive, parcel: Parcel, folder: 
   delivery = Delivery { folder, staging: studio.begin_staging(folder), drive: drive.name(), steps }
   delivery.stage(studio.top, drive.top, wanted, studio.access_of(folder), drive.keeps_modes())
 
-  if standing is :current(loan) { studio.state.ledger.end_loan(loan.id) }
+  if standing is :current(loan) {
+    if folder == loan.folder {
+      studio.state.ledger.end_loan(loan.id)
+    } else {
+      studio.state.ledger.end_part(loan.id, folder)
+    }
+  }
+
   studio.state.delivery = delivery
   studio.state.receipts.push(Receipt {
     drive: drive.name(),
@@ -62,14 +106,15 @@ fn bring_folder(edit studio: Studio, edit drive: Drive, parcel: Parcel, folder: 
 }
 
 // A folder that's missing was more likely moved than deleted, so neither side takes it as a change.
-fn require_both_in_place(studio: Studio, drive: Drive, folder: Str) {
+fn require_both_in_place(studio: Studio, drive: Drive, folder: Str, is_new: Bool) {
   advice = "Put it back, or if it's lost, write it off"
   if not trees.is_folder(drive.top, folder) {
     fail Refusal("{folder} is missing from {drive.name()}. {advice}")
   }
 
-  if not trees.is_folder(studio.top, folder) {
-    fail Refusal("{folder} is missing from the studio. {advice}")
+  original = if is_new { branches.parent(folder) } else { folder }
+  if not trees.is_folder(studio.top, original) {
+    fail Refusal("{original} is missing from the studio. {advice}")
   }
 }
 

@@ -89,3 +89,48 @@ test "another name of an edited file becomes writable again" with scenarios {
     expect read_only_paths() == [] and io.read_text("studio/sounds/harp") == "harp"
   })
 }
+
+test "one cue comes home while the others stay out with their sounds" with scenarios {
+  in_studio(() => {
+    succeed("lend studio red reel1/1m1 reel1/1m2 reel2 --ref sounds")
+    write_file("red/reel2/2m1/score", "unfinished")
+    expect output_of("return studio red reel1")
+      == ["returned reel1/1m1 from red", "returned reel1/1m2 from red"]
+    expect read_only_paths() == ["reel2", "reel2/2m1", "reel2/2m1/score"]
+    expect read_file("studio/reel2/2m1/score") == "finale"
+    expect io.list_names("red") == [".takeaway", "own", "reel2", "sounds"]
+    expect output_of("return studio red reel1") == ["red has nothing left of reel1"]
+    expect refusal_of("return studio red reel2 reel3") == "reel3 isn't on red"
+    expect refusal_of("return studio blue reel2") == "reel2 isn't on blue"
+  })
+}
+
+test "a cue that comes home ahead of its reel belongs to the studio again" with scenarios {
+  in_studio(() => {
+    succeed("lend studio red reel1")
+    write_file("red/reel1/1m1/score", "recorded")
+    succeed("return studio red reel1/1m1/takes")
+    succeed("return studio red reel1/1m1")
+    expect read_only_paths() == ["reel1", "reel1/1m2", "reel1/1m2/score"]
+    expect files_in("red") == ["own=", "reel1/1m2/score=chase"]
+    expect refusal_of("lend studio blue reel1/1m1").contains("reel1 is out on red")
+
+    write_file("red/reel1/1m1/idea", "afterthought")
+    expect output_of("return studio red")
+      == ["returned reel1 from red", "  for review: reel1.review-red"]
+    expect files_in("studio/reel1/1m1") == ["score=recorded", "takes/a=take a"]
+    expect files_in("studio/reel1.review-red") == ["1m1/idea=afterthought"]
+    expect read_only_paths() == []
+  })
+}
+
+test "a cue that was written on the road can come home first" with scenarios {
+  in_studio(() => {
+    succeed("lend studio red reel2")
+    write_file("red/reel2/2m2/score", "credits")
+    succeed("return studio red reel2/2m2")
+    expect read_only_paths() == ["reel2", "reel2/2m1", "reel2/2m1/score"]
+    succeed("return studio red")
+    expect files_in("studio/reel2") == ["2m1/score=finale", "2m2/score=credits"]
+  })
+}

@@ -38,6 +38,18 @@ pub fn find(top: io.Folder, path: Str) -> Metadata? {
 
 pub fn is_folder(top: io.Folder, path: Str) -> Bool { find(top, path)?.kind == :folder }
 
+// For a name that was typed. On a disk that ignores case, one folder answers to many spellings.
+pub fn is_folder_as_spelled(top: io.Folder, path: Str) -> Bool {
+  if not is_folder(top, path) { return false }
+  var above = ""
+  for name in path.split('/') {
+    if not top.list_names(above).has(name) { return false }
+    above = branches.join(above, name)
+  }
+
+  true
+}
+
 // Returns `path` if it's a folder, and otherwise the nearest folder above it, which may be the top.
 pub fn nearest_folder(top: io.Folder, path: Str) -> Text {
   var nearest = path
