@@ -27,6 +27,7 @@ pub fn Loan.covers(self, path: Str) -> Bool {
 pub type Ledger {
   pub readonly drives: Map<Text, Uuid> = Map(),
   pub readonly loans: List<Loan> = [],
+  pub readonly written_off: Set<Text> = Set(),  // until they turn up
 }
   // allow(slow-guard): people choose each loan by hand, so there are dozens and not millions.
   claim every i in 0..@loans.size {
@@ -83,4 +84,19 @@ pub fn Ledger.end_part(edit self, id: Uuid, folder: Str) {
   for edit loan in @loans {
     if loan.id == id { loan.home.push_unique(folder) }
   }
+}
+
+pub fn Ledger.write_off(edit self, drive: Str) {
+  claim @written_off.has(drive)
+  claim @loans == (old @loans).filter(loan => loan.drive != drive)
+
+  @written_off.add(drive)
+  @loans.retain(loan => loan.drive != drive)
+}
+
+// A drive that turns up can be used again, but its old loans don't come back.
+pub fn Ledger.mark_present(edit self, drive: Str) {
+  claim @loans == old @loans
+
+  _ = @written_off.swap_remove(drive)
 }

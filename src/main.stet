@@ -13,6 +13,7 @@ import ./refusal { Refusal }
 import ./returning
 import ./setup
 import ./studios { Studio }
+import ./writing_off
 
 // Lends folders of a studio to travel drives, and brings the work home.
 type Command =
@@ -21,6 +22,8 @@ type Command =
   | lend(studio: cli.File, drive: cli.File, folders: List<Text>, Lend)  // take folders away to edit
   // bring some or all work home
   | bring_home(studio: cli.File, drive: cli.File, folders: List<Text>)
+  // give up on a lost drive, or on some of its loans
+  | write_off(studio: cli.File, name: DriveName, folders: List<Text>)
 
 data Lend {
   references: List<Text>,  // also copy this folder, for reference only
@@ -78,6 +81,11 @@ fn run(command: Command) {
       folders = parse_folders(typed)
       var (studio, drive) = open_both(home, mount)
       returning.bring_home(edit studio, edit drive, folders)
+    }
+    :write_off(home, name, typed) => {
+      folders = parse_folders(typed)
+      var studio = Studio.open(home.path())
+      writing_off.write_off(edit studio, name, folders)
     }
   }
 }

@@ -10,6 +10,10 @@ pub fn catch_up(edit studio: Studio, edit drive: Drive) {
     fail Refusal("{drive.top.name} isn't one of this studio's drives")
   }
 
+  before = copy studio.state.ledger
+  studio.state.ledger.mark_present(label.name)
+  if studio.state.ledger != before { studio.save() }
+
   for parcel in drive.arriving() {
     if studio.state.ledger.loans.any(loan => loan.id == parcel.id) {
       drive.accept(parcel)

@@ -76,7 +76,7 @@ fn bring_folder(edit studio: Studio, edit drive: Drive, folder: Str) {
 
   trees.refuse_if_in_use(drive.top, folder)
   returned = trees.scan(drive.top, folder)
-  wanted = wanted_entries(studio, standing, lent, returned)
+  wanted = wanted_entries(studio, folder, standing, lent, returned)
   steps = merge.plan(standing, lent, returned)
 
   delivery = Delivery { folder, staging: studio.begin_staging(folder), drive: drive.name(), steps }
@@ -119,8 +119,15 @@ fn require_both_in_place(studio: Studio, drive: Drive, folder: Str, is_new: Bool
 }
 
 // What has to be copied from the drive, with the folders that it's in.
-fn wanted_entries(studio: Studio, standing: Standing, lent: Tree, returned: Tree) -> Tree {
-  has_work = returned != lent
+fn wanted_entries(
+  studio: Studio,
+  folder: Str,
+  standing: Standing,
+  lent: Tree,
+  returned: Tree,
+) -> Tree {
+  // If the studio's folder has gone, even an untouched copy may be the last one.
+  has_work = returned != lent or not trees.is_folder(studio.top, folder)
   var paths = Set<Text>()
   for path, content in returned {
     // Only a current loan is compared with the studio, which spares reading a whole sound library.

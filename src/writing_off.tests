@@ -1,0 +1,80 @@
+import io
+import server/scenarios { read_file, write_file }
+import ./main { in_studio }
+import ./scene { files_in, mode_of, output_of, read_only_paths, refusal_of, succeed }
+
+fn lose_red_with_work() {
+  succeed("lend studio red reel1/1m1 reel2")
+  write_file("red/reel1/1m1/score", "lost theme")
+  expect output_of("write-off studio red")
+    == ["wrote off red", "reel1/1m1 is the studio's again", "reel2 is the studio's again"]
+  expect read_only_paths() == []
+}
+
+test "a lost drive's work goes beside the cue, whole, even if nobody touched the cue"
+    with scenarios {
+  in_studio(() => {
+    lose_red_with_work()
+    current = each("theme", "rewritten")
+    write_file("studio/reel1/1m1/score", current)
+    expect output_of("return studio red") == [
+      "took reel1/1m1 off red, whose loan had ended",
+      "  for review: reel1/1m1.review-red",
+      "took reel2 off red, whose loan had ended",
+    ]
+    expect read_file("studio/reel1/1m1/score") == current
+    expect files_in("studio/reel1/1m1.review-red") == ["score=lost theme", "takes/a=take a"]
+    expect files_in("red") == ["own="]
+  })
+}
+
+test "a lost drive turns up while the whole reel is out on another" with scenarios {
+  in_studio(() => {
+    lose_red_with_work()
+    succeed("lend studio blue reel1")
+    write_file("blue/reel1/1m1/score", "new theme")
+    closed = read_only_paths()
+    succeed("return studio red")
+    expect read_only_paths() == closed
+
+    succeed("return studio blue")
+    expect read_file("studio/reel1/1m1/score") == "new theme"
+    expect read_file("studio/reel1/1m1.review-red/score") == "lost theme"
+    expect mode_of("studio/reel1") == 0o755
+  })
+}
+
+test "an earlier review folder is never replaced" with scenarios {
+  in_studio(() => {
+    for _ in 0..2 {
+      lose_red_with_work()
+      succeed("return studio red")
+    }
+
+    expect io.list_names("studio/reel1") == ["1m1", "1m1.review-red", "1m1.review-red-2", "1m2"]
+  })
+}
+
+test "the last copy of a cue is kept, even if it has no new work" with scenarios {
+  in_studio(() => {
+    succeed("lend studio red reel2/2m1")
+    succeed("write-off studio red")
+    io.remove_tree("studio/reel2")
+    succeed("return studio red")
+    expect files_in("studio/2m1.review-red") == ["score=finale"]
+  })
+}
+
+test "one loan can be written off by itself" with scenarios {
+  in_studio(() => {
+    succeed("lend studio red reel1 reel2")
+    io.remove_tree("red/reel1")
+    write_file("red/reel2/2m1/score", "recorded")
+    expect refusal_of("write-off studio pink") == "no drive is called pink"
+    expect refusal_of("write-off studio red reel1/1m1") == "red has no whole loan within reel1/1m1"
+    expect output_of("write-off studio red reel1") == ["reel1 is the studio's again"]
+    succeed("return studio red")
+    expect read_file("studio/reel1/1m1/score") == "theme"
+    expect read_file("studio/reel2/2m1/score") == "recorded"
+  })
+}
