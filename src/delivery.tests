@@ -15,7 +15,7 @@ fn deliver<E>(work: fn(io.Folder, io.Folder) fails E) -> Outcome {
   work(studio, drive)
 
   returned = trees.scan(drive, "cue")
-  steps = merge.plan(:current(Loan { id: uuid.nil, folder: "cue", drive: "red" }), lent, returned)
+  steps = merge.plan(:current(Loan { id: uuid.nil, folder: "cue", route: ["red"] }), lent, returned)
   delivery = Delivery { folder: "cue", staging: staging_for(studio, "cue"), drive: "red", steps }
   var wanted = copy returned
   wanted.retain((path, content) => content is :folder or lent.get(path) != content)

@@ -9,13 +9,18 @@ pub type DriveName = Text where is_drive_name(it), "has to be 1 to 100 bytes, wi
 
 fn is_drive_name(name: Str) -> Bool { 1 <= name.size <= 100 and not name.has('/') }
 
+// The drives that a copy has been on, starting with the one that it was lent to.
+pub type Route = List<DriveName> where it.size > 0
+
 pub data Loan {
   id: Uuid,
   folder: Branch,
-  drive: DriveName,
+  route: Route,
   due: Date? = none,
   home: List<Text> = [],  // the folders within it that came back early
 }
+
+pub fn Loan.drive(self) -> Str { @route[@route.size - 1] }
 
 // Whether this loan gives its drive the right to edit `path`.
 pub fn Loan.covers(self, path: Str) -> Bool {
@@ -88,10 +93,10 @@ pub fn Ledger.end_part(edit self, id: Uuid, folder: Str) {
 
 pub fn Ledger.write_off(edit self, drive: Str) {
   claim @written_off.has(drive)
-  claim @loans == (old @loans).filter(loan => loan.drive != drive)
+  claim @loans == (old @loans).filter(loan => loan.drive() != drive)
 
   @written_off.add(drive)
-  @loans.retain(loan => loan.drive != drive)
+  @loans.retain(loan => loan.drive() != drive)
 }
 
 // A drive that turns up can be used again, but its old loans don't come back.
@@ -99,4 +104,27 @@ pub fn Ledger.mark_present(edit self, drive: Str) {
   claim @loans == old @loans
 
   _ = @written_off.swap_remove(drive)
+}
+
+// Whether a copy that took the route `later` was passed on from where `earlier` ends.
+pub fn continues(later: Route, earlier: Route) -> Bool {
+  later.size > earlier.size and later[..earlier.size] == earlier
+}
+
+// Takes in a drive's news that a loan was passed along `route`. Old or contradictory news is
+// ignored.
+pub fn Ledger.follow(edit self, id: Uuid, route: Route) {
+  // No news revives a loan, or gives it anything more to edit.
+  claim every loan in @loans {
+    any was in old @loans {
+      (was.id, was.folder, was.home) == (loan.id, loan.folder, loan.home)
+    }
+  }
+
+  index = @loans.find_where(loan => loan.id == id and continues(route, loan.route)) else return
+  if route[@loans[index].route.size..].any(drive => @written_off.has(drive)) {
+    _ = @loans.remove(index)
+  } else {
+    @loans[index].route = route
+  }
 }

@@ -1,7 +1,7 @@
 fn id(number: u64) -> Uuid { Uuid { high: 0, low: number } }
 
 fn loan_of(number: u64, folder: Branch, drive: DriveName) -> Loan {
-  Loan { id: id(number), folder, drive }
+  Loan { id: id(number), folder, route: [drive] }
 }
 
 fn with_reel_on_red() -> Ledger {
@@ -38,4 +38,20 @@ test "two drives can't share a name" {
   expect ledger.add_drive("red", id(1))
   expect not ledger.add_drive("red", id(2))
   expect ledger.add_drive("red", id(1))
+}
+
+test "a loan follows its copy, in whichever order the news comes" {
+  var ledger = with_reel_on_red()
+  var news: List<Route> = [["red", "blue"], ["red", "blue", "green"]]
+  if each(false, true) { news.reverse() }
+  for route in news { ledger.follow(id(1), route) }
+  ledger.follow(id(1), ["red", "pink", "blue", "red"])
+  expect ledger.loans.map(loan => loan.route) == [["red", "blue", "green"]]
+}
+
+test "a loan ends if it turns out to have gone through a written-off drive" {
+  var ledger = with_reel_on_red()
+  ledger.write_off("blue")
+  ledger.follow(id(1), ["red", "blue", "green"])
+  expect ledger.loans == []
 }

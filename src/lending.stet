@@ -42,12 +42,17 @@ fn hand_out(
   references: [Branch],
   due: Date?,
 ) {
-  loans =
-    folders.map(folder => Loan { id: uuid.v4(Random.bytes(16)), folder, drive: drive.name(), due })
+  loans = folders.map(folder => Loan {
+    id: uuid.v4(Random.bytes(16)),
+    folder,
+    route: [drive.name()],
+    due,
+  })
+
   var ledger = copy studio.state.ledger
   for loan in loans {
     ledger.lend(loan) catch AlreadyOut(clash) {
-      fail Refusal("can't lend {clash.wanted}: {clash.loan.folder} is out on {clash.loan.drive}")
+      fail Refusal("can't lend {clash.wanted}: {clash.loan.folder} is out on {clash.loan.drive()}")
     }
   }
 

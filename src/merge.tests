@@ -1,6 +1,6 @@
 import uuid
 
-const on_red: Standing = :current(Loan { id: uuid.nil, folder: "cue", drive: "red" })
+const on_red: Standing = :current(Loan { id: uuid.nil, folder: "cue", route: ["red"] })
 
 fn file(version: u8) -> Content { :file([version; 32]) }
 

@@ -22,7 +22,7 @@ fn Modes.lend(edit self, top: io.Folder, folder: Str) {
 
 fn ledger_with(folder: Branch) -> Ledger {
   var ledger = Ledger.new()
-  ledger.lend(Loan { id: uuid.nil, folder, drive: "red" })
+  ledger.lend(Loan { id: uuid.nil, folder, route: ["red"] })
   ledger
 }
 

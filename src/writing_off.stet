@@ -10,7 +10,7 @@ import ./trees
 pub fn write_off(edit studio: Studio, drive: Str, named: [Branch]) {
   edit ledger = studio.state.ledger
   if not ledger.drives.has(drive) { fail Refusal("no drive is called {drive}") }
-  var lost = ledger.loans.filter(loan => loan.drive == drive)
+  var lost = ledger.loans.filter(loan => loan.drive() == drive)
   if named.is_empty() {
     ledger.write_off(drive)
   } else {
