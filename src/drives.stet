@@ -6,7 +6,8 @@ import time { Date }
 import uuid { Uuid }
 import ./branches { Branch, overlap, records_folder }
 import ./contents { Tree }
-import ./ledger { DriveName }
+import ./ledger { DriveName, Route }
+import ./output { say }
 import ./records
 import ./refusal { Refusal }
 import ./trees
@@ -17,13 +18,15 @@ const incoming_folder = "{records_folder}/incoming"
 // A drive is known by its label, wherever it's mounted.
 pub data Label { studio: Uuid, id: Uuid, name: DriveName }
 
-pub type Role = editing | reference
+// A copy has `lapsed` once the drive knows that its loan has ended or moved on.
+pub type Role = editing | reference | lapsed
 
 // A folder that a drive carries.
 pub data Parcel {
   id: Uuid,  // for an editing copy, the id of its loan
   folder: Branch,
   role: Role,
+  route: Route,
   due: Date?,
   lent: Tree,  // what it held when it left the studio
 
@@ -31,7 +34,15 @@ pub data Parcel {
   batch: Uuid?,
 }
 
-data State { label: Label, parcels: List<Parcel> = [] }
+// A loan that this drive has passed on. It's kept until the studio has heard of it.
+pub data Handover {
+  id: Uuid,
+  folder: Branch,
+  route: Route,
+  delivered: Tree?,  // what the receiver got, until this drive's copy has been dealt with
+}
+
+data State { label: Label, parcels: List<Parcel> = [], handovers: List<Handover> = [] }
 
 State is Json { is_saved = true }
 
@@ -60,7 +71,7 @@ pub fn write_label<E>(top: io.Folder, choose: fn(Label?) -> Label fails E) {
   had: State? = if is_drive(top) { records.load<State>(top, state_file) } else { none }
   label = choose(had?.label)
   var state = had else State { label }
-  if state.label != label and not state.parcels.is_empty() {
+  if state.label != label and not (state.parcels.is_empty() and state.handovers.is_empty()) {
     fail Refusal("{top.name} is in use as {state.label.name}. Return it first")
   }
 
@@ -90,6 +101,7 @@ fn Drive.settle(edit self) {
   }
 
   @sweep()
+  @clear_given()
 }
 
 // After a failure, goes by what was really saved. If this fails too, the next run does it.
@@ -201,4 +213,39 @@ pub fn Drive.clear(edit self, id: Uuid, folder: Str, delivered: Tree) -> Bool {
   trees.sync_ancestors(@top, folder)
   @save()
   true
+}
+
+pub fn Drive.handovers(self) -> [Handover] { @state.handovers }
+
+// Ends this drive's right to edit these loans, in one save.
+pub fn Drive.give_up(edit self, handovers: [Handover]) {
+  @state.handovers.extend(handovers)
+  @mark_lapsed(handovers.map(handover => handover.id))
+}
+
+pub fn Drive.mark_lapsed(edit self, ids: [Uuid]) {
+  for edit parcel in @state.parcels {
+    if ids.has(parcel.id) { parcel.role = :lapsed }
+  }
+
+  @save()
+}
+
+// Removes the copies that were passed on.
+pub fn Drive.clear_given(edit self) {
+  for index, handover in copy @state.handovers {
+    delivered = handover.delivered else continue
+    if not @clear(handover.id, handover.folder, delivered) {
+      say("{handover.folder} changed on {@name()} after it was passed on. Return it for review")
+    }
+
+    @state.handovers[index].delivered = none
+    @save()
+  }
+}
+
+pub fn Drive.forget_handovers(edit self) {
+  if @state.handovers.is_empty() { return }
+  @state.handovers.clear()
+  @save()
 }

@@ -68,13 +68,29 @@ fn hand_out(
   var parcels = List<Parcel>()
   for loan in loans {
     lent = drive.stage(batch, studio.top, loan.folder, :editing)
-    parcels.push(Parcel { id: loan.id, folder: loan.folder, role: :editing, due, lent, batch })
+    parcels.push(Parcel {
+      id: loan.id,
+      folder: loan.folder,
+      role: :editing,
+      route: loan.route,
+      due,
+      lent,
+      batch,
+    })
   }
 
   for folder in references {
     lent = drive.stage(batch, studio.top, folder, :reference)
     id = uuid.v4(Random.bytes(16))
-    parcels.push(Parcel { id, folder, role: :reference, due: none, lent, batch })
+    parcels.push(Parcel {
+      id,
+      folder,
+      role: :reference,
+      route: [drive.name()],
+      due: none,
+      lent,
+      batch,
+    })
   }
 
   drive.announce(parcels)

@@ -9,6 +9,7 @@ import ./ledger { DriveName }
 import ./lending
 import ./meeting
 import ./output { say }
+import ./passing
 import ./refusal { Refusal }
 import ./returning
 import ./setup
@@ -22,6 +23,8 @@ type Command =
   | lend(studio: cli.File, drive: cli.File, folders: List<Text>, Lend)  // take folders away to edit
   // bring some or all work home
   | bring_home(studio: cli.File, drive: cli.File, folders: List<Text>)
+  // move some or all loans to another drive, away from the studio
+  | pass(from: cli.File, to: cli.File, folders: List<Text>)
   // give up on a lost drive, or on some of its loans
   | write_off(studio: cli.File, name: DriveName, folders: List<Text>)
 
@@ -62,6 +65,17 @@ fn open_both(home: cli.File, mount: cli.File) -> (Studio, Drive) {
   (studio, drive)
 }
 
+// Every run locks two drives in the same order, so that opposite passes can't wait for each other.
+fn open_drives(first: cli.File, second: cli.File) -> (Drive, Drive) {
+  require_apart(first, second)
+  if io.real_path(first.path()) < io.real_path(second.path()) {
+    (Drive.open(first.path()), Drive.open(second.path()))
+  } else {
+    opened_second = Drive.open(second.path())
+    (Drive.open(first.path()), opened_second)
+  }
+}
+
 fn run(command: Command) {
   match command {
     :init(home) => setup.init(home.path())
@@ -81,6 +95,11 @@ fn run(command: Command) {
       folders = parse_folders(typed)
       var (studio, drive) = open_both(home, mount)
       returning.bring_home(edit studio, edit drive, folders)
+    }
+    :pass(from, to, typed) => {
+      folders = parse_folders(typed)
+      var (giver, receiver) = open_drives(from, to)
+      passing.pass(edit giver, edit receiver, folders)
     }
     :write_off(home, name, typed) => {
       folders = parse_folders(typed)

@@ -1,5 +1,8 @@
 // What a studio and a drive settle between them whenever a command has both.
-import ./drives { Drive }
+import ./contents { Tree }
+import ./drives { Drive, Parcel }
+import ./ledger { Ledger, continues }
+import ./merge { Standing }
 import ./output { say }
 import ./refusal { Refusal }
 import ./studios { Studio }
@@ -10,20 +13,80 @@ pub fn catch_up(edit studio: Studio, edit drive: Drive) {
     fail Refusal("{drive.top.name} isn't one of this studio's drives")
   }
 
-  before = copy studio.state.ledger
-  studio.state.ledger.mark_present(label.name)
-  if studio.state.ledger != before { studio.save() }
+  hear_news(edit studio, drive)
+  drive.forget_handovers()
+  settle_arrivals(studio.state.ledger, edit drive)
+  clear_returned(edit studio, edit drive)
+  for parcel in drive.carried() {
+    if parcel.role is :editing and standing_of(parcel, studio.state.ledger) is :lapsed {
+      drive.mark_lapsed([parcel.id])
+    }
+  }
+}
 
+pub fn standing_of(parcel: Parcel, ledger: Ledger) -> Standing {
+  claim (result is :current(_))
+    == (parcel.role is :editing
+      and ledger.loans.any(loan => loan.id == parcel.id and loan.route == parcel.route))
+  claim if result is :current(loan) { ledger.loans.has(loan) and loan.id == parcel.id }
+
+  match parcel.role {
+    :reference => :reference
+    :lapsed => :lapsed
+    :editing => {
+      found = ledger.loans.first_where(loan => loan.id == parcel.id and loan.route == parcel.route)
+      if found is some(loan) { :current(loan) } else { :lapsed }
+    }
+  }
+}
+
+// Whatever was done to a reference copy, its return changes nothing of the studio's.
+pub proof fn reference_changes_nothing(parcel: Parcel, ledger: Ledger, lent: Tree, returned: Tree) {
+  require parcel.role is :reference
+  claim merge.plan(standing_of(parcel, ledger), lent, returned).is_empty()
+}
+
+// Nor does any copy on a drive that the ledger has no loans for, which is how a write-off leaves
+// it.
+pub proof fn lost_drive_changes_nothing(
+  parcel: Parcel,
+  ledger: Ledger,
+  lent: Tree,
+  returned: Tree,
+) {
+  require every loan in ledger.loans { loan.drive() != parcel.route[parcel.route.size - 1] }
+  claim merge.plan(standing_of(parcel, ledger), lent, returned).is_empty()
+}
+
+// Brings the ledger up to date with the passes that this drive took part in.
+fn hear_news(edit studio: Studio, drive: Drive) {
+  before = copy studio.state.ledger
+  edit ledger = studio.state.ledger
+  for handover in drive.handovers() { ledger.follow(handover.id, handover.route) }
+  for parcel in drive.carried() { ledger.follow(parcel.id, parcel.route) }
+
+  // This comes last, so that a write-off also ends the loans that the studio didn't know were here.
+  ledger.mark_present(drive.name())
+  if ledger != before {
+    studio.save()
+    _ = studio.settle()
+  }
+}
+
+// Decides about the copies that an interrupted lend or pass left hidden on the drive.
+fn settle_arrivals(ledger: Ledger, edit drive: Drive) {
   for parcel in drive.arriving() {
-    if studio.state.ledger.loans.any(loan => loan.id == parcel.id) {
-      drive.accept(parcel)
+    loan = ledger.loans.first_where(loan => loan.id == parcel.id)
+    if loan is some(known) and continues(parcel.route, known.route) {
+      say("{parcel.folder} was being passed to {drive.name()}. Run that pass again to finish it")
+    } else if loan is none and parcel.route.size == 1 {
+      drive.forget(parcel.id)  // It came straight from the studio, so it holds no work.
     } else {
-      drive.forget(parcel.id)
+      drive.accept(parcel)
     }
   }
 
   drive.sweep()
-  clear_returned(edit studio, edit drive)
 }
 
 // Removes from the drive what the studio has receipts for.

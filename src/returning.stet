@@ -3,8 +3,7 @@
 import ./branches { Branch, is_within }
 import ./contents { Content, Tree }
 import ./delivery { Delivery, Outcome }
-import ./drives { Drive, Parcel }
-import ./ledger { Ledger }
+import ./drives { Drive }
 import ./meeting
 import ./merge { Standing, Step }
 import ./output { say }
@@ -55,19 +54,9 @@ fn folders_meant_by(named: Str, studio: Studio, drive: Drive) -> List<Text> {
   folders
 }
 
-fn standing_of(parcel: Parcel, ledger: Ledger) -> Standing {
-  claim (result is :current(_))
-    == (parcel.role is :editing and ledger.loans.any(loan => loan.id == parcel.id))
-  claim if result is :current(loan) { ledger.loans.has(loan) and loan.id == parcel.id }
-
-  if parcel.role is :reference { return :reference }
-  loan = ledger.loans.first_where(loan => loan.id == parcel.id) else return :lapsed
-  :current(loan)
-}
-
 fn bring_folder(edit studio: Studio, edit drive: Drive, folder: Str) {
   parcel = drive.parcel_with(folder) else panic("only folders on the drive are chosen")
-  standing = standing_of(parcel, studio.state.ledger)
+  standing = meeting.standing_of(parcel, studio.state.ledger)
   var lent = copy parcel.lent
   lent.retain((path, _) => is_within(path, folder))
   if standing is :current(_) {

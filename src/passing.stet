@@ -1,0 +1,114 @@
+// The command `pass`, which moves loans between drives on the road, without the studio.
+//
+// The receiver's copy stays hidden until the giver has durably given up its own, so an interruption
+// never leaves both drives free to edit. The studio hears of it from whichever it meets first.
+import uuid
+import ./branches { Branch, is_within }
+import ./drives { Drive, Handover, Parcel }
+import ./output { say }
+import ./refusal { Refusal }
+import ./trees
+
+// Passes the loans within the `named` folders, or all of them if there are none.
+pub fn pass(edit giver: Drive, edit receiver: Drive, named: [Branch]) {
+  if giver.label().studio != receiver.label().studio {
+    fail Refusal("{giver.name()} and {receiver.name()} belong to different studios")
+  }
+
+  if giver.name() == receiver.name() { fail Refusal("both drives are labeled {giver.name()}") }
+  resume(giver, edit receiver)
+  resume(receiver, edit giver)
+
+  loans = chosen_loans(giver, receiver, named)
+  if loans.is_empty() { return say("{giver.name()} has nothing left to pass") }
+  for parcel in loans {
+    receiver.require_room_for(parcel.folder)
+    if not trees.is_folder(giver.top, parcel.folder) {
+      fail Refusal("{parcel.folder} is missing from {giver.name()}")
+    }
+
+    trees.refuse_if_in_use(giver.top, parcel.folder)
+  }
+
+  references = references_to_share(giver, receiver)
+  hand_over(edit giver, edit receiver, loans + references) catch failure {
+    receiver.recover()
+    fail failure
+  }
+
+  for parcel in loans {
+    say("passed {parcel.folder} from {giver.name()} to {receiver.name()}")
+  }
+
+  for parcel in references {
+    say("copied {parcel.folder} to {receiver.name()} for reference")
+  }
+}
+
+// Finishes or undoes a pass between these drives that was interrupted.
+fn resume(giver: Drive, edit receiver: Drive) {
+  for parcel in receiver.arriving() {
+    if giver.handovers().any(given => (given.id, given.route) == (parcel.id, parcel.route)) {
+      receiver.accept(parcel)
+    } else if loans_on(giver).any(kept => kept.id == parcel.id) {
+      receiver.forget(parcel.id)
+    }
+  }
+
+  receiver.sweep()
+}
+
+fn loans_on(drive: Drive) -> List<Parcel> {
+  drive.carried().filter(parcel => parcel.role is :editing)
+}
+
+fn chosen_loans(giver: Drive, receiver: Drive, named: [Branch]) -> List<Parcel> {
+  loans = loans_on(giver)
+  on_either = loans + loans_on(receiver)
+  for folder in named {
+    if not on_either.any(parcel => is_within(parcel.folder, folder)) {
+      fail Refusal("{giver.name()} has no whole loan within {folder}")
+    }
+  }
+
+  loans.filter(parcel => named.is_empty() or named.any(folder => is_within(parcel.folder, folder)))
+}
+
+// Nothing says which sounds a cue uses, so the receiver gets all that it lacks.
+fn references_to_share(giver: Drive, receiver: Drive) -> List<Parcel> {
+  var references = List<Parcel>()
+  for parcel in giver.carried() {
+    if parcel.role is not :reference or receiver.parcel_with(parcel.folder) is not none { continue }
+    if not trees.is_folder(giver.top, parcel.folder) { continue }
+    receiver.require_room_for(parcel.folder) catch Refusal(refusal) {
+      say("not copying {parcel.folder}: {refusal.message}")
+      continue
+    }
+
+    references.push(parcel)
+  }
+
+  references
+}
+
+fn hand_over(edit giver: Drive, edit receiver: Drive, parcels: [Parcel]) {
+  claim before Drive.give_up(_, _) { Drive.announce returned _ }
+  claim before Drive.accept(_, _) { Drive.give_up returned _ }
+
+  batch = uuid.v4(Random.bytes(16))
+  var copies = List<Parcel>(), handovers = List<Handover>()
+  for parcel in parcels {
+    delivered = receiver.stage(batch, giver.top, parcel.folder, parcel.role)
+    route = parcel.route + [receiver.name()]
+    copies.push(Parcel { ..parcel, route, batch })
+    if parcel.role is :editing {
+      handovers.push(Handover { id: parcel.id, folder: parcel.folder, route, delivered })
+    }
+  }
+
+  receiver.announce(copies)
+  giver.give_up(handovers)
+  for parcel in copies { receiver.accept(parcel) }
+  receiver.sweep()
+  giver.clear_given()
+}
