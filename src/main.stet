@@ -13,6 +13,7 @@ import ./passing
 import ./refusal { Refusal }
 import ./returning
 import ./setup
+import ./status
 import ./studios { Studio }
 import ./writing_off
 
@@ -27,6 +28,8 @@ type Command =
   | pass(from: cli.File, to: cli.File, folders: List<Text>)
   // give up on a lost drive, or on some of its loans
   | write_off(studio: cli.File, name: DriveName, folders: List<Text>)
+  // say what a studio has lent, or what a drive carries
+  | status(place: cli.File)
 
 data Lend {
   references: List<Text>,  // also copy this folder, for reference only
@@ -106,6 +109,7 @@ fn run(command: Command) {
       var studio = Studio.open(home.path())
       writing_off.write_off(edit studio, name, folders)
     }
+    :status(place) => status.show(place.path())
   }
 }
 

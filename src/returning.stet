@@ -4,6 +4,7 @@ import ./branches { Branch, is_within }
 import ./contents { Content, Tree }
 import ./delivery { Delivery, Outcome }
 import ./drives { Drive }
+import ./due_dates
 import ./meeting
 import ./merge { Standing, Step }
 import ./output { say }
@@ -134,7 +135,7 @@ fn wanted_entries(
 
 fn report(standing: Standing, delivery: Delivery, outcome: Outcome) {
   say(match standing {
-    :current(_) => "returned {delivery.folder} from {delivery.drive}"
+    :current(loan) => "returned {delivery.folder} from {delivery.drive}{due_dates.note(loan.due)}"
     :reference => "took the reference copy of {delivery.folder} off {delivery.drive}"
     :lapsed => "took {delivery.folder} off {delivery.drive}, whose loan had ended"
   })

@@ -1,0 +1,54 @@
+// The command `status`.
+import io
+import ./drives { Drive }
+import ./due_dates
+import ./ledger { Ledger, Route }
+import ./output { say }
+import ./refusal { Refusal }
+import ./studios { Studio }
+
+pub fn show(path: Path) {
+  top = io.Folder.open_to_read(path)
+  if studios.is_studio(top) {
+    show_ledger(Studio.open(path).state.ledger)
+  } else if drives.is_drive(top) {
+    show_drive(Drive.open(path))
+  } else {
+    fail Refusal("{top.name} is neither a studio nor a drive")
+  }
+}
+
+fn show_ledger(ledger: Ledger) {
+  if ledger.loans.is_empty() { say("nothing is out") }
+  for loan in ledger.loans.sorted_by(loan => loan.folder[..]) {
+    say("{loan.folder} is on {loan.drive()}{origin(loan.route)}{due_dates.note(loan.due)}")
+    for folder in loan.home { say("  {folder} is home already") }
+  }
+
+  for drive in ledger.written_off { say("{drive} is written off") }
+}
+
+fn show_drive(drive: Drive) {
+  say("{drive.name()} carries {drive.carried().size.with_noun("folder", "folders")}")
+  for parcel in drive.carried().sorted_by(parcel => parcel.folder[..]) {
+    purpose: Text = match parcel.role {
+      :editing => "for editing{origin(parcel.route)}{due_dates.note(parcel.due)}"
+      :reference => "for reference"
+      :lapsed => "no longer on loan. Return it for review"
+    }
+
+    say("{parcel.folder} is {purpose}")
+  }
+
+  for parcel in drive.arriving() {
+    say("{parcel.folder} hasn't finished arriving. Run the lend or pass again")
+  }
+
+  for handover in drive.handovers() {
+    say("{handover.folder} was passed to {handover.route[handover.route.size - 1]}")
+  }
+}
+
+fn origin(route: Route) -> Text {
+  if route.size == 1 { "" } else { ", by way of {route[..route.size - 1].join(", ")}" }
+}

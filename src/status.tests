@@ -1,0 +1,37 @@
+import server/scenarios { move_clock, read_file, write_file }
+import ./main { in_studio }
+import ./scene { output_of, refusal_of, succeed }
+
+// The simulated machine starts on 1 March 2027.
+test "an overdue cue stays out, and still comes home as usual" with scenarios {
+  in_studio(() => {
+    succeed("lend studio red reel2 --due 2027-03-03")
+    write_file("red/reel2/2m1/score", "at last")
+    expect output_of("status studio") == ["reel2 is on red, due 2027-03-03"]
+
+    move_clock(24h * 7)
+    expect output_of("status studio") == ["reel2 is on red, 5 days overdue"]
+    expect refusal_of("lend studio blue reel2").contains("is out on red")
+    expect output_of("return studio red")[0] == "returned reel2 from red, 5 days overdue"
+    expect read_file("studio/reel2/2m1/score") == "at last"
+    expect output_of("status studio") == ["nothing is out"]
+  })
+}
+
+test "each place tells what it knows" with scenarios {
+  in_studio(() => {
+    for command in ["lend studio red reel1 --ref sounds", "pass red blue"] { succeed(command) }
+    expect output_of("status red")
+      == ["red carries 1 folder", "sounds is for reference", "reel1 was passed to blue"]
+    expect output_of("status blue") == [
+      "blue carries 2 folders",
+      "reel1 is for editing, by way of red",
+      "sounds is for reference",
+    ]
+
+    for command in ["return studio blue reel1/1m1", "write-off studio red"] { succeed(command) }
+    expect output_of("status studio")
+      == ["reel1 is on blue, by way of red", "  reel1/1m1 is home already", "red is written off"]
+    expect refusal_of("status green") == "green is neither a studio nor a drive"
+  })
+}
