@@ -136,7 +136,7 @@ fn change_path(top: io.Folder, step: Step, staged: Str) -> Bool {
 
 // Returns the review folder, if anything was left to put there.
 fn Delivery.put_rest_beside(self, top: io.Folder) -> Text? {
-  if not @steps.is_empty() { @remove_emptied_folders(top) }
+  if not @steps.is_empty() { @remove_delivered(top) }
   if not top.exists(@staging) { return none }
 
   // The cue's name is cut to leave room for the drive's, within Linux's 255 bytes.
@@ -152,11 +152,16 @@ fn Delivery.put_rest_beside(self, top: io.Folder) -> Text? {
   review
 }
 
-fn Delivery.remove_emptied_folders(self, top: io.Folder) {
+// Unstages what the cue has too. That's mostly emptied folders, but a power cut can also bring back
+// the old name of a file that was moved.
+fn Delivery.remove_delivered(self, top: io.Folder) {
   for (staged, details) in reverse trees.survey(top, @staging) {
-    if details.kind is :folder
-        and trees.is_folder(top, trees.relocated(staged, @staging, @folder)) {
+    in_cue = trees.content_at(top, trees.relocated(staged, @staging, @folder))
+    if in_cue != trees.content_at(top, staged) { continue }
+    if details.kind is :folder {
       _ = top.remove_folder_if_empty(staged, durable: false)
+    } else {
+      top.remove(staged, durable: false)
     }
   }
 }

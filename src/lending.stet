@@ -18,16 +18,19 @@ pub fn lend(
   references: [Branch],
   due: Date?,
 ) {
-  needed = references.filter(folder => drive.parcel_with(folder) is none)
-  hand_out(edit studio, edit drive, folders, needed, due) catch failure {
+  // Skipping what the drive has lets an interrupted lend simply be run again.
+  new_loans = folders.filter(folder => drive.parcel_with(folder)?.role != :editing)
+  new_references = references.filter(folder => drive.parcel_with(folder) is none)
+  hand_out(edit studio, edit drive, new_loans, new_references, due) catch failure {
     studio.recover()
     drive.recover()
     fail failure
   }
 
-  for folder in folders { say("lent {folder} to {drive.name()}") }
-  for folder in references {
-    if needed.has(folder) {
+  for folder in folders + references {
+    if new_loans.has(folder) {
+      say("lent {folder} to {drive.name()}")
+    } else if new_references.has(folder) {
       say("copied {folder} to {drive.name()} for reference")
     } else {
       say("{drive.name()} keeps the copy of {folder} that it already has")
