@@ -1,7 +1,59 @@
 #!/bin/sh
-# Tries the built program, $PROGRAM, on a real disk. It runs in an empty folder.
+# Takes a cue on a whole trip with the built program, $PROGRAM, on a real disk.
 set -e
 
-mkdir studio red
+same() { [ "$1" = "$2" ] || { echo "expected '$2', but got '$1'"; exit 1; }; }
+
+refused() {
+  message=$1
+  shift
+  code=0
+  "$PROGRAM" "$@" 2> err || code=$?
+  same "$code" 1
+  grep -qF -- "$message" err || { cat err; exit 1; }
+}
+
+cue="cues/1m1 Main Title"
+not_utf8=$(printf 'caf\351')
+mkdir -p "studio/$cue/takes" studio/sounds red blue
+echo theme > "studio/$cue/score"
+echo first > "studio/$cue/takes/$not_utf8"
+echo harp > studio/sounds/harp
+ln -s ../../sounds/harp "studio/$cue/harp"
+ln -s /no/such/library "studio/$cue/library"
+chmod 2770 "studio/$cue"
+chmod 664 "studio/$cue/score"
+
 "$PROGRAM" init studio
 "$PROGRAM" label studio red red
+"$PROGRAM" label studio blue blue
+
+# A session that's still open would get round the read-only mode.
+exec 3>> "studio/$cue/score"
+refused "is open for writing" lend studio red "$cue"
+exec 3>&-
+same "$(stat -c %a "studio/$cue/score")" 664
+
+"$PROGRAM" lend studio red "$cue" --ref sounds
+same "$(find "studio/$cue" ! -type l -perm /222)" ""
+same "$(cat "red/$cue/harp")" harp
+refused "is out on red" lend studio blue cues
+
+# This edit keeps the file's size and time.
+echo THEME > "red/$cue/score"
+touch -r "studio/$cue/score" "red/$cue/score"
+"$PROGRAM" pass red blue
+mkdir "blue/$cue/mix"
+mv "blue/$cue/takes/$not_utf8" "blue/$cue/mix"
+ln -sfn /another/library "blue/$cue/library"
+cp -a "blue/$cue" expected
+
+mv blue remounted
+"$PROGRAM" return studio remounted
+diff -r --no-dereference expected "studio/$cue"
+same "$(stat -c %a "studio/$cue")" 2770
+same "$(stat -c %a "studio/$cue/mix")" 2770
+same "$(stat -c '%a %y' "studio/$cue/score")" "664 $(stat -c %y expected/score)"
+same "$(ls -A studio/cues)" "1m1 Main Title"
+same "$(ls remounted)" ""
+same "$("$PROGRAM" status studio)" "nothing is out"
