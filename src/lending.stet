@@ -19,8 +19,8 @@ pub fn lend(
   due: Date?,
 ) {
   // Skipping what the drive has lets an interrupted lend simply be run again.
-  new_loans = folders.filter(folder => drive.parcel_with(folder)?.role != :editing)
-  new_references = references.filter(folder => drive.parcel_with(folder) is none)
+  new_loans = folders.filter(folder => not is_lent_already(folder, studio, drive))
+  new_references = references.filter(folder => not has_copy(drive, folder))
   hand_out(edit studio, edit drive, new_loans, new_references, due) catch failure {
     studio.recover()
     drive.recover()
@@ -36,6 +36,16 @@ pub fn lend(
       say("{drive.name()} keeps the copy of {folder} that it already has")
     }
   }
+}
+
+fn has_copy(drive: Drive, folder: Str) -> Bool {
+  drive.parcel_with(folder) is not none and trees.is_folder(drive.top, folder)
+}
+
+fn is_lent_already(folder: Str, studio: Studio, drive: Drive) -> Bool {
+  has_copy(drive, folder)
+    and drive.parcel_with(folder)?.role == :editing
+    and studio.state.ledger.is_out(folder)
 }
 
 fn hand_out(

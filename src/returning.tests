@@ -113,7 +113,9 @@ test "a cue that comes home ahead of its reel belongs to the studio again" with 
     succeed("return studio red reel1/1m1")
     expect read_only_paths() == ["reel1", "reel1/1m2", "reel1/1m2/score"]
     expect files_in("red") == ["own=", "reel1/1m2/score=chase"]
-    expect refusal_of("lend studio blue reel1/1m1").contains("reel1 is out on red")
+    for drive in ["red", "blue"] {
+      expect refusal_of("lend studio {drive} reel1/1m1").contains("reel1 is out on red")
+    }
 
     write_file("red/reel1/1m1/idea", "afterthought")
     expect output_of("return studio red")
