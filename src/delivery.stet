@@ -73,7 +73,12 @@ pub fn Delivery.stage(
     }
   }
 
-  if not wanted.is_empty() { top.sync_tree(@staging) }
+  match wanted.get(@folder) {
+    some(:folder) => top.sync_tree(@staging)
+    some(:file(_)) => top.sync(@staging)
+    else => {}
+  }
+
   top.sync(branches.parent(@staging))
 }
 

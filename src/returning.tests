@@ -136,3 +136,17 @@ test "a cue that was written on the road can come home first" with scenarios {
     expect files_in("studio/reel2") == ["2m1/score=finale", "2m2/score=credits"]
   })
 }
+
+test "a reference copy that was deleted or replaced doesn't hold up the return" with scenarios {
+  in_studio(() => {
+    succeed("lend studio red --ref sounds")
+    io.remove_tree("red/sounds")
+    replacement = each("nothing", "file", "link")
+    if replacement == "file" { write_file("red/sounds", "see the laptop") }
+    if replacement == "link" { file_details.make_symlink("own", "red/sounds") }
+    succeed("return studio red")
+    expect files_in("studio/sounds") == ["harp=harp", "horn=horn"]
+    expect io.exists("studio/sounds.review-red") == (replacement != "nothing")
+    expect io.list_names("red") == [".takeaway", "own"]
+  })
+}
