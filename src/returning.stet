@@ -27,6 +27,28 @@ pub fn bring_home(edit studio: Studio, edit drive: Drive, named: [Branch]) {
       fail failure
     }
   }
+
+  for path in strays_beside(folders, drive) {
+    say("{path} isn't in any lent folder, and stays on {drive.name()}")
+  }
+}
+
+// What was made next to the lent folders, which someone might wrongly think has come home too.
+fn strays_beside(returned: [Text], drive: Drive) -> List<Text> {
+  parents = Set.of(returned.flat_map(folder => branches.ancestors(folder).map(above => copy above)))
+  carried = drive.carried().map(parcel => parcel.folder)
+  var strays = List<Text>()
+  for parent in parents {
+    if not trees.is_folder(drive.top, parent) { continue }
+    for name in drive.top.list_names(parent) {
+      path = branches.join(parent, name)
+      if not parents.has(path) and not carried.any(folder => branches.overlap(folder, path)) {
+        strays.push(path)
+      }
+    }
+  }
+
+  strays
 }
 
 // A name can stand for the parcels within it, or for a part of one parcel.

@@ -150,3 +150,13 @@ test "a reference copy that was deleted or replaced doesn't hold up the return" 
     expect io.list_names("red") == [".takeaway", "own"]
   })
 }
+
+test "new work outside the lent folders stays on the drive, and is pointed out" with scenarios {
+  in_studio(() => {
+    succeed("lend studio red reel1/1m1 reel1/1m2")
+    write_file("red/reel1/1m3/score", "sketch")
+    expect output_of("return studio red reel1/1m1")
+      == ["returned reel1/1m1 from red", "reel1/1m3 isn't in any lent folder, and stays on red"]
+    expect read_file("red/reel1/1m3/score") == "sketch"
+  })
+}
