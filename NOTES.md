@@ -1,5 +1,10 @@
 # Notes
 
+## Open questions
+- **Can a cue leave a reel that's lent whole?** It can come home early, and is then writable in the studio. But it can't be passed or lent by itself while the reel is out, which is the strict reading of "through a parent folder". Cues that may travel apart should be lent by name.
+- **What if a drive passed a cue on before it was written off?** If the studio hadn't heard of the pass, the cue counts as work from that drive and goes to review. Writing off single folders avoids that.
+- **How read-only is read-only?** Only the write bits are removed. Root or an owner can get round them, and anyone who may write the parent can rename the cue.
+
 ## Rules that must always hold
 1. No folder is out for editing on two drives at once, including through a parent folder.
 2. While a cue is out, its originals are read-only. When it's home, they have their old modes again.
@@ -7,3 +12,22 @@
 4. Changes to reference copies never overwrite the studio's files.
 5. Work from a written-off drive goes beside the current cue for review, and never into it.
 6. No work leaves a drive until it's safe somewhere else, even if the drive is pulled or the power fails.
+
+## Other rules
+- An overdue loan stays out, and returns as usual. It's overdue from the day after its date, in local time.
+- A review folder is called `CUE.review-DRIVE`, then `-2` and so on. It's writable, even inside a reel that's out. If the cue's parent has gone, it's put in the nearest folder that's left.
+- A written-off copy is placed for review whole, unless it's unchanged and the studio still has the folder.
+- Of a reference copy, only new and changed files are placed for review. Deletions are ignored.
+- A folder that's out can still be taken as a reference. A drive keeps the reference copy that it has, so return that to get a fresh one.
+- If an original changed in the studio while it was out, it stays, and the drive's version is placed for review.
+- Changes are found by content. A change of only a time or a mode on the drive doesn't come home.
+- An edited file keeps the original's mode, and its owner and group where the system allows. A new one takes those of the folder being returned, and is executable only if it was on the drive.
+- A returned or passed folder is removed from its drive. Anything else on a drive is left alone.
+- A lend happens wholly or not at all, though an interrupted one may leave its reference copies. A return goes folder by folder, and stops at the first that fails.
+- A return stages its work in `.takeaway-incoming` beside the folder, whose parent is writable by its owner meanwhile. After an interruption, the next command on the studio tidies up and puts the modes right.
+- If a drive's copy is edited after an interrupted return or pass had already taken effect, it stays there, and its next return places it for review.
+- A lent folder that's missing from the drive or the studio isn't taken for deleted. The return is refused until it's put back or written off. An original that's written off while renamed stays read-only.
+- A pass also copies the giver's reference copies that the receiver lacks. The studio learns of it at its next lend or return with either drive.
+- A written-off drive can be used again once it turns up. A name stays with its drive, even a lost one.
+- Symbolic links are copied as links and never followed, so a drive that can't store them can't take that folder. A file with several hard links is read-only until all of its names are home, and an edit comes home to just one name.
+- A folder can't be lent if it holds a pipe, a socket, a device, a mount point or a file that's open for writing. Linux only tells a file's owner or root about the last. The top of the studio can't be lent, and studios and drives can't be nested.
