@@ -24,6 +24,11 @@ pub fn is_within(path: Str, folder: Str) -> Bool {
 }
 
 pub fn overlap(first: Str, second: Str) -> Bool {
+  // Folders only overlap if they really have a path in common.
+  claim if result {
+    [first, second].any(path => is_within(path, first) and is_within(path, second))
+  }
+
   is_within(first, second) or is_within(second, first)
 }
 

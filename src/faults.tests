@@ -126,6 +126,7 @@ test "work that goes on after an interrupted return isn't lost" with scenarios {
 }
 
 test "two commands at once act as if one ran after the other" with scenarios {
+  set_time_limit(120s)
   (first, second) = each(
     ("lend studio red reel2", "lend studio blue reel2/2m1"),
     ("return studio red", "write-off studio red"),

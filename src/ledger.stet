@@ -46,6 +46,7 @@ pub proof fn nothing_is_out_twice(ledger: Ledger, path: Str, i: Size, j: Size) {
   require j < i < ledger.loans.size
   claim not (ledger.loans[i].covers(path) and ledger.loans[j].covers(path))
 
+  // Two loans that covered one path would overlap, which the Ledger rules out.
   branches.shared_path_means_overlap(path, ledger.loans[i].folder, ledger.loans[j].folder)
 }
 
