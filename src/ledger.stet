@@ -20,11 +20,16 @@ pub data Loan {
   home: List<Text> = [],  // the folders within it that came back early
 }
 
-pub fn Loan.drive(self) -> Str { @route[@route.size - 1] }
+pub fn Loan.drive(self) -> Str {
+  claim @route.last() == result
+
+  @route[@route.size - 1]
+}
 
 // Whether this loan gives its drive the right to edit `path`.
 pub fn Loan.covers(self, path: Str) -> Bool {
-  claim if result { is_within(path, @folder) }
+  // It covers all of its folder that's still out, and none of what came home early.
+  claim result == (is_within(path, @folder) and every early in @home { not is_within(path, early) })
 
   is_within(path, @folder) and not @home.any(early => is_within(path, early))
 }
@@ -59,7 +64,11 @@ pub fn Ledger.add_drive(edit self, name: DriveName, id: Uuid) -> Bool {
   @drives.get_or_insert(name, id) == id
 }
 
-pub fn Ledger.is_out(self, path: Str) -> Bool { @loans.any(loan => loan.covers(path)) }
+pub fn Ledger.is_out(self, path: Str) -> Bool {
+  claim result == any loan in @loans { loan.covers(path) }
+
+  @loans.any(loan => loan.covers(path))
+}
 
 pub fn Ledger.lend(edit self, loan: Loan) {
   claim fails == (old @loans).any(other => overlap(loan.folder, other.folder))
@@ -83,9 +92,24 @@ pub fn Ledger.end_part(edit self, id: Uuid, folder: Str) {
   claim @loans.size == old @loans.size
   claim every i in 0..@loans.size {
     was = (old @loans)[i]
-    @loans[i].folder == was.folder
-      and if was.id == id { @loans[i].home.has(folder) } else { @loans[i] == was }
+    now = @loans[i]
+    if was.id != id or was.home.has(folder) {
+      now == was
+    } else {
+      now.home == was.home + [folder] and now == Loan { ..was, home: now.home }
+    }
   }
+
+  // That folder is no longer the drive's to edit, and all else that was out still is.
+  claim every i in 0..@loans.size {
+    was = (old @loans)[i]
+    every path: Text {
+      @loans[i].covers(path)
+        == (was.covers(path) and not (was.id == id and is_within(path, folder)))
+    }
+  }
+
+  claim identical(self, Ledger { ..old self, loans: @loans })
 
   for edit loan in @loans {
     if loan.id == id { loan.home.push_unique(folder) }
@@ -93,7 +117,10 @@ pub fn Ledger.end_part(edit self, id: Uuid, folder: Str) {
 }
 
 pub fn Ledger.write_off(edit self, drive: Str) {
-  claim @written_off.has(drive)
+  claim every name: Text {
+    @written_off.has(name) == (name == drive or (old @written_off).has(name))
+  }
+
   claim @loans == (old @loans).filter(loan => loan.drive() != drive)
 
   @written_off.add(drive)
@@ -103,12 +130,18 @@ pub fn Ledger.write_off(edit self, drive: Str) {
 // A drive that turns up can be used again, but its old loans don't come back.
 pub fn Ledger.mark_present(edit self, drive: Str) {
   claim @loans == old @loans
+  claim every name: Text {
+    @written_off.has(name) == (name != drive and (old @written_off).has(name))
+  }
 
   _ = @written_off.swap_remove(drive)
 }
 
 // Whether a copy that took the route `later` was passed on from where `earlier` ends.
 pub fn continues(later: Route, earlier: Route) -> Bool {
+  claim result
+    == (later.size > earlier.size and every i in 0..earlier.size { later[i] == earlier[i] })
+
   later.size > earlier.size and later[..earlier.size] == earlier
 }
 
@@ -121,6 +154,30 @@ pub fn Ledger.follow(edit self, id: Uuid, route: Route) {
       (was.id, was.folder, was.home) == (loan.id, loan.folder, loan.home)
     }
   }
+
+  // News of one loan leaves the others alone, and old or contradictory news changes nothing.
+  claim every was in old @loans {
+    if was.id != id or not continues(route, was.route) { @loans.has(was) }
+  }
+
+  // A loan moves just as the news says, and never to or through a drive that's written off.
+  claim every loan in @loans {
+    any was in old @loans {
+      loan == was
+        or (was.id == id
+          and continues(route, was.route)
+          and loan == Loan { ..was, route }
+          and every drive in route[was.route.size..] { not @written_off.has(drive) })
+    }
+  }
+
+  // Fresh news is always taken in, and only a write-off makes it end the loan.
+  claim if (old @loans).any(was => was.id == id and continues(route, was.route)) {
+    @loans != old @loans
+  }
+
+  claim @loans.size == old @loans.size or any drive in route { @written_off.has(drive) }
+  claim identical(self, Ledger { ..old self, loans: @loans })
 
   index = @loans.find_where(loan => loan.id == id and continues(route, loan.route)) else return
   if route[@loans[index].route.size..].any(drive => @written_off.has(drive)) {

@@ -33,6 +33,14 @@ test "a saved ledger that lends a folder twice isn't read" {
   expect json.try_decode<Ledger>(saved.replace("trailer", "film")) is none
 }
 
+test "a cue that comes home early isn't out, and the rest of its reel still is" {
+  var ledger = with_reel_on_red()
+  for cue in ["1m1", "1m2", "1m1"] { ledger.end_part(id(1), "film/reel1/{cue}") }
+  expect ledger.loans[0].home == ["film/reel1/1m1", "film/reel1/1m2"]
+  expect not ledger.is_out(each("film/reel1/1m1", "film/reel1/1m1/score", "film/reel1/1m2"))
+  expect ledger.is_out("film/reel1") and ledger.is_out("film/reel1/1m10")
+}
+
 test "two drives can't share a name" {
   var ledger = Ledger.new()
   expect ledger.add_drive("red", id(1))

@@ -1,5 +1,6 @@
 // Decides what a copy that has come back may change in the studio.
 import json { Json }
+import ./branches { is_within }
 import ./contents { Content, Tree }
 import ./ledger { Loan }
 
@@ -78,6 +79,14 @@ pub fn plan(standing: Standing, lent: Tree, returned: Tree) -> List<Step> {
   steps
 }
 
+// A cue that came home early is the studio's, whatever the rest of its reel brings back later.
+pub proof fn early_return_is_left_alone(loan: Loan, lent: Tree, returned: Tree) {
+  claim every step in plan(:current(loan), lent, returned) {
+    is_within(step.path, loan.folder)
+      and every early in loan.home { not is_within(step.path, early) }
+  }
+}
+
 spec fn is_drives_work(step: Step, lent: Tree, returned: Tree) -> Bool {
   lent.get(step.path) != returned.get(step.path)
     and (step.from is none or step.from == lent.get(step.path))
@@ -94,6 +103,7 @@ pub type Verdict = due | done | conflict
 // Says what to do about a step, given what's in the studio now.
 pub fn Step.verdict(self, found: Content?) -> Verdict {
   claim (result is :due) == (found == @from)
+  claim (result is :conflict) == (found != @from and found != @to)
 
   if found == @from { :due } else if found == @to { :done } else { :conflict }
 }
