@@ -54,6 +54,24 @@ pub fn Delivery.stage(
   access: Access,
   keeps_modes: Bool,
 ) {
+  // All of it is copied, and is found to be what the drive held when it was first read.
+  claim if succeeds {
+    every path, content in wanted {
+      any trees.copy_entry(_, source, _, at, _, _) returned copied {
+        source == path and at == @staged_path(path) and copied == content
+      }
+    }
+  }
+
+  // Each copy is followed by a sync of the staging folder's contents, and then of its name.
+  claim if succeeds and wanted.get(@folder) == :folder {
+    after trees.copy_entry returned _ { io.Folder.sync_tree(_, @staging) returned _ }
+  }
+
+  claim if succeeds {
+    after trees.copy_entry returned _ { io.Folder.sync(_, branches.parent(@staging)) returned _ }
+  }
+
   edits = Map.of(
     @steps.filter(step => step.from is not none and step.to is not none),
     step => (step.path, step),

@@ -199,6 +199,10 @@ pub fn Drive.keeps_modes(self) -> Bool {
 // Removes all or part of a parcel, now that `delivered` is safe elsewhere. Returns false, and
 // removes nothing, if `folder` has any newer work.
 pub fn Drive.clear(edit self, id: Uuid, folder: Str, delivered: Tree) -> Bool {
+  claim before trees.remove_if_unchanged(_, removed, expected) {
+    removed == folder and identical(expected, delivered)
+  }
+
   index = @state.parcels.find_where(parcel => parcel.id == id) else return true
   if not trees.remove_if_unchanged(@top, folder, delivered) { return false }
   if @state.parcels[index].folder == folder {

@@ -4,6 +4,7 @@ import io
 import printf
 import time { Date }
 import ./branches { Branch }
+import ./delivery
 import ./drives { Drive }
 import ./ledger { DriveName }
 import ./lending
@@ -15,7 +16,15 @@ import ./returning
 import ./setup
 import ./status
 import ./studios { Studio }
+import ./trees
 import ./writing_off
+
+// These are the only ways that a copy leaves a drive, and each has claims about when it may.
+claim never uses trees.remove_if_unchanged except [Drive.clear]
+claim never uses Drive.clear except [meeting.clear_returned, Drive.clear_given]
+claim never uses Studio.commit except [returning.bring_folder]
+claim never uses io.Folder.remove_tree except [Drive.sweep, Studio.settle]
+claim never uses io.Folder.remove except [trees.remove_if_unchanged, delivery.Delivery.apply]
 
 // Lends folders of a studio to travel drives, and brings the work home.
 type Command =

@@ -91,6 +91,15 @@ fn settle_arrivals(ledger: Ledger, edit drive: Drive) {
 
 // Removes from the drive what the studio has receipts for.
 pub fn clear_returned(edit studio: Studio, edit drive: Drive) {
+  claim before Drive.clear(_, id, folder, tree) {
+    any receipt in old studio.state.receipts {
+      receipt.drive == (old drive).name()
+        and receipt.parcel == id
+        and receipt.folder == folder
+        and identical(receipt.tree, tree)
+    }
+  }
+
   receipts = studio.state.receipts.filter(receipt => receipt.drive == drive.name())
   if receipts.is_empty() { return }
   for receipt in receipts {
@@ -99,6 +108,5 @@ pub fn clear_returned(edit studio: Studio, edit drive: Drive) {
     }
   }
 
-  studio.state.receipts.retain(receipt => receipt.drive != drive.name())
-  studio.save()
+  studio.forget_receipts(drive.name())
 }

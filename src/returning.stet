@@ -1,5 +1,6 @@
 // The command `return`. Each folder comes home by itself: its work is staged in the studio, one
 // save ends the loan and commits to the delivery, and only after that is the drive's copy removed.
+import io
 import ./branches { Branch, is_within }
 import ./contents { Content, Tree }
 import ./delivery { Delivery, Outcome }
@@ -78,6 +79,29 @@ fn folders_meant_by(named: Str, studio: Studio, drive: Drive) -> List<Text> {
 }
 
 fn bring_folder(edit studio: Studio, edit drive: Drive, folder: Str) {
+  // A receipt lists only what was lent, what the studio was seen to have, and what's been staged.
+  claim before Studio.commit(_, delivery, receipt) {
+    any Drive.parcel_with returned some(parcel) {
+      (receipt.parcel, receipt.folder) == (parcel.id, delivery.folder)
+        and any Delivery.stage(staged, top, _, wanted, _, _) returned _ {
+          staged == delivery
+            and identical(top, old studio.top)
+            and every path, content in receipt.tree {
+              parcel.lent.get(path) == content
+                or wanted.get(path) == content
+                or was_seen(old studio.top, path, content)
+            }
+        }
+    }
+  }
+
+  // The drive's copy is touched last, once the work has been committed to and then delivered.
+  claim before meeting.clear_returned(_, _) {
+    Studio.commit returned _ and after Studio.commit returned _ { Studio.settle returned _ }
+  }
+
+  claim never uses Drive.clear except [meeting.clear_returned]
+
   parcel = drive.parcel_with(folder) else panic("only folders on the drive are chosen")
   standing = meeting.standing_of(parcel, studio.state.ledger)
   var lent = copy parcel.lent
@@ -102,15 +126,12 @@ fn bring_folder(edit studio: Studio, edit drive: Drive, folder: Str) {
     }
   }
 
-  studio.state.delivery = delivery
-  studio.state.receipts.push(Receipt {
+  studio.commit(delivery, Receipt {
     drive: drive.name(),
     parcel: parcel.id,
     folder,
     tree: returned,
   })
-
-  studio.save()
 
   outcome = studio.settle() else panic("a delivery was just saved")
   report(standing, delivery, outcome)
@@ -138,10 +159,25 @@ fn wanted_entries(
   lent: Tree,
   returned: Tree,
 ) -> Tree {
+  claim if succeeds {
+    every path, content in returned {
+      lent.get(path) == content
+        or result.get(path) == content
+        or was_seen(studio.top, path, content)
+    }
+  }
+
   // If the studio's folder has gone, even an untouched copy may be the last one.
   has_work = returned != lent or not trees.is_folder(studio.top, folder)
   var paths = Set<Text>()
   for path, content in returned {
+    invariant every done, held in returned {
+      _rest.has(done)
+        or lent.get(done) == held
+        or paths.has(done)
+        or was_seen(studio.top, done, held)
+    }
+
     // Only a current loan is compared with the studio, which spares reading a whole sound library.
     in_studio = if standing is :current(_) { trees.content_at(studio.top, path) } else { none }
     if merge.is_wanted(standing, has_work, lent.get(path), in_studio, content) {
@@ -153,6 +189,12 @@ fn wanted_entries(
   var wanted = copy returned
   wanted.retain((path, _) => paths.has(path))
   wanted
+}
+
+spec fn was_seen(top: io.Folder, path: Str, content: Content) -> Bool {
+  any trees.content_at(place, at) returned found {
+    identical(place, top) and at == path and found == content
+  }
 }
 
 fn report(standing: Standing, delivery: Delivery, outcome: Outcome) {

@@ -13,15 +13,15 @@ import ./trees
 
 const state_file = "studio.json"
 
-pub data State {
-  id: Uuid,
-  ledger: Ledger,
-  modes: Modes,
-  receipts: List<Receipt> = [],
+pub type State {
+  pub id: Uuid,
+  pub ledger: Ledger,
+  pub modes: Modes,
+  pub readonly receipts: List<Receipt> = [],  // only `Studio.commit` adds one
 
   // The rest describe a return that's under way. Each is saved before it's acted on.
   staging: Text? = none,
-  delivery: Delivery? = none,
+  pub readonly delivery: Delivery? = none,
   opened: Map<Text, Mode> = Map(),  // read-only folders that had to be made writable
 }
 
@@ -65,11 +65,45 @@ pub fn Studio.open(path: Path) -> Studio {
   studio
 }
 
-pub fn Studio.save(self) { records.save(@top, state_file, @state) }
+pub fn Studio.save(self) {
+  claim if succeeds {
+    any records.save<State>(_, _, saved) returned _ { identical(saved, @state) }
+  }
+
+  records.save(@top, state_file, @state)
+}
+
+// Takes responsibility for staged work, which lets the drive's copy go. The same save records
+// whatever the caller has changed in the ledger.
+pub fn Studio.commit(edit self, delivery: Delivery, receipt: Receipt) {
+  claim if succeeds { Studio.save returned _ }
+  claim before Studio.save(saved) {
+    saved.state.delivery == delivery
+      and identical(saved.state.receipts, old @state.receipts + [receipt])
+  }
+
+  @state.delivery = delivery
+  @state.receipts.push(receipt)
+  @save()
+}
+
+pub fn Studio.forget_receipts(edit self, drive: Str) {
+  @state.receipts.retain(receipt => receipt.drive != drive)
+  @save()
+}
 
 // Makes the files agree with the saved state. It can be stopped anywhere and run again.
 // Originals become writable last, so that nobody starts work on a cue that's half home.
 pub fn Studio.settle(edit self) -> Outcome? {
+  // Work that was committed to may be the only copy, so it's never discarded or forgotten until it
+  // has been delivered.
+  claim before io.Folder.remove_tree(_, _, _) { old @state.delivery is none }
+  claim before Studio.save(saved) {
+    saved.state.delivery == old @state.delivery
+      or old @state.delivery is none
+      or Delivery.apply returned _
+  }
+
   if @state.staging is none and not @state.modes.any_to_restore(@state.ledger) { return none }
 
   var outcome: Outcome? = none

@@ -191,6 +191,12 @@ pub fn sync_ancestors(top: io.Folder, path: Str) {
 
 // Removes a folder, unless something in it isn't in `expected`. It doesn't sync.
 pub fn remove_if_unchanged(top: io.Folder, folder: Str, expected: Tree) -> Bool {
+  claim before io.Folder.remove(_, removed, _) {
+    any read_content(_, path, _) returned content {
+      path == removed and expected.get(path) == content
+    }
+  }
+
   found = survey(top, folder)
   for (path, details) in found {
     if expected.get(path) != read_content(top, path, details.kind) { return false }
