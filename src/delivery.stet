@@ -112,6 +112,12 @@ pub fn Delivery.folders_to_change(self) -> List<Text> {
 
 // Makes the changes, durably. It can be stopped anywhere and run again.
 pub fn Delivery.apply(self, top: io.Folder) -> Outcome {
+  // It takes only its own steps, and tries them all.
+  claim before take_step(_, step, staged) { @steps.has(step) and staged == @staged_path(step.path) }
+  claim if succeeds {
+    every step in @steps { take_step(_, step) returned _ }
+  }
+
   var refused = Set<Text>()
   for step in @steps {
     if not take_step(top, step, @staged_path(step.path)) { refused.add(step.path) }
@@ -143,6 +149,22 @@ fn take_step(top: io.Folder, step: Step, staged: Str) -> Bool {
 }
 
 fn change_path(top: io.Folder, step: Step, staged: Str) -> Bool {
+  // Only the step's own path changes, and an addition never replaces anything.
+  claim before io.Folder.remove(_, path, _) { path == step.path and step.to is none }
+  claim before io.Folder.remove_folder_if_empty(_, path, _) { path == step.path }
+  claim before io.Folder.rename(_, from, to, _, _) {
+    from == staged and to == step.path and step.from is not none
+  }
+
+  claim before io.Folder.rename_new(_, from, to, _, _) { from == staged and to == step.path }
+  claim never uses files except [
+    files.read,
+    io.Folder.remove,
+    io.Folder.remove_folder_if_empty,
+    io.Folder.rename,
+    io.Folder.rename_new,
+  ]
+
   if step.from is some(:file(_)) and top.is_open_for_writing(step.path) == true { return false }
   match (step.from, step.to) {
     (some(:folder), _) => return top.remove_folder_if_empty(step.path, durable: false)
@@ -159,6 +181,9 @@ fn change_path(top: io.Folder, step: Step, staged: Str) -> Bool {
 
 // Returns the review folder, if anything was left to put there.
 fn Delivery.put_rest_beside(self, top: io.Folder) -> Text? {
+  // A review folder takes a free name, and nothing but staged copies is removed to make it.
+  claim never uses files except [files.read, Delivery.remove_delivered, io.Folder.rename_new]
+
   if not @steps.is_empty() { @remove_delivered(top) }
   if not top.exists(@staging) { return none }
 
@@ -178,6 +203,12 @@ fn Delivery.put_rest_beside(self, top: io.Folder) -> Text? {
 // Unstages what the cue has too. That's mostly emptied folders, but a power cut can also bring back
 // the old name of a file that was moved.
 fn Delivery.remove_delivered(self, top: io.Folder) {
+  // A staged file is only dropped once the cue has been seen to hold the very same.
+  claim before io.Folder.remove(_, removed, _) {
+    last trees.content_at(top, removed) returned content
+      and trees.content_at(top, trees.relocated(removed, @staging, @folder)) returned content
+  }
+
   for (staged, details) in reverse trees.survey(top, @staging) {
     in_cue = trees.content_at(top, trees.relocated(staged, @staging, @folder))
     if in_cue != trees.content_at(top, staged) { continue }

@@ -26,6 +26,9 @@ claim never uses Studio.commit except [returning.bring_folder]
 claim never uses io.Folder.remove_tree except [Drive.sweep, Studio.settle]
 claim never uses io.Folder.remove except [trees.remove_if_unchanged, delivery.Delivery.apply]
 
+// The only step that replaces a file is one that has just been checked.
+claim never uses delivery.change_path except [delivery.take_step]
+
 // Lends folders of a studio to travel drives, and brings the work home.
 type Command =
   | init(studio: cli.File)                                              // make a folder a studio

@@ -95,6 +95,27 @@ fn bring_folder(edit studio: Studio, edit drive: Drive, folder: Str) {
     }
   }
 
+  // The steps that are committed to are the plan for what the drive was just seen to hold.
+  claim before Studio.commit(_, delivery, receipt) {
+    delivery.folder == folder
+      and last trees.scan(old drive.top, folder) returned scanned
+      and identical(scanned, receipt.tree)
+      and any merge.plan(_, _, returned) returned steps {
+        identical(returned, scanned) and steps == delivery.steps
+      }
+  }
+
+  // That plan goes by the ledger, and by all that was lent of the folder.
+  claim before merge.plan(standing, lent, _) {
+    any Drive.parcel_with(_, within) returned some(parcel) {
+      within == folder
+        and standing == meeting.standing_of(parcel, old studio.state.ledger)
+        and every path: Text {
+          lent.get(path) == if is_within(path, folder) { parcel.lent.get(path) } else { none }
+        }
+    }
+  }
+
   // The drive's copy is touched last, once the work has been committed to and then delivered.
   claim before meeting.clear_returned(_, _) {
     Studio.commit returned _ and after Studio.commit returned _ { Studio.settle returned _ }
