@@ -184,6 +184,12 @@ pub fn Drive.forget(edit self, id: Uuid) {
 
 // Removes the batches that no parcel is waiting in.
 pub fn Drive.sweep(self) {
+  claim before io.Folder.remove_tree(_, path, _) {
+    every parcel in @state.parcels {
+      if parcel.batch is some(batch) { path != "{incoming_folder}/{batch}" }
+    }
+  }
+
   if not @top.exists(incoming_folder) { return }
   for name in @top.list_names(incoming_folder) {
     is_needed = @state.parcels.any(parcel => parcel.batch is some(batch) and "{batch}" == name)
@@ -223,6 +229,13 @@ pub fn Drive.handovers(self) -> [Handover] { @state.handovers }
 
 // Ends this drive's right to edit these loans, in one save.
 pub fn Drive.give_up(edit self, handovers: [Handover]) {
+  claim if succeeds { Drive.save returned _ }
+  claim before Drive.save(saved) {
+    every handover in handovers {
+      every parcel in saved.state.parcels { parcel.id != handover.id or parcel.role is :lapsed }
+    }
+  }
+
   @state.handovers.extend(handovers)
   @mark_lapsed(handovers.map(handover => handover.id))
 }
@@ -237,6 +250,15 @@ pub fn Drive.mark_lapsed(edit self, ids: [Uuid]) {
 
 // Removes the copies that were passed on.
 pub fn Drive.clear_given(edit self) {
+  claim before Drive.clear(_, id, folder, tree) {
+    any handover in old @state.handovers {
+      handover.id == id
+        and handover.folder == folder
+        and handover.delivered is some(delivered)
+        and identical(delivered, tree)
+    }
+  }
+
   for index, handover in copy @state.handovers {
     delivered = handover.delivered else continue
     if not @clear(handover.id, handover.folder, delivered) {

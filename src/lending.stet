@@ -5,7 +5,8 @@ import time { Date }
 import uuid
 import ./branches { Branch, records_folder }
 import ./drives { Drive, Parcel, Role }
-import ./ledger { AlreadyOut, Loan }
+import ./ledger { AlreadyOut, Ledger, Loan }
+import ./modes { Modes }
 import ./output { say }
 import ./refusal { Refusal }
 import ./studios { Studio }
@@ -55,6 +56,17 @@ fn hand_out(
   references: [Branch],
   due: Date?,
 ) {
+  // No folder is copied for editing until its originals are read-only.
+  claim before Drive.stage(_, _, _, folder, role) {
+    role is :reference or Modes.make_read_only(_, _, folder) returned _
+  }
+
+  // A copy for editing only appears on the drive once the saved ledger has its loan.
+  claim before Drive.accept(_, parcel) {
+    parcel.role is :reference
+      or any Studio.save(saved) returned _ { is_on_loan(parcel, saved.state.ledger) }
+  }
+
   loans = folders.map(folder => Loan {
     id: uuid.v4(Random.bytes(16)),
     folder,
@@ -63,7 +75,9 @@ fn hand_out(
   })
 
   var ledger = copy studio.state.ledger
-  for loan in loans {
+  for at, loan in loans {
+    invariant every done in loans[..at] { ledger.loans.has(done) }
+
     ledger.lend(loan) catch AlreadyOut(clash) {
       fail Refusal("can't lend {clash.wanted}: {clash.loan.folder} is out on {clash.loan.drive()}")
     }
@@ -80,6 +94,9 @@ fn hand_out(
   batch = uuid.v4(Random.bytes(16))
   var parcels = List<Parcel>()
   for loan in loans {
+    invariant every parcel in parcels { is_on_loan(parcel, ledger) }
+
+    prove folders.has(loan.folder)
     lent = drive.stage(batch, studio.top, loan.folder, :editing)
     parcels.push(Parcel {
       id: loan.id,
@@ -93,6 +110,8 @@ fn hand_out(
   }
 
   for folder in references {
+    invariant every parcel in parcels { parcel.role is :reference or is_on_loan(parcel, ledger) }
+
     lent = drive.stage(batch, studio.top, folder, :reference)
     id = uuid.v4(Random.bytes(16))
     parcels.push(Parcel {
@@ -113,7 +132,22 @@ fn hand_out(
   drive.sweep()
 }
 
+spec fn is_on_loan(parcel: Parcel, ledger: Ledger) -> Bool {
+  any loan in ledger.loans {
+    (loan.id, loan.folder, loan.route) == (parcel.id, parcel.folder, parcel.route)
+  }
+}
+
 fn close_originals(edit studio: Studio, folders: [Branch]) {
+  claim if succeeds {
+    every folder in folders { Modes.make_read_only(_, _, folder) returned _ }
+  }
+
+  // No mode changes until the old ones have been saved.
+  claim before Modes.make_read_only(modes, _, _) {
+    any Studio.save(saved) returned _ { identical(saved.state.modes, modes) }
+  }
+
   for folder in folders {
     require_one_disk(studio.top, folder)
     studio.state.modes.remember(studio.top, folder)

@@ -75,6 +75,11 @@ fn hear_news(edit studio: Studio, drive: Drive) {
 
 // Decides about the copies that an interrupted lend or pass left hidden on the drive.
 fn settle_arrivals(ledger: Ledger, edit drive: Drive) {
+  // A copy that came from another drive may hold work, so it's never dropped.
+  claim before Drive.forget(_, id) {
+    any parcel in (old drive).arriving() { parcel.id == id and parcel.route.size == 1 }
+  }
+
   for parcel in drive.arriving() {
     loan = ledger.loans.first_where(loan => loan.id == parcel.id)
     if loan is some(known) and continues(parcel.route, known.route) {

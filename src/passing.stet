@@ -47,6 +47,16 @@ pub fn pass(edit giver: Drive, edit receiver: Drive, named: [Branch]) {
 
 // Finishes or undoes a pass between these drives that was interrupted.
 fn resume(giver: Drive, edit receiver: Drive) {
+  // A hidden copy is only shown if the giver gave it up, and only dropped if the giver still has
+  // it.
+  claim before Drive.accept(_, parcel) {
+    any given in giver.handovers() { given.id == parcel.id and given.route == parcel.route }
+  }
+
+  claim before Drive.forget(_, id) {
+    any kept in giver.carried() { kept.id == id and kept.role is :editing }
+  }
+
   for parcel in receiver.arriving() {
     if giver.handovers().any(given => (given.id, given.route) == (parcel.id, parcel.route)) {
       receiver.accept(parcel)
@@ -94,6 +104,18 @@ fn references_to_share(giver: Drive, receiver: Drive) -> List<Parcel> {
 fn hand_over(edit giver: Drive, edit receiver: Drive, parcels: [Parcel]) {
   claim before Drive.give_up(_, _) { Drive.announce returned _ }
   claim before Drive.accept(_, _) { Drive.give_up returned _ }
+  claim before Drive.clear_given(_) { Drive.give_up returned _ }
+
+  // The giver gives up every loan that's passed, and may then remove just what was copied.
+  claim before Drive.give_up(_, handovers) {
+    every parcel in parcels {
+      parcel.role is not :editing or any handover in handovers { handover.id == parcel.id }
+    }
+  }
+
+  claim before Drive.give_up(_, handovers) {
+    every handover in handovers { was_copied(handover) }
+  }
 
   batch = uuid.v4(Random.bytes(16))
   var copies = List<Parcel>(), handovers = List<Handover>()
@@ -111,4 +133,12 @@ fn hand_over(edit giver: Drive, edit receiver: Drive, parcels: [Parcel]) {
   for parcel in copies { receiver.accept(parcel) }
   receiver.sweep()
   giver.clear_given()
+}
+
+spec fn was_copied(handover: Handover) -> Bool {
+  any Drive.stage(_, _, _, folder, _) returned tree {
+    folder == handover.folder
+      and handover.delivered is some(delivered)
+      and identical(delivered, tree)
+  }
 }

@@ -119,6 +119,10 @@ pub fn copy_tree(
   destination: Str,
   is_read_only: Bool,
 ) -> Tree {
+  claim if succeeds {
+    after copy_entry returned _ { io.Folder.sync_tree(to, destination) returned _ }
+  }
+
   var tree: Tree = Map()
   for (path, details) in survey(from, folder) {
     mode = if details.kind is :folder {
