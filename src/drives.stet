@@ -214,7 +214,13 @@ pub fn Drive.clear(edit self, id: Uuid, folder: Str, delivered: Tree) -> Bool {
   if @state.parcels[index].folder == folder {
     _ = @state.parcels.remove(index)
     for above in branches.ancestors(folder) {
-      _ = @top.remove_folder_if_empty(above, durable: false)
+      // An empty folder that can't be removed is no reason to hold up the return.
+      _ = @top.remove_folder_if_empty(
+        above,
+        durable: false,
+      ) catch io.Error { reason: :denied, .. } {
+        false
+      }
     }
   } else {
     @state.parcels[index].lent.retain((path, _) => not branches.is_within(path, folder))

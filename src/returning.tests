@@ -160,3 +160,20 @@ test "new work outside the lent folders stays on the drive, and is pointed out" 
     expect read_file("red/reel1/1m3/score") == "sketch"
   })
 }
+
+test "a copy that was made read-only on the drive is still taken off it" with scenarios {
+  in_studio(() => {
+    (lent, named) = each(("reel1", "reel1/1m1"), ("reel1/1m1/takes", "reel1/1m1/takes"))
+    succeed("lend studio red {lent}")
+    write_file("red/reel1/1m1/takes/a", "final")
+    file_details.chmod("red/reel1/1m1/takes", 0o555)
+    file_details.chmod("red/reel1/1m1", 0o555)
+    file_details.chmod("red/reel1", 0o555)
+
+    succeed("return studio red {named}")
+    expect read_file("studio/reel1/1m1/takes/a") == "final"
+    expect not io.exists("red/reel1/1m1/takes") and mode_of("red/reel1") == 0o555
+    succeed("return studio red")
+    expect files_in("red") == ["own="]
+  })
+}

@@ -137,9 +137,7 @@ fn Studio.open_folders(edit self, folders: [Text]) {
   var closed = List<(Text, Mode)>()
   for folder in folders {
     details = trees.find(@top, folder) else continue
-    if details.kind is :folder and (details.mode & 0o200) == 0 {
-      closed.push((folder, details.mode))
-    }
+    if trees.is_closed_folder(details) { closed.push((folder, details.mode)) }
   }
 
   if closed.is_empty() { return }

@@ -207,10 +207,13 @@ pub fn remove_if_unchanged(top: io.Folder, folder: Str, expected: Tree) -> Bool 
   }
 
   refuse_if_in_use(top, folder)
+  if found.is_empty() { return true }
+  parent = branches.parent(folder)
+  above = details_of(top, parent)
+  is_parent_closed = is_closed_folder(above)
+  if is_parent_closed { file_details.set_metadata(top, parent, above.mode | 0o200) }
   for (path, details) in found {
-    if details.kind is :folder and (details.mode & 0o200) == 0 {
-      file_details.set_metadata(top, path, details.mode | 0o200)
-    }
+    if is_closed_folder(details) { file_details.set_metadata(top, path, details.mode | 0o200) }
   }
 
   for (path, details) in reverse found {
@@ -221,5 +224,11 @@ pub fn remove_if_unchanged(top: io.Folder, folder: Str, expected: Tree) -> Bool 
     top.remove(path, durable: false)
   }
 
+  if is_parent_closed { file_details.set_metadata(top, parent, above.mode) }
   true
+}
+
+// Whether it's a folder in which its owner can't add or remove a name.
+pub fn is_closed_folder(details: Metadata) -> Bool {
+  details.kind is :folder and (details.mode & 0o200) == 0
 }

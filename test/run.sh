@@ -2,16 +2,7 @@
 # Takes a cue on a whole trip with the built program, $PROGRAM, on a real disk.
 set -e
 
-same() { [ "$1" = "$2" ] || { echo "expected '$2', but got '$1'"; exit 1; }; }
-
-refused() {
-  message=$1
-  shift
-  code=0
-  "$PROGRAM" "$@" 2> err || code=$?
-  same "$code" 1
-  grep -qF -- "$message" err || { cat err; exit 1; }
-}
+. "$(dirname "$0")/helpers.sh"
 
 cue="cues/1m1 Main Title"
 not_utf8=$(printf 'caf\351')
