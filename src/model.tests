@@ -1,184 +1,392 @@
-// Compares the program with a plain model of SPEC.md, over generated histories.
+// Compares the program with a plain model of SPEC.md and NOTES.md, over generated histories. After
+// each event the disks have to hold exactly the model's files, folders and review folders, and the
+// studio's have to have its modes.
+import file_details
+import io
 import server/scenarios { run_command, write_file }
 import ./main { in_studio }
-import ./scene { files_in, mode_of, succeed }
+import ./scene { mode_of, output_of, succeed }
 
-type Drive = red | blue
+type Drive = red | blue | green
 
 table Folder | path: Str {
   reel       | "reel1"
   first_cue  | "reel1/1m1"
   second_cue | "reel1/1m2"
+  takes      | "reel1/1m1/takes"
+  new_cue    | "reel1/1m3"
 }
 
-table File     | path: Str {
-  first_score  | "reel1/1m1/score"
-  new_part     | "reel1/1m1/part"
-  second_score | "reel1/1m2/score"
+table File         | path: Str {
+  first_score      | "reel1/1m1/score"
+  new_part         | "reel1/1m1/part"
+  second_score     | "reel1/1m2/score"
+  first_take       | "reel1/1m1/takes/a"
+  new_score        | "reel1/1m3/score"
+  instead_of_takes | "reel1/1m1/takes"
 }
 
+// Work on the road is done on every drive that has the path. Work at home ignores read-only modes.
 type Event =
   | lend(Drive, Folder)
   | refer(Drive, Folder)
   | write(File)
   | delete(File)
+  | delete_folder(Folder)
   | write_at_home(File)
-  | pass(Drive)
-  | bring_home(Drive)
-  | write_off(Drive)
+  | delete_at_home(File)
+  | pass(Drive, Drive, Folder?)
+  | bring_home(Drive, Folder?)
+  | write_off(Drive, Folder?)
 
 type History = List<Event> where it.size <= 12
-type Files = Map<Text, Text>
-type Purpose = editing | reference | lost
+type Item = folder | file(Text)
+type Items = Map<Text, Item>
 
-data Carried { drive: Drive, folder: Text, purpose: Purpose, lent: Files, files: Files }
-data Model { studio: Files, copies: List<Carried> = [] }
+// A copy is `lost` once its loan is written off, and `lapsed` once its drive has been told so.
+type Purpose = editing | reference | lost | lapsed
+
+data Carried {
+  folder: Text,
+  purpose: Purpose,
+  route: List<Drive>,
+  heard: Int = 1,  // how much of the route the studio knows
+  home: List<Text> = [],
+  lent: Items,
+  items: Items,
+}
+
+data Model {
+  studio: Items = Map(),
+  modes: Map<Text, Int> = Map(),
+  old_modes: Map<Text, (Int, Bool)> = Map(),  // of what's out, and whether it was a folder
+  copies: List<Carried> = [],
+  written_off: List<Drive> = [],
+}
 
 fn is_under(path: Str, folder: Str) -> Bool { "{path}/".starts_with("{folder}/") }
+
+fn parent_of(path: Str) -> Str {
+  if path.has('/') { path.cut_last('/').0 } else { "" }
+}
+
+fn part_of(items: Items, folder: Str) -> Items {
+  Map.of_pairs(
+    items.map((path, item) => (path, item)).filter(((path, _)) => is_under(path, folder))
+  )
+}
+
+fn on_disk(place: Str, path: Str) -> Path {
+  top: Path = "./{place}"
+  top.inside(path) else panic("it's relative")
+}
+
+fn expect_exit(command: Str, named: Folder?, is_allowed: Bool) {
+  expect run_command("{command} {named?.path else ""}").exit_code == if is_allowed { 0 } else { 1 }
+}
+
+fn Carried.drive(self) -> Drive { @route[@route.size - 1] }
 
 fn Carried.touches(self, folder: Str) -> Bool {
   is_under(@folder, folder) or is_under(folder, @folder)
 }
 
-fn Model.is_out(self, path: Str) -> Bool {
-  @copies.any(held => held.purpose is :editing and is_under(path, held.folder))
+fn Carried.is_named(self, named: Folder?) -> Bool { is_under(@folder, named?.path else @folder) }
+
+fn Carried.may_edit(self, path: Str) -> Bool {
+  @purpose is :editing and is_under(path, @folder) and not @home.any(cue => is_under(path, cue))
 }
 
-fn lines_of(files: Files) -> List<Text> { files.map((path, text) => "{path}={text}").sorted() }
+fn Model.is_out(self, path: Str) -> Bool { @copies.any(held => held.may_edit(path)) }
 
-fn expect_exit(command: Str, is_allowed: Bool) {
-  expect run_command(command).exit_code == if is_allowed { 0 } else { 1 }
+fn Model.is_folder(self, path: Str) -> Bool { path == "" or @studio.get(path) == :folder }
+
+fn Model.has_room(self, drive: Drive, folder: Str) -> Bool {
+  not @copies.any(held => held.drive() == drive and held.touches(folder))
 }
 
-fn Model.copy_out(edit self, drive: Drive, folder: Str, purpose: Purpose) {
-  command = "lend studio {drive.name} {if purpose is :reference { "--ref" } else { "" }} {folder}"
-  has_it = @copies.any(
-    held => held.drive == drive
-      and is_under(folder, held.folder)
-      and (purpose is :reference or held.purpose is :editing)
-  )
-  if has_it { return expect_exit(command, true) }
-
-  is_blocked = @copies.any(
-    held => held.touches(folder)
-      and (held.drive == drive or (held.purpose is :editing and purpose is :editing))
-  )
-  expect_exit(command, not is_blocked)
-  if is_blocked { return }
-  var lent = copy @studio
-  lent.retain((path, _) => is_under(path, folder))
-  @copies.push(Carried { drive, folder, purpose, lent, files: lent })
+fn Model.restore_modes(edit self) {
+  for path, (mode, was_folder) in copy @old_modes {
+    if @is_out(path) { continue }
+    if @is_folder(path) == was_folder { @modes[path] = mode }
+    _ = @old_modes.swap_remove(path)
+  }
 }
 
-fn Model.pass(edit self, from: Drive) {
-  to: Drive = if from is :red { :blue } else { :red }
-  there = @copies.filter(held => held.drive == to)
-  loans = @copies.filter(held => held.drive == from and held.purpose is :editing)
-  is_blocked = loans.any(loan => there.any(held => held.touches(loan.folder)))
-  expect_exit("pass {from.name} {to.name}", not is_blocked)
-  if is_blocked or loans.is_empty() { return }
-
+// A drive knows where each copy that it had went next, and tells the studio when they meet.
+fn Model.meet(edit self, drive: Drive) {
   for edit held in @copies {
-    if held.drive == from and held.purpose is :editing { held.drive = to }
-  }
-
-  for held in @copies.filter(held => held.drive == from and held.purpose is :reference) {
-    if not there.any(other => other.touches(held.folder)) {
-      @copies.push(Carried { ..held, drive: to })
+    if held.purpose is :editing and held.route.find_last_where(stop => stop == drive) is some(at) {
+      known = max(held.heard, min(at + 2, held.route.size))
+      if held.route[held.heard..known].any(stop => @written_off.has(stop)) { held.purpose = :lost }
+      held.heard = known
     }
+
+    if held.purpose is :lost and held.drive() == drive { held.purpose = :lapsed }
   }
 
-  // This returns nothing, but tells the studio where its loans are, as the model assumes it knows.
-  succeed("return studio {to.name} sounds")
+  @written_off.retain(lost => lost != drive)
+  @restore_modes()
 }
 
-fn Model.bring_home(edit self, drive: Drive) {
-  succeed("return studio {drive.name}")
-  for held in @copies.filter(held => held.drive == drive) {
-    if held.purpose is :editing {
-      @studio.retain((path, _) => not is_under(path, held.folder))
-      for path, text in held.files { @studio[path] = text }
-      continue
-    }
+fn Model.copy_out(edit self, drive: Drive, named: Folder, purpose: Purpose) {
+  @meet(drive)
+  folder = named.path
+  command = "lend studio {drive.name}{if purpose is :reference { " --ref" } else { "" }}"
+  has_it = @copies.any(
+    held => held.drive() == drive
+      and held.items.get(folder) == :folder
+      and (purpose is :reference or held.may_edit(folder))
+  )
+  if has_it { return expect_exit(command, named, true) }
 
-    reviewed = files_in("studio").filter(line => line.starts_with("{held.folder}.review-"))
-    for path, text in held.files {
-      if held.lent.get(path) != text {
-        expect reviewed.any(line => line.ends_with("{path[held.folder.size..]}={text}"))
-      }
+  is_taken =
+    purpose is :editing and @copies.any(held => held.purpose is :editing and held.touches(folder))
+  is_allowed = @is_folder(folder) and @has_room(drive, folder) and not is_taken
+  expect_exit(command, named, is_allowed)
+  if not is_allowed { return }
+
+  lent = part_of(@studio, folder)
+  @copies.push(Carried { folder, purpose, route: [drive], lent, items: lent })
+  if purpose is :reference { return }
+  for path, item in lent {
+    @old_modes[path] = (@modes[path], item is :folder)
+    @modes[path] &= 0o7555
+  }
+}
+
+fn Model.pass(edit self, from: Drive, to: Drive, named: Folder?) {
+  passable = @copies.filter(held => held.purpose is :editing | :lost and held.is_named(named))
+  loans = passable.filter(held => held.drive() == from)
+  is_allowed = from != to
+    and (named is none or passable.any(held => [from, to].has(held.drive())))
+    and loans.all(loan => @has_room(to, loan.folder))
+  expect_exit("pass {from.name} {to.name}", named, is_allowed)
+  if not is_allowed or loans.is_empty() { return }
+
+  references = @copies.filter(
+    held => held.drive() == from and held.purpose is :reference and @has_room(to, held.folder)
+  )
+  @copies.retain(held => not loans.has(held))
+  for held in loans + references { @copies.push(Carried { ..held, route: held.route + [to] }) }
+}
+
+fn Model.write_off(edit self, drive: Drive, named: Folder?) {
+  var ended = 0
+  for edit held in @copies {
+    if held.purpose is :editing and held.route[held.heard - 1] == drive and held.is_named(named) {
+      held.purpose = :lost
+      ended += 1
     }
   }
 
-  @copies.retain(held => held.drive != drive)
+  expect_exit("write-off studio {drive.name}", named, named is none or ended > 0)
+  if named is none { @written_off.push_unique(drive) }
+  @restore_modes()
+}
+
+fn Model.bring_home(edit self, drive: Drive, named: Folder?) {
+  @meet(drive)
+  command = "return studio {drive.name}"
+  here = @copies.filter(held => held.drive() == drive)
+  whole = here.filter(held => held.is_named(named))
+  if named is some(part) and whole.is_empty() {
+    at = @copies.find_where(held => held.drive() == drive and held.items.get(part.path) == :folder)
+      else return expect_exit(command, named, @is_folder(part.path) and not @is_out(part.path))
+    return expect_exit(command, named, @take_part(at, part.path))
+  }
+
+  expect_exit(command, named, true)
+  for held in whole {
+    @take_in(held, held.folder)
+    @copies.retain(other => other != held)
+    @restore_modes()
+  }
+}
+
+// Returns false if that part of the copy can't come home by itself.
+fn Model.take_part(edit self, at: Int, folder: Str) -> Bool {
+  held = copy @copies[at]
+  original = if held.lent.has(folder) { folder } else { parent_of(folder) }
+  if held.purpose is :reference { return false }
+  if held.purpose is :editing and not @is_folder(original) { return false }
+
+  @take_in(held, folder)
+  edit rest = @copies[at]
+  rest.home.push_unique(folder)
+  rest.lent.retain((path, _) => not is_under(path, folder))
+  rest.items.retain((path, _) => not is_under(path, folder))
+  @restore_modes()
+  true
+}
+
+fn Model.nearest_folder(self, path: Str) -> Text {
+  if @is_folder(path) { path } else { @nearest_folder(parent_of(path)) }
+}
+
+fn Model.add(edit self, path: Str, item: Item, folder_mode: Int) {
+  @studio[path] = item
+  @modes[path] = (folder_mode | 0o700) & if item is :folder { 0o7777 } else { 0o666 }
+}
+
+fn Model.take_in(edit self, held: Carried, folder: Str) {
+  (lent, items) = (part_of(held.lent, folder), part_of(held.items, folder))
+  nearest = @nearest_folder(folder)
+  mode = @old_modes.get(nearest)?.0 else @modes.get(nearest) else mode_of("studio")
+  is_only_copy = not @is_folder(folder)
+  for path in reverse lent.keys().sorted() {
+    is_gone = not items.has(path) or (items[path] is :folder) != (lent[path] is :folder)
+    if is_gone
+        and held.may_edit(path)
+        and part_of(@studio, path) == Map.of_pairs([(path, lent[path])]) {
+      _ = @studio.swap_remove(path)
+    }
+  }
+
+  for path in items.keys().sorted() {
+    (before, after) = (lent.get(path), items[path])
+    if before == after or not held.may_edit(path) { continue }
+    if before is some(:file(_)) and after is :file(_) {
+      if @studio.get(path) == before { @studio[path] = after }
+    } else if not @studio.has(path) and @is_folder(parent_of(path)) {
+      @add(path, after, mode)
+    }
+  }
+
+  for_review = items.keys().filter(path => match held.purpose {
+    :editing => @studio.get(path) != items[path]
+    :reference => lent.get(path) != items[path]
+    :lost | :lapsed => items != lent or is_only_copy
+  })
+
+  beside = @nearest_folder(parent_of(folder))
+  name = "{beside}/{folder.cut_last('/').1 else folder}.review-{held.drive().name}"
+  var review = copy name.trim_prefix("/"), number = 1
+  while @studio.has(review) {
+    number += 1
+    review = "{name.trim_prefix("/")}-{number}"
+  }
+
+  for path, item in items {
+    if for_review.any(kept => is_under(kept, path)) {
+      @add("{review}{path[folder.size..]}", item, mode)
+    }
+  }
+}
+
+// Deletes `path` inside each copy, and then puts a file there if there's a text for it.
+fn Model.work_on(edit self, path: Str, text: Str?) {
+  for edit held in @copies {
+    if not is_under(parent_of(path), held.folder) { continue }
+    if held.items.get(parent_of(path)) is some(:file(_)) { continue }
+    drive = held.drive().name
+    held.items.retain((other, _) => not is_under(other, path))
+    io.remove_tree(on_disk(drive, path))
+    version = text else continue
+    held.items[path] = :file("{version} on {drive}")
+    write_file("{drive}/{path}", "{version} on {drive}")
+    var above = parent_of(path)
+    while not held.items.has(above) {
+      held.items[above] = :folder
+      above = parent_of(above)
+    }
+  }
+}
+
+fn Model.work_at_home(edit self, path: Str, text: Str?) {
+  if @is_folder(path) or not @is_folder(parent_of(path)) { return }
+  if text is some(version) {
+    if not @studio.has(path) { @modes[path] = 0o644 }
+    @studio[path] = :file(version)
+    write_file("studio/{path}", version)
+  } else if @studio.swap_remove(path) is not none {
+    scenarios.remove_file("studio/{path}")
+  }
 }
 
 fn Model.play(edit self, event: Event, text: Str) {
   match event {
-    :lend(drive, folder) => @copy_out(drive, folder.path, :editing)
-    :refer(drive, folder) => @copy_out(drive, folder.path, :reference)
-    :write(file) | :delete(file) => for edit held in @copies {
-      if not is_under(file.path, held.folder) { continue }
-      if event is :write(_) {
-        held.files[file.path] = "{text} on {held.drive.name}"
-        write_file("{held.drive.name}/{file.path}", "{text} on {held.drive.name}")
-      } else if held.files.swap_remove(file.path) is not none {
-        scenarios.remove_file("{held.drive.name}/{file.path}")
-      }
-    }
-    :write_at_home(file) => if not @is_out(file.path) {
-      @studio[file.path] = text
-      write_file("studio/{file.path}", text)
-    }
-    :pass(from) => @pass(from)
-    :bring_home(drive) => @bring_home(drive)
-    :write_off(drive) => {
-      succeed("write-off studio {drive.name}")
-      succeed("return studio {drive.name} sounds")  // It turns up, but keeps its copies for now.
-      for edit held in @copies {
-        if held.drive == drive and held.purpose is :editing { held.purpose = :lost }
-      }
-    }
+    :lend(drive, folder) => @copy_out(drive, folder, :editing)
+    :refer(drive, folder) => @copy_out(drive, folder, :reference)
+    :write(file) => @work_on(file.path, text)
+    :delete(file) => @work_on(file.path, none)
+    :delete_folder(folder) => @work_on(folder.path, none)
+    :write_at_home(file) => @work_at_home(file.path, text)
+    :delete_at_home(file) => @work_at_home(file.path, none)
+    :pass(from, to, named) => @pass(from, to, named)
+    :bring_home(drive, named) => @bring_home(drive, named)
+    :write_off(drive, named) => @write_off(drive, named)
   }
+
+  @expect_same_as_disks()
 }
 
-fn first_reel_in(place: Path) -> List<Text> {
-  files_in(place)
-    .filter(line => line.starts_with("reel1/") and not line.contains(".review-"))
-    .sorted()
+// The first reel and its review folders.
+fn items_in(place: Str) -> Items {
+  found = io.walk("./{place}", below => below.starts_with("reel1") or below.contains(".review-"))
+  Map.of(
+    found.filter(entry => entry.name is not ".takeaway" | "own" | "reel2" | "sounds"),
+    entry => (
+      entry.name,
+      if entry.stat.kind is :folder { Item.folder } else { Item.file(io.read_text(entry.path)) },
+    ),
+  )
 }
 
 fn Model.expect_same_as_disks(self) {
-  expect first_reel_in("studio") == lines_of(@studio)
-  studio: Path = "studio"
+  expect items_in("studio") == @studio
   for path, _ in @studio {
-    expect mode_of(studio.inside(path) else panic("it's relative"))
-      == if @is_out(path) { 0o444 } else { 0o644 }
+    expect (path, mode_of(on_disk("studio", path))) == (path, @modes[path])
   }
 
   for drive in Drive.all {
-    carried = @copies.filter(held => held.drive == drive).flat_map(held => lines_of(held.files))
-    expect first_reel_in("./{drive.name}") == carried.sorted()
+    var carried: Items = Map()
+    for held in @copies.filter(held => held.drive() == drive) {
+      for path, item in held.items { carried[path] = item }
+      var above = parent_of(held.folder)
+      while above != "" {
+        carried[above] = :folder
+        above = parent_of(above)
+      }
+    }
+
+    expect items_in(drive.name) == carried
   }
+}
+
+fn Model.expect_same_loans(self) {
+  loans = @copies.filter(held => held.purpose is :editing)
+  expect output_of("status studio")
+      .filter(line => line.contains(" is on "))
+      .map(line => copy line.cut(',').0)
+    == loans
+      .sorted_by(loan => loan.folder[..])
+      .map(loan => "{loan.folder} is on {loan.route[loan.heard - 1].name}")
+}
+
+// Runs `history` in a studio whose modes differ, and then brings every drive home.
+fn compare(history: fn(edit Model)) {
+  in_studio(() => {
+    succeed("label studio green green")
+    file_details.chmod("studio/reel1/1m1/score", 0o660)
+    file_details.chmod("studio/reel1/1m1/takes/a", 0o440)
+    file_details.chmod("studio/reel1/1m1/takes", 0o550)
+    file_details.chmod("studio/reel1/1m1", 0o770)
+    var model = Model { studio: items_in("studio") }
+    for path, _ in copy model.studio { model.modes[path] = mode_of(on_disk("studio", path)) }
+
+    history(edit model)
+    model.expect_same_loans()
+    for drive in Drive.all { model.play(:bring_home(drive, none), "") }
+    expect output_of("status studio") == ["nothing is out"]
+  })
 }
 
 test "any history leaves the files and modes that the model has" (first: Folder, history: History)
     with scenarios {
   set_time_limit(120s)
-  in_studio(() => {
-    var model = Model {
-      studio: Map.of_pairs([
-        ("reel1/1m1/score", "theme"),
-        ("reel1/1m1/takes/a", "take a"),
-        ("reel1/1m2/score", "chase"),
-      ]),
-    }
-
-    var events: List<Event> = [:lend(:red, first)]
-    events.extend(history)
-    for drive in Drive.all { events.push(:bring_home(drive)) }
-    for number, event in events {
-      model.play(event, "version {number}")
-      model.expect_same_as_disks()
-    }
+  compare((edit model) => {
+    model.play(:lend(:red, first), "")
+    for number, event in history { model.play(event, "version {number}") }
   })
 }
