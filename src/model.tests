@@ -3,6 +3,7 @@
 // studio's have to have its modes.
 import file_details
 import io
+import random { Rng }
 import server/scenarios { run_command, write_file }
 import ./main { in_studio }
 import ./scene { mode_of, output_of, succeed }
@@ -388,5 +389,37 @@ test "any history leaves the files and modes that the model has" (first: Folder,
   compare((edit model) => {
     model.play(:lend(:red, first), "")
     for number, event in history { model.play(event, "version {number}") }
+  })
+}
+
+fn pick<T: Copy + Owned>(edit rng: Rng, choices: [T]) -> T { choices[rng.below(choices.size)] }
+
+// Most generated events are refused or do nothing. These mostly concern a copy that's really out.
+fn Model.likely_event(self, edit rng: Rng) -> Event {
+  (drive, folder, file) =
+    (pick(edit rng, Drive.all), pick(edit rng, Folder.all), pick(edit rng, File.all))
+  if @copies.is_empty() { return :lend(drive, pick(edit rng, [:reel, :first_cue])) }
+
+  held = pick(edit rng, @copies)
+  within = Folder.all.filter(part => held.touches(part.path))
+  named: Folder? = if rng.below(4) == 0 { none } else { pick(edit rng, within) }
+  match rng.below(20) {
+    0..=2 => :lend(drive, folder)
+    3 => :refer(drive, folder)
+    4..=8 => :write(file)
+    9 => if rng.below(2) == 0 { :delete(file) } else { :delete_folder(folder) }
+    10 => if rng.below(3) == 0 { :delete_at_home(file) } else { :write_at_home(file) }
+    11..=13 => :pass(held.drive(), drive, named)
+    14..=16 => :bring_home(held.drive(), named)
+    17 => :bring_home(pick(edit rng, held.route), named)
+    else => :write_off(pick(edit rng, held.route), named)
+  }
+}
+
+test "so does a long and busy history" (seed: u64) with scenarios {
+  set_time_limit(120s)
+  var rng = random.new(seed)
+  compare((edit model) => {
+    for number in 0..50 { model.play(model.likely_event(edit rng), "version {number}") }
   })
 }
