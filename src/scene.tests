@@ -37,3 +37,14 @@ pub fn read_only_paths() -> List<Text> {
     .filter(entry => (mode_of(entry.path) & 0o222) == 0)
     .map(entry => entry.name)
 }
+
+// Everything below a folder as "mode path/" or "mode path=text", without the records.
+pub fn listing_of(folder: Path) -> List<Text> {
+  io
+    .walk(folder, below => below != ".takeaway")
+    .filter(entry => entry.name != ".takeaway")
+    .map(entry => {
+      rest: Text = if entry.stat.kind is :folder { "/" } else { "={io.read_text(entry.path)}" }
+      "{mode_of(entry.path).to_radix(8, 3)} {entry.name}{rest}"
+    })
+}
