@@ -1,6 +1,8 @@
 // Each command meets a kill, a power cut or a failing disk at its file operations, or another run.
 import io
+import uuid
 import server/scenarios { check_concurrent, power_loss, read_file, run_command, write_file }
+import ./drives { Drive, Parcel }
 import ./main { in_studio }
 import ./scene { files_in, listing_of, mode_of, read_only_paths, succeed }
 
@@ -35,6 +37,12 @@ fn is_out() -> Bool {
   out = status.stdout.starts_with("reel1/1m1 is on")
   expect read_only_paths() == if out { cue_paths } else { [] }
   out
+}
+
+// The drives that say that they have something to edit.
+fn editors() -> List<Text> {
+  names: List<Text> = ["red", "blue", "green"]
+  names.filter(drive => run_command("status {drive}").stdout.contains("for editing"))
 }
 
 fn expect_work_is_home() {
@@ -76,9 +84,7 @@ test "an interrupted pass never leaves both drives free to edit, and loses nothi
     lend_and_work()
     is_run_again = each(true, false)
     interrupt("pass red blue")
-    editors =
-      ["red", "blue"].count(drive => run_command("status {drive}").stdout.contains("for editing"))
-    expect editors <= 1
+    expect editors().size <= 1
 
     if is_run_again {
       finish("pass red blue")
@@ -277,6 +283,54 @@ test "interrupted or not, a file and a folder can change places" with scenarios 
       "644 reel1/1m2/score=chase",
     ]
     expect_return_ends_with("return studio red", Places(reel + sounds, red: ["644 own="]))
+  })
+}
+
+test "a return that fails and then recovers says where it left work for review" with scenarios {
+  in_studio(() => {
+    lend_and_work()
+    succeed("write-off studio red")
+    outcome = simulate(
+      replay: "error(FileControl.rename_new_in, 1, failed(other))",
+      () => run_command("return studio red"),
+    )
+    expect outcome.exit_code == 1 and files_in("studio/reel1/1m1.review-red") == cue_with_work
+    expect outcome.stderr.starts_with(notice_of("reel1/1m1.review-red"))
+  })
+}
+
+// Leaves blue with a hidden copy, as a pass does that's stopped before red gives up its own.
+fn start_pass_to_blue() {
+  red = Drive.open("red")
+  var blue = Drive.open("blue")
+  parcel = red.carried()[0]
+  _ = blue.stage(uuid.nil, red.top, parcel.folder, :editing)
+  blue.announce([Parcel { ..parcel, route: ["red", "blue"], batch: uuid.nil }])
+}
+
+test "a pass that was abandoned never gives its receiver the cue to edit" with scenarios {
+  in_studio(() => {
+    lend_and_work()
+    start_pass_to_blue()
+    for command in ["label studio green green", "pass red green", "return studio red"] {
+      succeed(command)
+    }
+
+    interrupt("return studio blue")
+    expect editors() == ["green"]
+
+    for drive in ["blue", "green"] { finish("return studio {drive}") }
+    expect not is_out() and files_in("studio/reel1/1m1") == cue_with_work
+  })
+}
+
+test "a cue whose lend was interrupted is never on a second drive too" with scenarios {
+  in_studio(() => {
+    interrupt("lend studio red reel1/1m1")
+    is_free = run_command("lend studio blue reel1/1m1").exit_code == 0
+    expect run_command("lend studio red reel1/1m1").exit_code == if is_free { 1 } else { 0 }
+    expect editors() == [if is_free { "blue" } else { "red" }]
+    expect io.exists("red/reel1/1m1") != is_free and is_out()
   })
 }
 

@@ -80,6 +80,12 @@ fn settle_arrivals(ledger: Ledger, edit drive: Drive) {
     any parcel in (old drive).arriving() { parcel.id == id and parcel.route.size == 1 }
   }
 
+  // One that isn't the ledger's loan is marked as lapsed before it appears.
+  claim before Drive.accept(_, parcel) {
+    standing_of(parcel, ledger) is not :lapsed
+      or any Drive.mark_lapsed(_, ids) returned _ { ids.has(parcel.id) }
+  }
+
   for parcel in drive.arriving() {
     loan = ledger.loans.first_where(loan => loan.id == parcel.id)
     if loan is some(known) and continues(parcel.route, known.route) {
@@ -87,6 +93,8 @@ fn settle_arrivals(ledger: Ledger, edit drive: Drive) {
     } else if loan is none and parcel.route.size == 1 {
       drive.forget(parcel.id)  // It came straight from the studio, so it holds no work.
     } else {
+      // The loan may be on another drive by now, so this one mustn't seem to have it for a moment.
+      if standing_of(parcel, ledger) is :lapsed { drive.mark_lapsed([parcel.id]) }
       drive.accept(parcel)
     }
   }

@@ -58,11 +58,14 @@ pub fn Studio.open(path: Path) -> Studio {
   lock = top.lock()
   state = records.load<State>(top, state_file)
   var studio = Studio { top, state, lock }
-  if studio.settle()?.review is some(review) {
+  studio.finish_interrupted()
+  studio
+}
+
+fn Studio.finish_interrupted(edit self) {
+  if @settle()?.review is some(review) {
     Log.line("takeaway: an interrupted return has left {review} for review")
   }
-
-  studio
 }
 
 pub fn Studio.save(self) {
@@ -170,7 +173,7 @@ pub fn Studio.access_of(self, folder: Str) -> Access {
 pub fn Studio.recover(edit self) {
   {
     @state = records.load<State>(@top, state_file)
-    _ = @settle()
+    @finish_interrupted()
   } catch _ {
     Log.line("takeaway: the next command will finish tidying the studio")
   }
