@@ -120,13 +120,24 @@ pub fn Delivery.apply(self, top: io.Folder) -> Outcome {
 
   var refused = Set<Text>()
   for step in @steps {
-    if not take_step(top, step, @staged_path(step.path)) { refused.add(step.path) }
+    if not take_step(top, step, @staged_path(step.path)) {
+      refused.add(step.path)
+      @make_writable(top, @staged_path(step.path))
+    }
   }
 
   if not @steps.is_empty() and trees.is_folder(top, @folder) { top.sync_tree(@folder) }
   review = @put_rest_beside(top)
   top.sync(branches.parent(@staging))
   Outcome { refused, review }
+}
+
+// A file that was staged to replace an original has its read-only mode, which won't do for review.
+fn Delivery.make_writable(self, top: io.Folder, staged: Str) {
+  details = trees.find(top, staged) else return
+  if details.kind is not :file { return }
+  modes.set_mode(top, staged, details.mode | (trees.details_of(top, @staging).mode & 0o222))
+  top.sync(staged)
 }
 
 // Returns false if the studio has changed in a way that the step would undo.

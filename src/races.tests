@@ -1,0 +1,63 @@
+// Someone saves a file while a command runs, before each of the command's file operations in turn.
+import io
+import sim
+import server/scenarios { read_file, run_command, write_file }
+import ./main { in_studio }
+import ./scene { files_in, read_only_paths, succeed }
+
+fn lend_afresh() {
+  io.remove_tree("studio/reel2")
+  io.remove_tree("red/reel2")
+  write_file("studio/reel2/2m1/score", "finale")
+  succeed("lend studio red reel2/2m1")
+  write_file("red/reel2/2m1/score", "recorded")
+}
+
+fn holds(place: Path, text: Str) -> Bool { files_in(place).any(line => line.ends_with("={text}")) }
+
+// Counts the moments during `command` at which a save to `path` is lost.
+fn moments_of_loss(command: Str, path: Str) -> Int {
+  var operation = 0, lost = 0
+  loop {
+    operation += 1
+    lend_afresh()
+    (_, saved_over_work) = sim.pause_at_file_operation(
+      operation,
+      1m,
+      () => run_command(command),
+      _ => {
+        is_over_work = read_file(path) == "recorded"
+        write_file(path, "late")
+        is_over_work
+      },
+    )
+
+    for drive in ["red", "blue"] { succeed("return studio {drive}") }
+    expect read_only_paths() == []
+    if saved_over_work != true { expect holds("studio", "recorded") }
+    if saved_over_work is none {
+      expect operation > 100
+      return lost
+    }
+
+    if not holds("studio", "late") and not holds("red", "late") { lost += 1 }
+  }
+}
+
+test "a file that's added on the drive during a return or a pass is never lost" with scenarios {
+  set_time_limit(120s)
+  command = each("return studio red", "pass red blue")
+  in_studio(() => { expect moments_of_loss(command, "red/reel2/2m1/idea") == 0 })
+}
+
+// Linux can't remove or replace a file only if it's unchanged, so a few calls always come between
+// the last look at it and that change.
+test "an edit during a return or a pass is kept, up to the last look at its file" with scenarios {
+  set_time_limit(120s)
+  (command, path, calls_between) = each(
+    ("return studio red", "red/reel2/2m1/score", 2),
+    ("pass red blue", "red/reel2/2m1/score", 2),
+    ("return studio red", "studio/reel2/2m1/score", 3),
+  )
+  in_studio(() => { expect moments_of_loss(command, path) <= calls_between })
+}
