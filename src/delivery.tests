@@ -7,6 +7,10 @@ with Fs, Disk, FileInfo, FileControl = FakeDisk.new(), Process = unix.FakeProces
 
 // Gives a studio and a drive the same cue, lets `work` change both, and delivers the drive's.
 fn deliver<E>(work: fn(io.Folder, io.Folder) fails E) -> Outcome {
+  staged(work).apply(io.Folder.open_to_edit("studio"))
+}
+
+fn staged<E>(work: fn(io.Folder, io.Folder) fails E, keeps_modes: Bool = true) -> Delivery {
   (studio, drive) = (io.Folder.open_or_create("studio"), io.Folder.open_or_create("drive"))
   studio.make_folders("cue/takes")
   studio.save("cue/score", "theme")
@@ -19,8 +23,8 @@ fn deliver<E>(work: fn(io.Folder, io.Folder) fails E) -> Outcome {
   delivery = Delivery { folder: "cue", staging: staging_for(studio, "cue"), drive: "red", steps }
   var wanted = copy returned
   wanted.retain((path, content) => content is :folder or lent.get(path) != content)
-  delivery.stage(studio, drive, wanted, Access { user: 0, group: 0, mode: 0o770 }, true)
-  delivery.apply(studio)
+  delivery.stage(studio, drive, wanted, Access { user: 500, group: 20, mode: 0o770 }, keeps_modes)
+  delivery
 }
 
 test "edits, additions and deletions arrive, and new files get the cue's permissions" {
@@ -61,4 +65,33 @@ test "an addition isn't written through a link that has replaced its folder" {
 
   expect files_in("studio/elsewhere") == ["a=a"]
   expect files_in("studio/cue.review-red") == ["takes/b=b"]
+}
+
+test "an original that's opened after staging is kept, and the drive's is writable for review" {
+  delivery = staged((studio, drive) => {
+    drive.save("cue/score", "away")
+    modes.set_mode(studio, "cue/score", 0o444)
+  })
+
+  studio = io.Folder.open_to_edit("studio")
+  modes.set_mode(studio, "cue/score", 0o644)
+  _session = studio.open_to_write("cue/score")
+  expect delivery.apply(studio).refused.keys() == ["cue/score"]
+  expect studio.read_text("cue/score") == "theme"
+  expect files_in("studio/cue.review-red") == ["score=away"]
+  expect mode_of("studio/cue.review-red/score") == 0o664
+}
+
+test "a new file gets the cue's group, and its owner too if root brings it home" {
+  user = each(0, 1000)
+  Process.own_user = user
+  _ = deliver((_, drive) => drive.save("cue/part", "horns"))
+  details = trees.details_of(io.Folder.open_to_read("studio"), "cue/part")
+  expect (details.user, details.group) == (if user == 0 { 500 } else { Fs.user }, 20)
+}
+
+test "nothing becomes a program because its drive can't keep modes" {
+  delivery = staged((_, drive) => drive.save("cue/part", "horns", mode: 0o777), keeps_modes: false)
+  _ = delivery.apply(io.Folder.open_to_edit("studio"))
+  expect mode_of("studio/cue/part") == 0o660
 }

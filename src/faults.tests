@@ -105,6 +105,32 @@ test "an interrupted write-off leaves no original read-only for good" with scena
   })
 }
 
+test "an interrupted write-off of one loan lets its work in, or places it for review"
+    with scenarios {
+  in_studio(() => {
+    lend_and_work()
+    interrupt("write-off studio red reel1/1m1")
+    is_written_off = not is_out()
+    finish("return studio red")
+    if not is_written_off { return expect_work_is_home() }
+    expect files_in("studio/reel1/1m1") == cue_as_lent
+    expect files_in("studio/reel1/1m1.review-red") == cue_with_work
+  })
+}
+
+test "work that goes on after an interrupted pass isn't lost" with scenarios {
+  in_studio(() => {
+    lend_and_work()
+    interrupt("pass red blue")
+    if not io.exists("red/reel1/1m1") { return }
+    write_file("red/reel1/1m1/score", "newest")
+    for drive in ["red", "blue"] { finish("return studio {drive}") }
+    expect ["1m1", "1m1.review-red"].any(cue => read_file("studio/reel1/{cue}/score") == "newest")
+    expect not is_out() and read_file("studio/reel1/1m1/mix/left") == "mix"
+    expect files_in("red") == ["own="] and files_in("blue") == ["own="]
+  })
+}
+
 test "interrupted or not, late work is placed for review once, in a reel that stays closed"
     with scenarios {
   in_studio(() => {
@@ -342,6 +368,7 @@ test "two commands at once act as if one ran after the other" with scenarios {
     ("return studio red", "lend studio blue reel1"),
     ("pass red blue", "return studio red"),
     ("pass red blue", "pass blue red"),
+    ("return studio red reel1/1m1/mix", "write-off studio red reel1/1m1"),
   )
   in_studio(() => {
     lend_and_work()

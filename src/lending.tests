@@ -84,3 +84,22 @@ test "a drive that fills up leaves everything as it was" with scenarios {
     succeed("lend studio blue reel1")
   })
 }
+
+test "a folder with another disk mounted in it isn't lent" with scenarios {
+  in_studio(() => {
+    main_host().edit_disk(disk => disk.mount("studio/reel1/1m2"))
+    expect refusal_of("lend studio red {each("reel1", "reel1/1m2")}")
+      == "another disk is mounted at reel1/1m2. Lend the folders inside it instead"
+    expect read_only_paths() == [] and files_in("red") == ["own="]
+  })
+}
+
+test "one command can't name a folder twice, even through its parent" with scenarios {
+  in_studio(() => {
+    command =
+      each("lend studio red reel1", "lend studio red --ref reel1", "return studio red reel1")
+    expect refusal_of("{command} {each("reel1/", "reel1/1m1")}")
+      .ends_with("overlap. Name only one of them")
+    expect read_only_paths() == [] and files_in("red") == ["own="]
+  })
+}

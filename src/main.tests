@@ -1,8 +1,9 @@
 // These tests run the real main on a simulated machine.
-import server/scenarios { run_command, write_file }
+import server/scenarios { main_host, run_command, write_file }
 import ./scene { refusal_of, succeed }
 
 // Runs `steps` in a studio with two reels and some shared sounds, beside the drives red and blue.
+// Each drive is a disk of its own, so nothing can be renamed or linked from one place to another.
 pub fn in_studio(steps: fn()) {
   scenarios.run(
     main,
@@ -19,6 +20,10 @@ pub fn in_studio(steps: fn()) {
       ("green/own", ""),
     ],
     () => {
+      main_host().edit_disk(disk => {
+        for drive in ["red", "blue", "green"] { disk.mount(drive) }
+      })
+
       succeed("init studio")
       for name in ["red", "blue"] { succeed("label studio {name} {name}") }
       steps()

@@ -78,3 +78,21 @@ test "a drive's backup doesn't count as the loan once that has moved on" with sc
     expect read_file("studio/reel2.review-red/2m1/score") == "stale"
   })
 }
+
+test "a loan that's missing from its drive isn't passed on as empty" with scenarios {
+  in_studio(() => {
+    succeed("lend studio red reel2")
+    io.rename("red/reel2", "red/last")
+    expect refusal_of("pass red blue") == "reel2 is missing from red"
+    expect output_of("status blue") == ["blue carries 0 folders"]
+  })
+}
+
+test "a loan can't be passed to a copy of its own drive" with scenarios {
+  in_studio(() => {
+    here = io.Folder.open_to_edit(".")
+    _ = trees.copy_tree(here, "red", here, "backup", false)
+    succeed("lend studio red reel2")
+    expect refusal_of("pass red backup") == "both drives are labeled red"
+  })
+}

@@ -1,8 +1,8 @@
 import file_details
 import io
-import server/scenarios { read_file, write_file }
+import server/scenarios { main_host, read_file, run_command, write_file }
 import ./main { in_studio }
-import ./scene { files_in, mode_of, output_of, read_only_paths, refusal_of, succeed }
+import ./scene { files_in, listing_of, mode_of, output_of, read_only_paths, refusal_of, succeed }
 
 test "edits, additions and deletions come home, and the old modes are back" with scenarios {
   in_studio(() => {
@@ -175,5 +175,28 @@ test "a copy that was made read-only on the drive is still taken off it" with sc
     expect not io.exists("red/reel1/1m1/takes") and mode_of("red/reel1") == 0o555
     succeed("return studio red")
     expect files_in("red") == ["own="]
+  })
+}
+
+test "a folder of the staging folder's name is never taken for the program's own" with scenarios {
+  in_studio(() => {
+    succeed("lend studio red reel2")
+    write_file("studio/.takeaway-incoming/notes", "mine")
+    expect refusal_of("return studio red") == "studio/.takeaway-incoming is in the way"
+    succeed("status studio")
+    expect files_in("studio/.takeaway-incoming") == ["notes=mine"]
+    expect files_in("red") == ["own=", "reel2/2m1/score=finale"]
+  })
+}
+
+test "work that doesn't fit in the studio stays on the drive, and on loan" with scenarios {
+  in_studio(() => {
+    succeed("lend studio red reel2")
+    write_file("red/reel2/2m1/take", "x".repeat(50_000))
+    before = (listing_of("studio"), listing_of("red"))
+    main_host().edit_disk(disk => { disk.free_bytes = 20_000 })
+    expect run_command("return studio red").exit_code == 1
+    expect (listing_of("studio"), listing_of("red")) == before
+    expect output_of("status studio") == ["reel2 is on red"]
   })
 }
