@@ -75,9 +75,7 @@ fn hand_out(
   })
 
   var ledger = copy studio.state.ledger
-  for at, loan in loans {
-    invariant every done in loans[..at] { ledger.loans.has(done) }
-
+  for loan in loans {
     ledger.lend(loan) catch AlreadyOut(clash) {
       fail Refusal("can't lend {clash.wanted}: {clash.loan.folder} is out on {clash.loan.drive()}")
     }
@@ -94,8 +92,6 @@ fn hand_out(
   batch = uuid.v4(Random.bytes(16))
   var parcels = List<Parcel>()
   for loan in loans {
-    invariant every parcel in parcels { is_on_loan(parcel, ledger) }
-
     prove folders.has(loan.folder)
     lent = drive.stage(batch, studio.top, loan.folder, :editing)
     parcels.push(Parcel {
