@@ -118,6 +118,13 @@ pub fn Delivery.apply(self, top: io.Folder) -> Outcome {
     every step in @steps { take_step(_, step) returned _ }
   }
 
+  // What was moved into the cue is made durable there before anything staged is removed.
+  claim before Delivery.put_rest_beside(_, _) {
+    after take_step returned _ {
+      io.Folder.sync_tree(top, @folder) returned _ or trees.is_folder(top, @folder) returned false
+    }
+  }
+
   var refused = Set<Text>()
   for step in @steps {
     if not take_step(top, step, @staged_path(step.path)) {

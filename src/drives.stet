@@ -141,6 +141,16 @@ pub fn Drive.parcel_with(self, folder: Str) -> Parcel? {
 // Makes a hidden copy of a folder, and returns what it holds. The copy has its whole path within
 // the batch, so that a name that this drive can't store fails now, before anything is given away.
 pub fn Drive.stage(self, batch: Uuid, from: io.Folder, folder: Str, role: Role) -> Tree {
+  claim if succeeds {
+    any trees.copy_tree(_, source, to, _, _) returned tree {
+      source == folder and identical(to, @top) and identical(tree, result)
+    }
+  }
+
+  claim if succeeds {
+    after trees.copy_tree returned _ { trees.sync_ancestors returned _ }
+  }
+
   staged = staged_path(batch, folder)
   @top.make_folders(branches.parent(staged))
   tree = trees.copy_tree(from, folder, @top, staged, is_read_only: role is :reference)
@@ -156,6 +166,12 @@ fn Drive.is_staged(self, parcel: Parcel) -> Bool {
 
 // Records staged copies, which are then kept until they're accepted or forgotten.
 pub fn Drive.announce(edit self, parcels: [Parcel]) {
+  claim if succeeds {
+    any Drive.save(saved) returned _ {
+      identical(saved.state.parcels, old @state.parcels + parcels)
+    }
+  }
+
   @state.parcels.extend(parcels)
   @save()
 }

@@ -26,7 +26,12 @@ claim never uses Studio.commit except [returning.bring_folder]
 claim never uses Drive.give_up except [passing.hand_over]
 claim never uses Drive.forget except [passing.resume, meeting.settle_arrivals]
 claim never uses io.Folder.remove_tree except [Drive.sweep, Studio.settle]
-claim never uses io.Folder.remove except [trees.remove_if_unchanged, delivery.Delivery.apply]
+
+claim never uses io.Folder.remove except [
+  trees.remove_if_unchanged,
+  delivery.change_path,
+  delivery.Delivery.remove_delivered,
+]
 
 // The only step that replaces a file is one that has just been checked.
 claim never uses delivery.change_path except [delivery.take_step]

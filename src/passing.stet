@@ -106,6 +106,13 @@ fn hand_over(edit giver: Drive, edit receiver: Drive, parcels: [Parcel]) {
   claim before Drive.accept(_, _) { Drive.give_up returned _ }
   claim before Drive.clear_given(_) { Drive.give_up returned _ }
 
+  // What the receiver records is every parcel that's passed.
+  claim before Drive.announce(_, copies) {
+    every parcel in parcels {
+      any made in copies { made.id == parcel.id and made.batch is not none }
+    }
+  }
+
   // The giver gives up every loan that's passed, and may then remove just what was copied.
   claim before Drive.give_up(_, handovers) {
     every parcel in parcels {

@@ -90,3 +90,11 @@ test "part of a lost copy is placed beside that part, and the rest follows witho
     expect files_in("studio/reel1.review-red") == ["1m1/score=late", "1m1/takes/a=take a"]
   })
 }
+
+test "the rest of a lost copy doesn't count as changed because a part has left it" with scenarios {
+  in_studio(() => {
+    for command in ["lend studio red reel1", "write-off studio red"] { succeed(command) }
+    succeed("return studio red reel1/1m2")
+    expect output_of("return studio red") == ["took reel1 off red, whose loan had ended"]
+  })
+}
