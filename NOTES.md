@@ -3,6 +3,7 @@
 ## Open questions
 - **Can a cue leave a reel that's lent whole?** It can come home early, and is then writable in the studio. But it can't be passed or lent by itself while the reel is out, which is the strict reading of "through a parent folder". Cues that may travel apart should be lent by name.
 - **What if a drive passed a cue on before it was written off?** If the studio hadn't heard of the pass, the cue counts as work from that drive and goes to review. Writing off single folders avoids that.
+- **Which folder is the cue, for review?** The program can't tell a cue from any other folder, so a review folder goes beside the one being returned. If you name a folder inside a written-off cue, its review folder is inside the studio's cue, though it replaces nothing.
 - **How read-only is read-only?** Only the write bits are removed. Root or an owner can get round them, and anyone who may write the parent can rename the cue.
 
 ## Rules that must always hold
@@ -22,7 +23,7 @@
 - If an original changed in the studio while it was out, it stays, and the drive's version is placed for review.
 - Changes are found by content. A change of only a time or a mode on the drive doesn't come home.
 - An edited file keeps the original's mode, and its owner and group where the system allows. A new one takes those of the folder being returned, and is executable only if it was on the drive.
-- A returned or passed folder is removed from its drive. Anything else on a drive is left alone.
+- A returned or passed folder is removed from its drive. That's so even if it or its parent was made read-only there. Anything else on a drive is left alone.
 - A lend happens wholly or not at all, though an interrupted one may leave its reference copies. A return goes folder by folder, and stops at the first that fails.
 - A return stages its work in `.takeaway-incoming` beside the folder, whose parent is writable by its owner meanwhile. After an interruption, the next command on the studio tidies up and puts the modes right.
 - If a drive's copy is edited after an interrupted return or pass had already taken effect, it stays there, and its next return places it for review.
