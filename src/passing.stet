@@ -2,6 +2,7 @@
 //
 // The receiver's copy stays hidden until the giver has durably given up its own, so an interruption
 // never leaves both drives free to edit. The studio hears of it from whichever it meets first.
+import io
 import uuid
 import ./branches { Branch, is_within }
 import ./drives { Drive, Handover, Parcel }
@@ -107,8 +108,8 @@ fn hand_over(edit giver: Drive, edit receiver: Drive, parcels: [Parcel]) {
   claim before Drive.clear_given(_) { Drive.give_up returned _ }
 
   // What the receiver records is every parcel that's passed.
-  claim before Drive.announce(_, copies) {
-    every parcel in parcels {
+  claim before Drive.announce(drive, copies) {
+    identical(drive.top, old receiver.top) and every parcel in parcels {
       any made in copies { made.id == parcel.id and made.batch is not none }
     }
   }
@@ -121,7 +122,7 @@ fn hand_over(edit giver: Drive, edit receiver: Drive, parcels: [Parcel]) {
   }
 
   claim before Drive.give_up(_, handovers) {
-    every handover in handovers { was_copied(handover) }
+    every handover in handovers { was_copied(handover, to: old receiver.top) }
   }
 
   batch = uuid.v4(Random.bytes(16))
@@ -142,9 +143,10 @@ fn hand_over(edit giver: Drive, edit receiver: Drive, parcels: [Parcel]) {
   giver.clear_given()
 }
 
-spec fn was_copied(handover: Handover) -> Bool {
-  any Drive.stage(_, _, _, folder, _) returned tree {
-    folder == handover.folder
+spec fn was_copied(handover: Handover, to: io.Folder) -> Bool {
+  any Drive.stage(drive, _, _, folder, _) returned tree {
+    identical(drive.top, to)
+      and folder == handover.folder
       and handover.delivered is some(delivered)
       and identical(delivered, tree)
   }
