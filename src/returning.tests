@@ -200,3 +200,18 @@ test "work that doesn't fit in the studio stays on the drive, and on loan" with 
     expect output_of("status studio") == ["reel2 is on red"]
   })
 }
+
+test "a name that only changed its case comes home to a studio that ignores case" with scenarios {
+  in_studio(() => {
+    main_host().edit_disk(disk => { disk.ignores_case = true })
+    succeed("lend studio red reel1/1m1")
+    for (name, new_name) in [("score", "Score"), ("takes", "Takes")] {
+      io.rename("red/reel1/1m1/{name}", "red/aside")
+      io.rename("red/aside", "red/reel1/1m1/{new_name}")
+    }
+
+    succeed("return studio red")
+    expect files_in("studio/reel1") == ["1m1/Score=theme", "1m1/Takes/a=take a", "1m2/score=chase"]
+    expect read_only_paths() == []
+  })
+}
