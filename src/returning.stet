@@ -95,6 +95,11 @@ fn bring_folder(edit studio: Studio, edit drive: Drive, folder: Str) {
     }
   }
 
+  // All that a step puts in the cue has been staged, so none of it depends on what's there now.
+  claim before Delivery.stage(delivery, _, _, wanted, _, _) {
+    every step in delivery.steps { step.to is none or wanted.get(step.path) == step.to }
+  }
+
   // The steps that are committed to are the plan for what the drive was just seen to hold.
   claim before Studio.commit(_, delivery, receipt) {
     delivery.folder == folder
