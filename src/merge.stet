@@ -12,6 +12,7 @@ pub type Standing = current(Loan) | reference | lapsed
 pub fn is_wanted(
   standing: Standing,
   has_work: Bool,
+  path: Str,
   lent: Content?,
   in_studio: Content?,
   returned: Content,
@@ -20,7 +21,8 @@ pub fn is_wanted(
   claim if has_work and returned != lent and returned != in_studio { result }
 
   match standing {
-    :current(_) => returned != in_studio
+    // What the studio seems to have may be another name for something that a step deletes.
+    :current(loan) => returned != in_studio or (returned != lent and loan.covers(path))
     :reference => returned != lent
 
     // A session can only be heard with all of its files, so the unchanged ones come too.

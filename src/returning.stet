@@ -193,6 +193,12 @@ fn wanted_entries(
     }
   }
 
+  claim if succeeds and standing is :current(loan) {
+    every path, content in returned {
+      if loan.covers(path) and lent.get(path) != content { result.get(path) == content }
+    }
+  }
+
   // If the studio's folder has gone, even an untouched copy may be the last one.
   has_work = returned != lent or not trees.is_folder(studio.top, folder)
   var paths = Set<Text>()
@@ -204,9 +210,15 @@ fn wanted_entries(
         or was_seen(studio.top, done, held)
     }
 
+    invariant if standing is :current(loan) {
+      every done, held in returned {
+        _rest.has(done) or not loan.covers(done) or lent.get(done) == held or paths.has(done)
+      }
+    }
+
     // Only a current loan is compared with the studio, which spares reading a whole sound library.
     in_studio = if standing is :current(_) { trees.content_at(studio.top, path) } else { none }
-    if merge.is_wanted(standing, has_work, lent.get(path), in_studio, content) {
+    if merge.is_wanted(standing, has_work, path, lent.get(path), in_studio, content) {
       paths.add(path)
       for above in branches.ancestors(path) { paths.add(above) }
     }
