@@ -325,6 +325,24 @@ test "a return that fails and then recovers says where it left work for review" 
   })
 }
 
+test "work whose staging folder is tidied away after a kill stays on its drive" with scenarios {
+  in_studio(() => {
+    lend_and_work()
+    if each(false, true) { succeed("write-off studio red") }
+    simulate(replay: "crash(FileControl.rename_new_in, 1)", () => {
+      _ = run_command("return studio red")
+    })
+
+    expect io.exists("studio/reel1/.takeaway-incoming/mix/left")
+    io.remove_tree("studio/reel1/.takeaway-incoming")
+
+    outcome = run_command("return studio red")
+    expect read_file("studio/reel1/1m1.review-red/mix/left") == "mix"
+    expect files_in("studio/reel1/1m1.review-red") == cue_with_work and not is_out()
+    expect outcome.exit_code == 0 and outcome.stderr.contains("went missing on its way home")
+  })
+}
+
 // Leaves blue with a hidden copy, as a pass does that's stopped before red gives up its own.
 fn start_pass_to_blue() {
   red = Drive.open("red")
