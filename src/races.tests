@@ -1,4 +1,5 @@
-// Someone saves a file while a command runs, before each of the command's file operations in turn.
+// Someone changes a file while a command runs, before each of its file operations in turn.
+import file_details
 import io
 import sim
 import server/scenarios { read_file, run_command, write_file }
@@ -60,4 +61,53 @@ test "an edit during a return or a pass is kept, up to the last look at its file
     ("return studio red", "studio/reel2/2m1/score", 3),
   )
   in_studio(() => { expect moments_of_loss(command, path) <= calls_between })
+}
+
+type Meddling = tidy_staging | rename_reel
+
+test "work that's moved or deleted on its way into the studio isn't lost" with scenarios {
+  set_time_limit(120s)
+  (meddling, is_written_off) = (each(Meddling.all), each(false, true))
+  staging: Path = "studio/reel2/.takeaway-incoming"
+  in_studio(() => {
+    var operation = 0
+    loop {
+      operation += 1
+      lend_afresh()
+      if is_written_off { succeed("write-off studio red") }
+      (_, meddled) = sim.pause_at_file_operation(
+        operation,
+        1m,
+        () => run_command("return studio red"),
+        _ => {
+          match meddling {
+            :tidy_staging => io.remove_tree(staging)
+            :rename_reel => io.rename("studio/reel2", "studio/last")
+          }
+
+          meddling
+        },
+      )
+
+      if meddled is none {
+        expect operation > 100
+        return
+      }
+
+      if meddling is :rename_reel {
+        expect run_command("status studio").exit_code == 0
+        io.rename("studio/last", "studio/reel2")
+        io.remove_tree(staging)
+      }
+
+      expect run_command("return studio red").exit_code == 0
+      expect holds("studio", "recorded") and files_in("red") == ["own="]
+
+      // A cue whose loan ends while it's renamed stays read-only, as NOTES.md says.
+      file_details.chmod("studio/reel2/2m1", 0o755)
+      for name in io.list_names("studio") {
+        if name.contains(".review-") { io.remove_tree("studio/{name}") }
+      }
+    }
+  })
 }
