@@ -11,13 +11,20 @@ import ./merge { Step }
 import ./modes { Mode }
 import ./trees
 
-pub data Delivery { folder: Text, staging: Text, drive: Text, steps: List<Step> }
+pub data Delivery {
+  folder: Text,
+  staging: Text,
+  drive: Text,
+  steps: List<Step>,
+  wanted: Tree = Map(),  // what's copied from the drive, with the folders that it's in
+}
 
 pub Delivery is Json
 
 pub data Outcome {
   refused: Set<Text>,  // the paths of the steps that the studio's own changes were in the way of
   review: Text?,
+  is_whole: Bool,  // whether all that was wanted was then found in the cue or a review folder
 }
 
 // Where to stage work for `folder`: beside it, or as near as is left if its parent has gone.
@@ -45,18 +52,11 @@ fn Access.give_to(self, top: io.Folder, path: Str, content: Content, is_program:
   }
 }
 
-// Copies `wanted` from the drive to the staging folder, durably. It has to include the parents.
-pub fn Delivery.stage(
-  self,
-  top: io.Folder,
-  from: io.Folder,
-  wanted: Tree,
-  access: Access,
-  keeps_modes: Bool,
-) {
+// Copies what's wanted from the drive to the staging folder, durably.
+pub fn Delivery.stage(self, top: io.Folder, from: io.Folder, access: Access, keeps_modes: Bool) {
   // All of it is copied, and is found to be what the drive held when it was first read.
   claim if succeeds {
-    every path, content in wanted {
+    every path, content in @wanted {
       any trees.copy_entry(_, source, _, at, _, _) returned copied {
         source == path and at == @staged_path(path) and copied == content
       }
@@ -64,7 +64,7 @@ pub fn Delivery.stage(
   }
 
   // Each copy is followed by a sync of the staging folder's contents, and then of its name.
-  claim if succeeds and wanted.get(@folder) == :folder {
+  claim if succeeds and @wanted.get(@folder) == :folder {
     after trees.copy_entry returned _ { io.Folder.sync_tree(_, @staging) returned _ }
   }
 
@@ -76,7 +76,7 @@ pub fn Delivery.stage(
     @steps.filter(step => step.from is not none and step.to is not none),
     step => (step.path, step),
   )
-  for path, content in wanted {
+  for path, content in @wanted {
     staged = @staged_path(path)
     is_replacement =
       edits.get(path) is some(step) and step.verdict(trees.content_at(top, path)) is :due
@@ -91,7 +91,7 @@ pub fn Delivery.stage(
     }
   }
 
-  match wanted.get(@folder) {
+  match @wanted.get(@folder) {
     some(:folder) => top.sync_tree(@staging)
     some(:file(_)) => top.sync(@staging)
     else => {}
@@ -125,6 +125,10 @@ pub fn Delivery.apply(self, top: io.Folder) -> Outcome {
     }
   }
 
+  claim if succeeds and result.is_whole {
+    every path, content in @wanted { Delivery.has_arrived(_, _, path, content, _) returned true }
+  }
+
   var refused = Set<Text>()
   for step in @steps {
     if not take_step(top, step, @staged_path(step.path)) {
@@ -136,7 +140,35 @@ pub fn Delivery.apply(self, top: io.Folder) -> Outcome {
   if not @steps.is_empty() and trees.is_folder(top, @folder) { top.sync_tree(@folder) }
   review = @put_rest_beside(top)
   top.sync(branches.parent(@staging))
-  Outcome { refused, review }
+
+  // Anyone may have moved or deleted the staging folder, or an earlier run may have renamed it.
+  places: List<Text> = if review is some(made) {
+    [made, @folder]
+  } else {
+    [@folder] + @earlier_reviews(top)
+  }
+
+  for path, content in @wanted {
+    if not @has_arrived(top, path, content, places) {
+      return Outcome { refused, review, is_whole: false }
+    }
+  }
+
+  Outcome { refused, review, is_whole: true }
+}
+
+fn Delivery.has_arrived(self, top: io.Folder, path: Str, content: Content, places: [Text]) -> Bool {
+  claim if succeeds and result {
+    any trees.content_at(_, at) returned found {
+      found == content and any place in places { at == trees.relocated(path, @folder, place) }
+    }
+  }
+
+  for place in places {
+    if trees.content_at(top, trees.relocated(path, @folder, place)) == content { return true }
+  }
+
+  false
 }
 
 // A file that was staged to replace an original has its read-only mode, which won't do for review.
@@ -156,7 +188,7 @@ fn take_step(top: io.Folder, step: Step, staged: Str) -> Bool {
 
   claim never uses files except [files.read, change_path]
 
-  // It has already been moved in, by an earlier run or along with its new folder.
+  // An earlier run moved it in, or its new folder brought it. `apply` notices if it's just gone.
   if step.to is not none and trees.find(top, staged) is none { return true }
 
   match step.verdict(trees.content_at(top, step.path)) {
@@ -205,17 +237,25 @@ fn Delivery.put_rest_beside(self, top: io.Folder) -> Text? {
   if not @steps.is_empty() { @remove_delivered(top) }
   if not top.exists(@staging) { return none }
 
-  // The cue's name is cut to leave room for the drive's, within Linux's 255 bytes.
-  name = "{branches.last_name(@folder).first_bytes(120)}.review-{@drive}"
-  first_choice = branches.join(branches.parent(@staging), name)
-  var review = copy first_choice, number = 1
-  while top.exists(review) {
-    number += 1
-    review = "{first_choice}-{number}"
-  }
-
+  review = @review_name(@earlier_reviews(top).size + 1)
   top.rename_new(@staging, review)
   review
+}
+
+// The review folders for this folder and drive, up to the first name that's free.
+fn Delivery.earlier_reviews(self, top: io.Folder) -> List<Text> {
+  var reviews = List<Text>()
+  loop {
+    name = @review_name(reviews.size + 1)
+    if not top.exists(name) { return reviews }
+    reviews.push(name)
+  }
+}
+
+fn Delivery.review_name(self, number: Int) -> Text {
+  // The cue's name is cut to leave room for the drive's, within Linux's 255 bytes.
+  name = "{branches.last_name(@folder).first_bytes(120)}.review-{@drive}"
+  branches.join(branches.parent(@staging), if number == 1 { name } else { "{name}-{number}" })
 }
 
 // Unstages what the cue has too. That's mostly emptied folders, but a power cut can also bring back

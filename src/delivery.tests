@@ -20,10 +20,11 @@ fn staged<E>(work: fn(io.Folder, io.Folder) fails E, keeps_modes: Bool = true) -
 
   returned = trees.scan(drive, "cue")
   steps = merge.plan(:current(Loan { id: uuid.nil, folder: "cue", route: ["red"] }), lent, returned)
-  delivery = Delivery { folder: "cue", staging: staging_for(studio, "cue"), drive: "red", steps }
   var wanted = copy returned
   wanted.retain((path, content) => content is :folder or lent.get(path) != content)
-  delivery.stage(studio, drive, wanted, Access { user: 500, group: 20, mode: 0o770 }, keeps_modes)
+  staging = staging_for(studio, "cue")
+  delivery = Delivery { folder: "cue", staging, drive: "red", steps, wanted }
+  delivery.stage(studio, drive, Access { user: 500, group: 20, mode: 0o770 }, keeps_modes)
   delivery
 }
 
@@ -36,7 +37,7 @@ test "edits, additions and deletions arrive, and new files get the cue's permiss
     drive.save("cue/bounce", "#!", mode: 0o700)
   })
 
-  expect outcome == Outcome { refused: Set(), review: none }
+  expect outcome == Outcome { refused: Set(), review: none, is_whole: true }
   expect files_in("studio") == ["cue/bounce=#!", "cue/mix/left=l", "cue/score=theme 2"]
   expect io.list_names("studio") == ["cue"] and not io.exists("studio/cue/takes")
   expect (mode_of("studio/cue/mix/left"), mode_of("studio/cue/bounce")) == (0o660, 0o770)

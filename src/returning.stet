@@ -83,12 +83,12 @@ fn bring_folder(edit studio: Studio, edit drive: Drive, folder: Str) {
   claim before Studio.commit(_, delivery, receipt) {
     any Drive.parcel_with returned some(parcel) {
       (receipt.parcel, receipt.folder) == (parcel.id, delivery.folder)
-        and any Delivery.stage(staged, top, _, wanted, _, _) returned _ {
+        and any Delivery.stage(staged, top, _, _, _) returned _ {
           staged == delivery
             and identical(top, old studio.top)
             and every path, content in receipt.tree {
               parcel.lent.get(path) == content
-                or wanted.get(path) == content
+                or staged.wanted.get(path) == content
                 or was_seen(old studio.top, path, content)
             }
         }
@@ -96,8 +96,8 @@ fn bring_folder(edit studio: Studio, edit drive: Drive, folder: Str) {
   }
 
   // All that a step puts in the cue has been staged, so none of it depends on what's there now.
-  claim before Delivery.stage(delivery, _, _, wanted, _, _) {
-    every step in delivery.steps { step.to is none or wanted.get(step.path) == step.to }
+  claim before Delivery.stage(delivery, _, _, _, _) {
+    every step in delivery.steps { step.to is none or delivery.wanted.get(step.path) == step.to }
   }
 
   // The steps that are committed to are the plan for what the drive was just seen to hold.
@@ -141,8 +141,9 @@ fn bring_folder(edit studio: Studio, edit drive: Drive, folder: Str) {
   wanted = wanted_entries(studio, folder, standing, lent, returned)
   steps = merge.plan(standing, lent, returned)
 
-  delivery = Delivery { folder, staging: studio.begin_staging(folder), drive: drive.name(), steps }
-  delivery.stage(studio.top, drive.top, wanted, studio.access_of(folder), drive.keeps_modes())
+  staging = studio.begin_staging(folder)
+  delivery = Delivery { folder, staging, drive: drive.name(), steps, wanted }
+  delivery.stage(studio.top, drive.top, studio.access_of(folder), drive.keeps_modes())
 
   if standing is :current(loan) {
     if folder == loan.folder {
@@ -160,6 +161,7 @@ fn bring_folder(edit studio: Studio, edit drive: Drive, folder: Str) {
   })
 
   outcome = studio.settle() else panic("a delivery was just saved")
+  if not outcome.is_whole { fail Refusal(studios.missing_work) }
   report(standing, delivery, outcome)
   meeting.clear_returned(edit studio, edit drive)
 }

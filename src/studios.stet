@@ -13,6 +13,9 @@ import ./trees
 
 const state_file = "studio.json"
 
+pub const missing_work =
+  "some work went missing on its way home. The drive's next return places its copy for review"
+
 pub type State {
   pub id: Uuid,
   pub ledger: Ledger,
@@ -63,7 +66,9 @@ pub fn Studio.open(path: Path) -> Studio {
 }
 
 fn Studio.finish_interrupted(edit self) {
-  if @settle()?.review is some(review) {
+  outcome = @settle() else return
+  if not outcome.is_whole { Log.line("takeaway: {missing_work}") }
+  if outcome.review is some(review) {
     Log.line("takeaway: an interrupted return has left {review} for review")
   }
 }
@@ -107,13 +112,25 @@ pub fn Studio.settle(edit self) -> Outcome? {
       or Delivery.apply returned _
   }
 
+  // The save that forgets a delivery also withdraws its receipt, unless all of it arrived.
+  claim before Studio.save(saved) {
+    every Delivery.apply(delivery, _) returned outcome {
+      outcome.is_whole or every receipt in saved.state.receipts { receipt.drive != delivery.drive }
+    }
+  }
+
   if @state.staging is none and not @state.modes.any_to_restore(@state.ledger) { return none }
 
   var outcome: Outcome? = none
   if (copy @state.delivery) is some(delivery) {
     @state.modes.restore_hard_links(@top, @state.ledger)
     @open_folders(delivery.folders_to_change())
-    outcome = delivery.apply(@top)
+    applied = delivery.apply(@top)
+    if not applied.is_whole {
+      @state.receipts.retain(receipt => receipt.drive != delivery.drive)
+    }
+
+    outcome = applied
   } else if (copy @state.staging) is some(staging) {
     @open_folders([branches.parent(staging)])
     @top.remove_tree(staging)

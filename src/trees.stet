@@ -155,7 +155,9 @@ pub fn copy_entry(
     :folder => {
       // A drive that ignores case would otherwise merge two folders into one.
       if to.exists(at) { fail to.error(at, :exists) }
-      to.make_folders(at, mode & 0o777, durable: false)
+
+      // A parent that someone has just renamed mustn't be made again.
+      to.with_parent(at, (parent, name) => parent.make_folders(name, mode & 0o777, durable: false))
       :folder
     }
     :file => {
