@@ -368,6 +368,21 @@ test "a pass that was abandoned never gives its receiver the cue to edit" with s
   })
 }
 
+test "a loan comes home from a drive whose stale copy of it was being returned" with scenarios {
+  in_studio(() => {
+    lend_and_work()
+    start_pass_to_blue()
+    for command in ["label studio green green", "pass red green", "return studio red"] {
+      succeed(command)
+    }
+
+    interrupt("return studio blue")
+    if run_command("status blue").stdout != "blue carries 0 folders\n" { return }
+    for command in ["pass green blue", "return studio blue"] { finish(command) }
+    expect not is_out() and files_in("studio/reel1/1m1") == cue_with_work
+  })
+}
+
 test "a cue whose lend was interrupted is never on a second drive too" with scenarios {
   in_studio(() => {
     interrupt("lend studio red reel1/1m1")
