@@ -113,6 +113,14 @@ pub fn clear_returned(edit studio: Studio, edit drive: Drive) {
     }
   }
 
+  // Whatever a receipt says, a folder that's on loan to this drive stays on it.
+  claim before Drive.clear(holder, _, folder, _) {
+    if holder.parcel_with(folder) is some(parcel)
+        and standing_of(parcel, old studio.state.ledger) is :current(loan) {
+      not loan.covers(folder)
+    }
+  }
+
   receipts = studio.state.receipts.filter(receipt => receipt.drive == drive.name())
   if receipts.is_empty() { return }
   for receipt in receipts {
