@@ -124,10 +124,18 @@ pub fn clear_returned(edit studio: Studio, edit drive: Drive) {
   receipts = studio.state.receipts.filter(receipt => receipt.drive == drive.name())
   if receipts.is_empty() { return }
   for receipt in receipts {
+    // The receipt for a stale copy can outlast it, and the loan itself can then be passed here.
+    if is_on_loan(receipt.folder, drive, studio.state.ledger) { continue }
     if not drive.clear(receipt.parcel, receipt.folder, receipt.tree) {
       say("{receipt.folder} changed on {drive.name()} after it came home, and needs another return")
     }
   }
 
   studio.forget_receipts(drive.name())
+}
+
+fn is_on_loan(folder: Str, drive: Drive, ledger: Ledger) -> Bool {
+  drive.parcel_with(folder) is some(parcel)
+    and standing_of(parcel, ledger) is :current(loan)
+    and loan.covers(folder)
 }
