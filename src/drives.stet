@@ -14,6 +14,10 @@ import ./trees
 
 const state_file = "drive.json"
 const incoming_folder = "{records_folder}/incoming"
+const spare_file = "{records_folder}/spare"
+
+// Enough for the records to list about a thousand files that were made on the road.
+const room_for_new_work = 256 * 1024
 
 // A drive is known by its label, wherever it's mounted.
 pub data Label { studio: Uuid, id: Uuid, name: DriveName }
@@ -92,7 +96,26 @@ pub fn Drive.arriving(self) -> List<Parcel> {
   @state.parcels.filter(parcel => parcel.batch is not none)
 }
 
-fn Drive.save(self) { records.save(@top, state_file, @state) }
+// No copy leaves a drive without a save, so a spare file holds room for that in case it fills up.
+fn Drive.save(self) {
+  claim before io.Folder.remove(_, path, _) { path == spare_file }
+  claim if succeeds {
+    any records.save<State>(_, _, saved) returned _ { identical(saved, @state) }
+  }
+
+  records.save(@top, state_file, @state) catch io.Error { reason: :full, .. } {
+    @top.remove(spare_file)
+    records.save(@top, state_file, @state)
+  }
+}
+
+// Call this when a copy has come or gone. It does nothing if there's no room to spare.
+fn Drive.keep_spare(self) {
+  needed = 2 * trees.details_of(@top, "{records_folder}/{state_file}").size + room_for_new_work
+  if (@top.stat(spare_file)?.size else 0) >= needed { return }
+  filler = List.filled(needed, u8(0))
+  @top.save(spare_file, filler, durable: false) catch io.Error { reason: :full, .. } {}
+}
 
 fn Drive.settle(edit self) {
   for parcel in @arriving() {
@@ -174,6 +197,7 @@ pub fn Drive.announce(edit self, parcels: [Parcel]) {
 
   @state.parcels.extend(parcels)
   @save()
+  @keep_spare()
 }
 
 // Moves an announced copy to where people can work on it.
@@ -244,6 +268,7 @@ pub fn Drive.clear(edit self, id: Uuid, folder: Str, delivered: Tree) -> Bool {
 
   trees.sync_ancestors(@top, folder)
   @save()
+  @keep_spare()
   true
 }
 

@@ -29,6 +29,7 @@ claim never uses io.Folder.remove_tree except [Drive.sweep, Studio.settle]
 
 claim never uses io.Folder.remove except [
   trees.remove_if_unchanged,
+  Drive.save,
   delivery.change_path,
   delivery.Delivery.remove_delivered,
 ]
