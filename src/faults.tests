@@ -393,6 +393,22 @@ test "a cue whose lend was interrupted is never on a second drive too" with scen
   })
 }
 
+test "a drive that's pulled during its return can't pass on a cue that has gone out again"
+    with scenarios {
+  in_studio(() => {
+    lend_and_work()
+    simulate(replay: "crash(FileControl.rename_new_in, 1)", () => {
+      _ = run_command("return studio red")
+    })
+
+    for command in ["label studio green green", "lend studio blue reel1/1m1", "pass red green"] {
+      succeed(command)
+    }
+
+    expect editors() == ["blue"]
+  })
+}
+
 test "two commands at once act as if one ran after the other" with scenarios {
   set_time_limit(120s)
   (first, second) = each(
