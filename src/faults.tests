@@ -409,6 +409,21 @@ test "a drive that's pulled during its return can't pass on a cue that has gone 
   })
 }
 
+test "wherever a return stops, a second drive can't get the cue while the first offers it"
+    with scenarios {
+  in_studio(() => {
+    lend_and_work()
+    interrupt("return studio red")
+    if run_command("lend studio blue reel1").exit_code == 0 {
+      expect editors() == ["blue"]
+    } else {
+      // The loan still stands, so the drive has it back once it has met the studio.
+      succeed("lend studio red reel1/1m1")
+      expect editors() == ["red"] and files_in("red/reel1/1m1") == cue_with_work
+    }
+  })
+}
+
 test "two commands at once act as if one ran after the other" with scenarios {
   set_time_limit(120s)
   (first, second) = each(
