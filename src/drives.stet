@@ -22,8 +22,9 @@ const room_for_new_work = 256 * 1024
 // A drive is known by its label, wherever it's mounted.
 pub data Label { studio: Uuid, id: Uuid, name: DriveName }
 
-// A copy has `lapsed` once the drive knows that its loan has ended or moved on.
-pub type Role = editing | reference | lapsed
+// A copy has `lapsed` once the drive knows that its loan has ended or moved on. While it's
+// `returning`, only the studio knows whether the loan has ended.
+pub type Role = editing | reference | lapsed | returning
 
 // A folder that a drive carries.
 pub data Parcel {
@@ -284,12 +285,12 @@ pub fn Drive.give_up(edit self, handovers: [Handover]) {
   }
 
   @state.handovers.extend(handovers)
-  @mark_lapsed(handovers.map(handover => handover.id))
+  @set_role(handovers.map(handover => handover.id), :lapsed)
 }
 
-pub fn Drive.mark_lapsed(edit self, ids: [Uuid]) {
+pub fn Drive.set_role(edit self, ids: [Uuid], role: Role) {
   for edit parcel in @state.parcels {
-    if ids.has(parcel.id) { parcel.role = :lapsed }
+    if ids.has(parcel.id) { parcel.role = role }
   }
 
   @save()

@@ -1,6 +1,6 @@
 // What a studio and a drive settle between them whenever a command has both.
 import ./contents { Tree }
-import ./drives { Drive, Parcel }
+import ./drives { Drive, Parcel, Role }
 import ./ledger { Ledger, continues }
 import ./merge { Standing }
 import ./output { say }
@@ -18,9 +18,10 @@ pub fn catch_up(edit studio: Studio, edit drive: Drive) {
   settle_arrivals(studio.state.ledger, edit drive)
   clear_returned(edit studio, edit drive)
   for parcel in drive.carried() {
-    if parcel.role is :editing and standing_of(parcel, studio.state.ledger) is :lapsed {
-      drive.mark_lapsed([parcel.id])
-    }
+    if parcel.role is not :editing | :returning { continue }
+    standing = standing_of(Parcel { ..parcel, role: :editing }, studio.state.ledger)
+    role: Role = if standing is :lapsed { :lapsed } else { :editing }
+    if role != parcel.role { drive.set_role([parcel.id], role) }
   }
 }
 
@@ -32,7 +33,7 @@ pub fn standing_of(parcel: Parcel, ledger: Ledger) -> Standing {
 
   match parcel.role {
     :reference => :reference
-    :lapsed => :lapsed
+    :lapsed | :returning => :lapsed
     :editing => {
       found = ledger.loans.first_where(loan => loan.id == parcel.id and loan.route == parcel.route)
       if found is some(loan) { :current(loan) } else { :lapsed }
@@ -83,7 +84,7 @@ fn settle_arrivals(ledger: Ledger, edit drive: Drive) {
   // One that isn't the ledger's loan is marked as lapsed before it appears.
   claim before Drive.accept(_, parcel) {
     standing_of(parcel, ledger) is not :lapsed
-      or any Drive.mark_lapsed(_, ids) returned _ { ids.has(parcel.id) }
+      or any Drive.set_role(_, ids, role) returned _ { ids.has(parcel.id) and role is :lapsed }
   }
 
   for parcel in drive.arriving() {
@@ -94,7 +95,7 @@ fn settle_arrivals(ledger: Ledger, edit drive: Drive) {
       drive.forget(parcel.id)  // It came straight from the studio, so it holds no work.
     } else {
       // The loan may be on another drive by now, so this one mustn't seem to have it for a moment.
-      if standing_of(parcel, ledger) is :lapsed { drive.mark_lapsed([parcel.id]) }
+      if standing_of(parcel, ledger) is :lapsed { drive.set_role([parcel.id], :lapsed) }
       drive.accept(parcel)
     }
   }

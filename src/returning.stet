@@ -6,6 +6,7 @@ import ./contents { Content, Tree }
 import ./delivery { Delivery, Outcome }
 import ./drives { Drive }
 import ./due_dates
+import ./ledger { Ledger }
 import ./meeting
 import ./merge { Standing, Step }
 import ./output { say }
@@ -121,6 +122,12 @@ fn bring_folder(edit studio: Studio, edit drive: Drive, folder: Str) {
     }
   }
 
+  // A loan only ends, which frees its folder for another drive, once this one has stopped offering
+  // it.
+  claim before Ledger.end_loan(_, id) {
+    any Drive.set_role(_, ids, role) returned _ { ids.has(id) and role is not :editing }
+  }
+
   // The drive's copy is touched last, once the work has been committed to and then delivered.
   claim before meeting.clear_returned(_, _) {
     Studio.commit returned _ and after Studio.commit returned _ { Studio.settle returned _ }
@@ -147,6 +154,7 @@ fn bring_folder(edit studio: Studio, edit drive: Drive, folder: Str) {
 
   if standing is :current(loan) {
     if folder == loan.folder {
+      drive.set_role([parcel.id], :returning)
       studio.state.ledger.end_loan(loan.id)
     } else {
       studio.state.ledger.end_part(loan.id, folder)

@@ -35,6 +35,7 @@ fn show_drive(drive: Drive) {
       :editing => "for editing{origin(parcel.route)}{due_dates.note(parcel.due)}"
       :reference => "for reference"
       :lapsed => "no longer on loan. Return it for review"
+      :returning => "being returned. Run the return again"
     }
 
     say("{parcel.folder} is {purpose}")
