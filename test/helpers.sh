@@ -10,3 +10,5 @@ refused() {
   same "$code" 1
   grep -qF -- "$message" err || { cat err; exit 1; }
 }
+
+modes_in() { find "$1" -printf '%m %p\n' | sort -k 2; }

@@ -25,3 +25,34 @@ takeaway label studio red red
 # A reference copy from a read-only library can be returned.
 takeaway lend studio red --ref library/strings
 same "$(takeaway return studio red)" "took the reference copy of library/strings off red"
+
+# A return that can't be carried out changes nothing, and holds up no other command.
+for obstacle in closed_parent closed_subfolder unreadable_original damaged_record; do
+  echo "with a $obstacle"
+  mkdir "$obstacle"
+  cd "$obstacle"
+  mkdir -p studio/reel/cue/takes studio/other red blue
+  for file in score takes/a; do echo old > "studio/reel/cue/$file"; done
+  takeaway init studio
+  for drive in red blue; do takeaway label studio "$drive" "$drive"; done
+  takeaway lend studio red reel/cue
+  echo new > red/reel/cue/score
+  rm red/reel/cue/takes/a
+  case $obstacle in
+    closed_parent) close_and_give_away studio/reel ;;
+    closed_subfolder) close_and_give_away studio/reel/cue/takes ;;
+    unreadable_original) chmod 0 studio/reel/cue/takes/a ;;
+    damaged_record) sed -i 's|takes/a|takes/.|' red/.takeaway/drive.json ;;
+  esac
+
+  before=$(modes_in studio/reel)
+  code=0
+  takeaway return studio red || code=$?
+  same "$code" 1
+  same "$(takeaway status studio)" "reel/cue is on red"
+  same "$(modes_in studio/reel)" "$before"
+  same "$(cat studio/reel/cue/score) $(cat red/reel/cue/score)" "old new"
+  takeaway lend studio blue other
+  takeaway return studio blue
+  cd ..
+done

@@ -20,8 +20,6 @@ denied() { if "$@" 2> /dev/null; then echo "'$*' wasn't denied"; exit 1; fi; }
 
 append_to() { echo more >> "$1"; }
 
-modes_in() { find "$1" -printf '%m %p\n' | sort -k 2; }
-
 # Whatever happens, the folder that this ran in has to be removable.
 trap 'chmod -R u+rwX .' EXIT
 
