@@ -103,9 +103,9 @@ pub fn Delivery.stage(self, top: io.Folder, from: io.Folder, access: Access, kee
 fn Delivery.staged_path(self, path: Str) -> Text { trees.relocated(path, @folder, @staging) }
 
 // The folders that have to be writable for `apply`.
-pub fn Delivery.folders_to_change(self) -> List<Text> {
+pub fn Delivery.folders_to_change(self, top: io.Folder) -> List<Text> {
   var folders = Set<Text>()
-  folders.add(branches.parent(@staging))
+  if top.exists(@staging) { folders.add(branches.parent(@staging)) }
   for step in @steps { folders.add(branches.parent(step.path)) }
   folders.keys()
 }

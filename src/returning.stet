@@ -3,7 +3,7 @@
 import io
 import ./branches { Branch, is_within }
 import ./contents { Content, Tree }
-import ./delivery { Delivery, Outcome }
+import ./delivery { Delivery, Outcome, staging_for }
 import ./drives { Drive }
 import ./due_dates
 import ./ledger { Ledger }
@@ -148,9 +148,11 @@ fn bring_folder(edit studio: Studio, edit drive: Drive, folder: Str) {
   wanted = wanted_entries(studio, folder, standing, lent, returned)
   steps = merge.plan(standing, lent, returned)
 
-  staging = studio.begin_staging(folder)
+  staging = staging_for(studio.top, folder)
   delivery = Delivery { folder, staging, drive: drive.name(), steps, wanted }
+  studio.begin_staging(delivery)
   delivery.stage(studio.top, drive.top, studio.access_of(folder), drive.keeps_modes())
+  studio.make_way_for(delivery)
 
   if standing is :current(loan) {
     if folder == loan.folder {

@@ -124,7 +124,7 @@ pub fn Studio.settle(edit self) -> Outcome? {
   var outcome: Outcome? = none
   if (copy @state.delivery) is some(delivery) {
     @state.modes.restore_hard_links(@top, @state.ledger)
-    @open_folders(delivery.folders_to_change())
+    @open_folders(delivery.folders_to_change(@top))
     applied = delivery.apply(@top)
     if not applied.is_whole {
       @state.receipts.retain(receipt => receipt.drive != delivery.drive)
@@ -132,8 +132,12 @@ pub fn Studio.settle(edit self) -> Outcome? {
 
     outcome = applied
   } else if (copy @state.staging) is some(staging) {
-    @open_folders([branches.parent(staging)])
-    @top.remove_tree(staging)
+    if @top.exists(staging) {
+      @open_folders([branches.parent(staging)])
+      @top.remove_tree(staging, durable: false)
+    }
+
+    @top.sync(branches.parent(staging))
   }
 
   @close_folders()
@@ -143,14 +147,23 @@ pub fn Studio.settle(edit self) -> Outcome? {
   outcome
 }
 
-// Returns a free name beside `folder`, which `settle` clears unless a delivery is saved by then.
-pub fn Studio.begin_staging(edit self, folder: Str) -> Text {
-  staging = delivery.staging_for(@top, folder)
+// Reserves the staging folder's name, which `settle` clears unless the delivery is saved by then.
+pub fn Studio.begin_staging(edit self, delivery: Delivery) {
+  staging = delivery.staging
   if @top.exists(staging) { fail Refusal("{@top.name_of(staging)} is in the way") }
   @state.staging = staging
   @save()
-  @open_folders([branches.parent(staging)])
-  staging
+  if not delivery.wanted.is_empty() { @open_folders([branches.parent(staging)]) }
+}
+
+// Fails if something is in a delivery's way. After `commit`, that would hold up every command.
+pub fn Studio.make_way_for(edit self, delivery: Delivery) {
+  for step in delivery.steps {
+    // The other steps' paths were read in choosing what to stage.
+    if step.to is none { _ = trees.content_at(@top, step.path) }
+  }
+
+  @open_folders(delivery.folders_to_change(@top))
 }
 
 fn Studio.open_folders(edit self, folders: [Text]) {
