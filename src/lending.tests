@@ -103,3 +103,11 @@ test "one command can't name a folder twice, even through its parent" with scena
     expect read_only_paths() == [] and files_in("red") == ["own="]
   })
 }
+
+test "a cue that root lends can still be edited by its owner" with scenarios {
+  in_studio(() => {
+    file_details.chown("studio/reel2/2m1/score", 500, 20)
+    succeed("lend studio red reel2")
+    expect file_details.metadata("red/reel2/2m1/score", follow: false)?.user == 500
+  })
+}
