@@ -111,3 +111,29 @@ test "a cue that root lends can still be edited by its owner" with scenarios {
     expect file_details.metadata("red/reel2/2m1/score", follow: false)?.user == 500
   })
 }
+
+fn access_to(path: Path) -> (Int, Int, Int) {
+  details = file_details.metadata(path, follow: false) else panic("there's no such file")
+  (details.user, details.group, details.mode)
+}
+
+test "whoever may use a file at home may use it on every drive that it reaches" with scenarios {
+  mode = each(0o700, 0o750, 0o770, 0o775, 0o777)
+  in_studio(() => {
+    for entry in io.walk("studio", below => below != ".takeaway") {
+      if entry.name == ".takeaway" { continue }
+      file_details.chmod(entry.path, if entry.stat.kind is :folder { mode } else { mode & 0o666 })
+      file_details.chown(entry.path, 500, 20)
+    }
+
+    for (command, drive) in [
+      ("lend studio red reel2 --ref sounds", "red"),
+      ("pass red blue", "blue"),
+    ] {
+      succeed(command)
+      expect access_to("./{drive}/reel2/2m1") == (500, 20, mode)
+      expect access_to("./{drive}/reel2/2m1/score") == (500, 20, mode & 0o666)
+      expect access_to("./{drive}/sounds/harp") == (500, 20, mode & 0o444)
+    }
+  })
+}
