@@ -37,14 +37,7 @@ pub fn staging_for(top: io.Folder, folder: Str) -> Text {
 pub data Access { user: Int, group: Int, mode: Mode }
 
 fn Access.give_to(self, top: io.Folder, path: Str, content: Content, is_program: Bool) {
-  // Only root can give a file away, and only a member of a group can give it to that group.
-  user: Int? = if Process.user() == 0 { @user } else { none }
-  file_details.set_metadata(
-    top,
-    path,
-    user: user,
-    group: @group,
-  ) catch io.Error { reason: :denied, .. } {}
+  trees.give_away(top, path, @user, @group)
   match content {
     :folder => modes.set_mode(top, path, @mode | 0o700)
     :file(_) => modes.set_mode(top, path, (@mode | 0o700) & if is_program { 0o777 } else { 0o666 })

@@ -164,7 +164,14 @@ pub fn Drive.parcel_with(self, folder: Str) -> Parcel? {
 
 // Makes a hidden copy of a folder, and returns what it holds. The copy has its whole path within
 // the batch, so that a name that this drive can't store fails now, before anything is given away.
-pub fn Drive.stage(self, batch: Uuid, from: io.Folder, folder: Str, role: Role) -> Tree {
+pub fn Drive.stage(
+  self,
+  batch: Uuid,
+  from: io.Folder,
+  folder: Str,
+  role: Role,
+  old_modes: Map<Text, Int> = Map(),
+) -> Tree {
   claim if succeeds {
     any trees.copy_tree(_, source, to, _, _) returned tree {
       source == folder and identical(to, @top) and identical(tree, result)
@@ -177,7 +184,14 @@ pub fn Drive.stage(self, batch: Uuid, from: io.Folder, folder: Str, role: Role) 
 
   staged = staged_path(batch, folder)
   @top.make_folders(branches.parent(staged))
-  tree = trees.copy_tree(from, folder, @top, staged, is_read_only: role is :reference)
+  tree = trees.copy_tree(
+    from,
+    folder,
+    @top,
+    staged,
+    is_read_only: role is :reference,
+    old_modes: old_modes,
+  )
   trees.sync_ancestors(@top, staged)
   tree
 }

@@ -57,7 +57,7 @@ fn hand_out(
   due: Date?,
 ) {
   // No folder is copied for editing until its originals are read-only.
-  claim before Drive.stage(_, _, _, folder, role) {
+  claim before Drive.stage(_, _, _, folder, role, _) {
     role is :reference or Modes.make_read_only(_, _, folder) returned _
   }
 
@@ -90,10 +90,11 @@ fn hand_out(
   close_originals(edit studio, folders)
 
   batch = uuid.v4(Random.bytes(16))
+  old_modes = studio.state.modes.by_path()
   var parcels = List<Parcel>()
   for loan in loans {
     prove folders.has(loan.folder)
-    lent = drive.stage(batch, studio.top, loan.folder, :editing)
+    lent = drive.stage(batch, studio.top, loan.folder, :editing, old_modes)
     parcels.push(Parcel {
       id: loan.id,
       folder: loan.folder,

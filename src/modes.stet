@@ -63,6 +63,10 @@ pub fn Modes.make_read_only(self, top: io.Folder, folder: Str) {
 
 pub fn Modes.original_of(self, path: Str) -> Mode? { @originals.get(path)?.mode }
 
+pub fn Modes.by_path(self) -> Map<Text, Int> {
+  Map.of_pairs(@originals.map((path, original) => (path, Int(original.mode))))
+}
+
 pub fn Modes.any_to_restore(self, ledger: Ledger) -> Bool {
   @originals.any((path, _) => not ledger.is_out(path))
 }

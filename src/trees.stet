@@ -3,7 +3,7 @@ import file_details
 import io
 import sha256 { Sha256 }
 import system
-import unix { FileControl, Metadata }
+import unix { FileControl, Metadata, Process }
 import ./branches
 import ./contents { Content, Tree }
 import ./refusal { Refusal }
@@ -111,13 +111,15 @@ pub fn relocated(path: Str, folder: Str, destination: Str) -> Text {
   "{destination}{path[folder.size..]}"
 }
 
-// Copies a folder to a free name, durably, and returns what it wrote.
+// Copies a folder to a free name, durably, and returns what it wrote. Whoever may use it may use
+// the copy, going by `old_modes` for what has been made read-only.
 pub fn copy_tree(
   from: io.Folder,
   folder: Str,
   to: io.Folder,
   destination: Str,
   is_read_only: Bool,
+  old_modes: Map<Text, Int> = Map(),
 ) -> Tree {
   claim if succeeds {
     after copy_entry returned _ { io.Folder.sync_tree(to, destination) returned _ }
@@ -125,19 +127,34 @@ pub fn copy_tree(
 
   var tree: Tree = Map()
   for (path, details) in survey(from, folder) {
+    usual = (old_modes.get(path) else details.mode) & 0o777
     mode = if details.kind is :folder {
-      details.mode | 0o700
+      usual | 0o700
     } else if is_read_only {
-      (details.mode & 0o555) | 0o400
+      (usual & 0o555) | 0o400
     } else {
-      details.mode | 0o600
+      usual | 0o600
     }
 
-    tree[path] = copy_entry(from, path, to, relocated(path, folder, destination), mode)
+    at = relocated(path, folder, destination)
+    tree[path] = copy_entry(from, path, to, at, mode)
+    if details.kind is not :link { if_allowed(() => file_details.set_metadata(to, at, mode)) }
+    give_away(to, at, details.user, details.group)
   }
 
   to.sync_tree(destination)
   tree
+}
+
+// Only root can give a file away, and only a member of a group can give it to that group.
+pub fn give_away(top: io.Folder, path: Str, user: Int, group: Int) {
+  owner: Int? = if Process.user() == 0 { user } else { none }
+  if_allowed(() => file_details.set_metadata(top, path, user: owner, group: group))
+}
+
+// Many travel drives can't keep owners or modes at all, and a network disk may not know an owner.
+fn if_allowed(change: fn() fails io.Error) {
+  change() catch io.Error { reason: :denied | :unsupported | :invalid, .. } {}
 }
 
 // Copies a file, a link, or a folder without its contents, and doesn't sync it. A file keeps its

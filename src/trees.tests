@@ -1,6 +1,6 @@
 import system { FakeDisk }
 
-with Fs, Disk, FileInfo, FileControl = FakeDisk.new()
+with Fs, Disk, FileInfo, FileControl = FakeDisk.new(), Process = unix.FakeProcess.new()
 
 fn top_with_cue() -> io.Folder {
   top = io.Folder.open_or_create("top")
@@ -43,4 +43,12 @@ test "a file that's being written is noticed" {
   refuse_if_in_use(top, "cue")
   _writer = top.open_to_write("cue/score")
   expect refuse_if_in_use(top, "cue") fails Refusal { .. }
+}
+
+test "a drive that keeps no modes or owners still takes a copy" {
+  top = top_with_cue()
+  file_details.set_metadata(top, "cue/score", user: 500, group: 20)
+  (Fs.fixed_mode, Fs.mapped_user) = (0o777, 1000)
+  other = io.Folder.open_or_create("other")
+  expect copy_tree(top, "cue", other, "cue", each(false, true)) == scan(other, "cue")
 }
