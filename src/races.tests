@@ -2,7 +2,8 @@
 import file_details
 import io
 import sim
-import server/scenarios { read_file, run_command, write_file }
+import tasks
+import server/scenarios { read_file, run_command, start_command, write_file }
 import ./main { in_studio }
 import ./scene { files_in, read_only_paths, succeed }
 
@@ -110,4 +111,33 @@ test "work that's moved or deleted on its way into the studio isn't lost" with s
       }
     }
   })
+}
+
+test "a session that's opened while its cue is being removed keeps its file" with scenarios {
+  set_time_limit(120s)
+  in_studio(() => {
+    // Files are removed from last to first, so this looks for a moment among the takes.
+    for operation in 20..2000 by 20 {
+      lend_afresh()
+      for number in 0..10 { write_file("red/reel2/2m1/take{number}", "take") }
+      (outcome, opened) = sim.pause_at_file_operation(
+        operation,
+        1m,
+        () => run_command("return studio red"),
+        _ => open_score_among_removals(),
+      )
+
+      some(some(session)) = opened else continue
+      session.write_at(0, "RECORDED")
+      expect read_file("red/reel2/2m1/score") == "RECORDED" and outcome.exit_code == 1
+      return
+    }
+
+    panic("the return was never paused among the takes")
+  })
+}
+
+fn open_score_among_removals() -> io.File? {
+  if io.exists("red/reel2/2m1/take9") or not io.exists("red/reel2/2m1/take0") { return none }
+  io.open_to_write("red/reel2/2m1/score")
 }
