@@ -17,8 +17,17 @@ fn lend_afresh() {
 
 fn holds(place: Path, text: Str) -> Bool { files_in(place).any(line => line.ends_with("={text}")) }
 
+// Some tag editors do this.
+fn edit_keeping_time(path: Str, text: Str) {
+  file = io.Folder.open_to_edit(".").open_to_write(path)
+  modified = file_details.metadata_of(file).modified
+  file.write_at(0, text)
+  file_details.set_metadata(file, modified: modified)
+}
+
 // Counts the moments during `command` at which a save to `path` is lost.
-fn moments_of_loss(command: Str, path: Str) -> Int {
+fn moments_of_loss(command: Str, path: Str, is_disguised: Bool = false) -> Int {
+  text: Str = if is_disguised { "RECORDED" } else { "late" }
   var operation = 0, lost = 0
   loop {
     operation += 1
@@ -29,7 +38,12 @@ fn moments_of_loss(command: Str, path: Str) -> Int {
       () => run_command(command),
       _ => {
         is_over_work = read_file(path) == "recorded"
-        write_file(path, "late")
+        if is_disguised and is_over_work {
+          edit_keeping_time(path, text)
+        } else {
+          write_file(path, text)
+        }
+
         is_over_work
       },
     )
@@ -42,7 +56,7 @@ fn moments_of_loss(command: Str, path: Str) -> Int {
       return lost
     }
 
-    if not holds("studio", "late") and not holds("red", "late") { lost += 1 }
+    if not holds("studio", text) and not holds("red", text) { lost += 1 }
   }
 }
 
@@ -62,6 +76,14 @@ test "an edit during a return or a pass is kept, up to the last look at its file
     ("return studio red", "studio/reel2/2m1/score", 3),
   )
   in_studio(() => { expect moments_of_loss(command, path) <= calls_between })
+}
+
+test "so is an edit that keeps the file's size and time" with scenarios {
+  set_time_limit(120s)
+  command = each("return studio red", "pass red blue")
+  in_studio(() => {
+    expect moments_of_loss(command, "red/reel2/2m1/score", is_disguised: true) <= 2
+  })
 }
 
 type Meddling = tidy_staging | rename_reel
