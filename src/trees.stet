@@ -99,10 +99,12 @@ pub fn scan(top: io.Folder, folder: Str) -> Tree {
 
 // A program that has a file open can go on writing to it, whatever its mode is.
 pub fn refuse_if_in_use(top: io.Folder, folder: Str) {
-  for (path, details) in survey(top, folder) {
-    if details.kind is :file and top.is_open_for_writing(path) == true {
-      fail Refusal("{top.name_of(path)} is open for writing. Close it first")
-    }
+  for (path, details) in survey(top, folder) { refuse_if_open(top, path, details) }
+}
+
+fn refuse_if_open(top: io.Folder, path: Str, details: Metadata) {
+  if details.kind is :file and top.is_open_for_writing(path) == true {
+    fail Refusal("{top.name_of(path)} is open for writing. Close it first")
   }
 }
 
@@ -236,15 +238,20 @@ pub fn remove_if_unchanged(top: io.Folder, folder: Str, expected: Tree) -> Bool 
   }
 
   for (path, details) in reverse found {
+    refuse_if_open(top, path, details)
     now = details_of(top, path)
-    is_untouched =
-      (now.inode, now.size, now.modified) == (details.inode, details.size, details.modified)
-    if now.kind is not :folder and not is_untouched { fail top.error(path, :changed) }
+    if now.kind is not :folder and not is_untouched(details, now) { fail top.error(path, :changed) }
     top.remove(path, durable: false)
   }
 
   if is_parent_closed { file_details.set_metadata(top, parent, above.mode) }
   true
+}
+
+fn is_untouched(before: Metadata, now: Metadata) -> Bool {
+  // `changed` can't be put back as `modified` can, but it also moves when a hard link is removed.
+  (now.inode, now.size, now.modified) == (before.inode, before.size, before.modified)
+    and (now.changed == before.changed or now.links < before.links)
 }
 
 // Whether it's a folder in which its owner can't add or remove a name.

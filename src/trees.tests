@@ -52,3 +52,9 @@ test "a drive that keeps no modes or owners still takes a copy" {
   other = io.Folder.open_or_create("other")
   expect copy_tree(top, "cue", other, "cue", each(false, true)) == scan(other, "cue")
 }
+
+test "removing one name of a file doesn't make its other name count as changed" {
+  top = top_with_cue()
+  file_details.make_hard_link_in(top, "cue/score", "cue/same")
+  expect remove_if_unchanged(top, "cue", scan(top, "cue")) and not top.exists("cue")
+}
