@@ -68,3 +68,11 @@ test "a file that arrives while its folder is being lent is noticed" {
   top.save("1m1/late", "")
   expect modes.make_read_only(top, "1m1") fails io.Error { reason: :changed, .. }
 }
+
+test "a folder isn't lent if any of it stays writable, as on a disk that ignores modes" {
+  top = top_with_cues()
+  Fs.fixed_mode = each(0o777, 0o755)
+  if each(false, true) { top.make_folders("1m1/takes") } else { top.save("1m1/part", "horns") }
+  var modes = Modes.new()
+  expect modes.lend(top, "1m1") fails Refusal { .. }
+}
