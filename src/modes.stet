@@ -49,6 +49,11 @@ fn Modes.refuse_renamed(self, top: io.Folder, found: [(Text, Metadata)]) {
 }
 
 pub fn Modes.make_read_only(self, top: io.Folder, folder: Str) {
+  claim if succeeds {
+    last trees.survey(top, folder) returned found
+      and every (_, details) in found { not has_mode(details) or (details.mode & 0o222) == 0 }
+  }
+
   for path, original in @originals {
     if is_within(path, folder) { set_mode(top, path, read_only(original.mode)) }
   }
