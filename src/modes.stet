@@ -58,9 +58,14 @@ pub fn Modes.make_read_only(self, top: io.Folder, folder: Str) {
     if is_within(path, folder) { set_mode(top, path, read_only(original.mode)) }
   }
 
-  // Someone may have added a file before its folder was closed.
   for (path, details) in trees.survey(top, folder) {
-    if has_mode(details) and not @originals.has(path) { fail top.error(path, :changed) }
+    if not has_mode(details) { continue }
+
+    // Someone may have added a file before its folder was closed.
+    if not @originals.has(path) { fail top.error(path, :changed) }
+    if (details.mode & 0o222) != 0 {
+      fail Refusal("{top.name_of(path)} can't be made read-only. Does its disk keep modes?")
+    }
   }
 
   top.sync_tree(folder)
