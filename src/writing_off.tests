@@ -98,3 +98,16 @@ test "the rest of a lost copy doesn't count as changed because a part has left i
     expect output_of("return studio red") == ["took reel1 off red, whose loan had ended"]
   })
 }
+
+test "a copy that was renamed on its drive isn't said to have been taken off it" with scenarios {
+  in_studio(() => {
+    (folder, option) = (each("reel2", "reel2/2m1"), each("", "--ref"))
+    for command in ["lend studio red {option} {folder}", "write-off studio red"] {
+      succeed(command)
+    }
+
+    io.Folder.open_to_edit("red").rename(folder, "final")
+    expect output_of("return studio red")
+      == ["{folder} is missing from red. If it was renamed or moved, its work is still there"]
+  })
+}
