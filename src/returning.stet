@@ -172,7 +172,14 @@ fn bring_folder(edit studio: Studio, edit drive: Drive, folder: Str) {
 
   outcome = studio.settle() else panic("a delivery was just saved")
   if not outcome.is_whole { fail Refusal(studios.missing_work) }
-  report(standing, delivery, outcome)
+  if returned.is_empty() {
+    say(
+      "{folder} is missing from {drive.name()}. If it was renamed or moved, its work is still there"
+    )
+  } else {
+    report(standing, delivery, outcome)
+  }
+
   meeting.clear_returned(edit studio, edit drive)
 }
 
