@@ -215,3 +215,17 @@ test "a name that only changed its case comes home to a studio that ignores case
     expect read_only_paths() == []
   })
 }
+
+test "a new folder that can't come home alone is refused without advice to write it off"
+    with scenarios {
+  in_studio(() => {
+    succeed("lend studio red reel1")
+    io.remove("red/reel1/1m2/score")
+    (folder, parent) = each(("reel1/1m3/mix", "reel1/1m3"), ("reel1/1m2/score", "reel1/1m2"))
+    write_file("red/{folder}/horns", "horns")
+    expect refusal_of("return studio red {folder}")
+      == "{folder} can't come home by itself. Return {parent}"
+    succeed("return studio red {parent}")
+    expect read_file("studio/{folder}/horns") == "horns"
+  })
+}
