@@ -139,9 +139,7 @@ fn bring_folder(edit studio: Studio, edit drive: Drive, folder: Str) {
   standing = meeting.standing_of(parcel, studio.state.ledger)
   var lent = copy parcel.lent
   lent.retain((path, _) => is_within(path, folder))
-  if standing is :current(_) {
-    require_both_in_place(studio, drive, folder, is_new: lent.is_empty())
-  }
+  if standing is :current(_) { require_both_in_place(studio, drive, folder, parcel.lent) }
 
   trees.refuse_if_in_use(drive.top, folder)
   returned = trees.scan(drive.top, folder)
@@ -184,16 +182,19 @@ fn bring_folder(edit studio: Studio, edit drive: Drive, folder: Str) {
 }
 
 // A folder that's missing was more likely moved than deleted, so neither side takes it as a change.
-fn require_both_in_place(studio: Studio, drive: Drive, folder: Str, is_new: Bool) {
+fn require_both_in_place(studio: Studio, drive: Drive, folder: Str, lent: Tree) {
   advice = "Put it back, or if it's lost, write it off"
   if not trees.is_folder(drive.top, folder) {
     fail Refusal("{folder} is missing from {drive.name()}. {advice}")
   }
 
-  original = if is_new { branches.parent(folder) } else { folder }
-  if not trees.is_folder(studio.top, original) {
+  original = if lent.has(folder) { folder } else { branches.parent(folder) }
+  if trees.is_folder(studio.top, original) { return }
+  if lent.get(original) == :folder {
     fail Refusal("{original} is missing from the studio. {advice}")
   }
+
+  fail Refusal("{folder} can't come home by itself. Return {branches.parent(folder)}")
 }
 
 // What has to be copied from the drive, with the folders that it's in.
