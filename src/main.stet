@@ -36,6 +36,7 @@ claim never uses io.Folder.remove except [
 
 // The only step that replaces a file is one that has just been checked.
 claim never uses delivery.change_path except [delivery.take_step]
+claim never uses io.Folder.rename except [delivery.change_path]
 
 // Lends folders of a studio to travel drives, and brings the work home.
 type Command =

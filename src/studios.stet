@@ -105,7 +105,10 @@ pub fn Studio.forget_receipts(edit self, drive: Str) {
 pub fn Studio.settle(edit self) -> Outcome? {
   // Work that was committed to may be the only copy, so it's never discarded or forgotten until it
   // has been delivered.
-  claim before io.Folder.remove_tree(_, _, _) { old @state.delivery is none }
+  claim before io.Folder.remove_tree(_, path, _) {
+    old @state.delivery is none and old @state.staging == path
+  }
+
   claim before Studio.save(saved) {
     saved.state.delivery == old @state.delivery
       or old @state.delivery is none
