@@ -3,8 +3,11 @@
 ## Open questions
 - **Can a cue leave a reel that's lent whole?** It can come home early, and is then writable in the studio. But it can't be passed or lent by itself while the reel is out, which is the strict reading of "through a parent folder". Cues that may travel apart should be lent by name.
 - **What if a drive passed a cue on before it was written off?** If the studio hadn't heard of the pass, the cue counts as work from that drive and goes to review. Writing off single folders avoids that.
-- **Which folder is the cue, for review?** The program can't tell a cue from any other folder, so a review folder goes beside the one being returned. If you name a folder inside a written-off cue, its review folder is inside the studio's cue, though it replaces nothing.
-- **How read-only is read-only?** Only the write bits are removed. Root or an owner can get round them, and anyone who may write the parent can rename the cue.
+- **Which folder is the cue, for review?** The program can't tell a cue from any other folder, so a review folder goes beside the one being returned. If you name a folder inside a written-off cue, its review folder is inside the studio's cue, though it replaces nothing. The alternative is to return a written-off copy only whole, as a reference copy is.
+- **How read-only is read-only?** Only the write bits are removed. Root or an owner can get round them, and anyone who may write the parent can rename the cue. One that's renamed and then made writable can be lent a second time. Stopping that would take the immutable flag, and so root.
+- **Should a loan be able to end while its original is renamed?** A write-off, or a return that's already under way, goes ahead. The original then stays read-only, and its old modes are forgotten. The alternatives are to search the studio for it, or to refuse the write-off, which would keep a deleted cue out for good.
+- **Is "close your sessions first" enough?** An edit in the last few system calls before its file is removed or replaced is lost. Moving the file aside before the last look would close that, at the cost of another stage to recover from.
+- **Should a private file stay private when it's renamed on a drive or placed for review?** It counts as new, so it gets the mode of the folder being returned. The alternative is to narrow that by its mode on the drive.
 
 ## Rules that must always hold
 1. No folder is out for editing on two drives at once, including through a parent folder.
@@ -22,13 +25,17 @@
 - A folder that's out can still be taken as a reference. A drive keeps the reference copy that it has, so return that to get a fresh one.
 - If an original changed in the studio while it was out, it stays, and the drive's version is placed for review.
 - Changes are found by content. A change of only a time or a mode on the drive doesn't come home.
+- A drive's copy has the original's mode, owner and group, where the drive and the system allow. Its owner can always edit it, and a reference copy's files are read-only.
 - An edited file keeps the original's mode, and its owner and group where the system allows. A new one takes those of the folder being returned, and is executable only if it was on the drive.
 - A returned or passed folder is removed from its drive. That's so even if it or its parent was made read-only there. Anything else on a drive is left alone.
 - A lend happens wholly or not at all, though an interrupted one may leave its reference copies. A return goes folder by folder, and stops at the first that fails.
-- A return stages its work in `.takeaway-incoming` beside the folder, whose parent is writable by its owner meanwhile. After an interruption, the next command on the studio tidies up and puts the modes right.
+- A return stages its work in `.takeaway-incoming` beside the folder, whose parent is writable by its owner meanwhile. After an interruption, the next command on the studio tidies up and puts the modes right. If the staged work has gone by then, the drive keeps its copy, and its next return places that for review.
+- A return has to be able to write to the drive. If it's interrupted, the drive may be unable to pass that cue on until it has met the studio again.
+- A drive keeps `.takeaway/spare`, of twice its records' size plus 256 KB, and gives that up to save its records when it's full.
+- Names that begin with `.takeaway` are the program's. One that's made in a cue can block a lend or a return until it's renamed.
 - If a drive's copy is edited after an interrupted return or pass had already taken effect, it stays there, and its next return places it for review.
-- A lent folder that's missing from the drive or the studio isn't taken for deleted. The return is refused until it's put back or written off. An original that's written off while renamed stays read-only.
+- A lent folder that's missing from the drive or the studio isn't taken for deleted. The return is refused until it's put back or written off. A reference or written-off copy that's missing is reported, and then forgotten.
 - A pass also copies the giver's reference copies that the receiver lacks. The studio learns of it at its next lend or return with either drive.
 - A written-off drive can be used again once it turns up. A name stays with its drive, even a lost one.
 - Symbolic links are copied as links and never followed, so a drive that can't store them can't take that folder. A file with several hard links is read-only until all of its names are home, and an edit comes home to just one name.
-- A folder can't be lent if it holds a pipe, a socket, a device, a mount point or a file that's open for writing. Linux only tells a file's owner or root about the last. The top of the studio can't be lent, and studios and drives can't be nested.
+- A folder can't be lent if it holds a pipe, a socket, a device, a mount point or a file that's open for writing. Linux only tells a file's owner or root about the last. The top of the studio can't be lent, and nor can a folder on a disk that ignores modes. Studios and drives can't be nested.
