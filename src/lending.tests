@@ -137,3 +137,14 @@ test "whoever may use a file at home may use it on every drive that it reaches" 
     }
   })
 }
+
+test "a cue that's renamed and made writable doesn't go out again" with scenarios {
+  in_studio(() => {
+    succeed("lend studio red reel1/1m2")
+    io.rename("studio/reel1/1m2", "studio/reel1/1m2v2")
+    file_details.chmod("studio/reel1/1m2v2", 0o755)
+    file_details.chmod("studio/reel1/1m2v2/score", 0o644)
+    expect refusal_of("lend studio blue reel1/1m2v2")
+      == "reel1/1m2v2 is already out under its old name, reel1/1m2"
+  })
+}
