@@ -1,7 +1,7 @@
 import file_details
 import server/scenarios { main_host, run_command, write_file }
 import ./main { in_studio }
-import ./scene { files_in, mode_of, output_of, read_only_paths, refusal_of, succeed }
+import ./scene { files_in, listing_of, mode_of, output_of, read_only_paths, refusal_of, succeed }
 
 test "a cue is copied with its sounds, and only its originals become read-only" with scenarios {
   in_studio(() => {
@@ -147,4 +147,44 @@ test "a cue that's renamed and made writable doesn't go out again" with scenario
     expect refusal_of("lend studio blue reel1/1m2v2")
       == "reel1/1m2v2 is already out under its old name, reel1/1m2"
   })
+}
+
+test "whatever a lent folder's name and modes, nothing that overlaps it goes out until it's back"
+    with scenarios {
+  (from, to, moved) = each(
+    ("reel1/1m1", "reel1/opening", "reel1/opening"),
+    ("reel1/1m1", "reel1/1M1", "reel1/1M1"),
+    ("reel1/1m1", "reel2/2m1/old", "reel2/2m1/old"),
+    ("reel1", "act1", "act1/1m1"),
+    ("reel1", "Reel1", "Reel1/1m1"),
+    ("reel1/1m1/takes", "reel2/takes", "reel2/takes"),
+  )
+  (mode, ignores_case) = (each(0o555, 0o755, 0o577), each(false, true))
+  in_studio(() => {
+    main_host().edit_disk(disk => { disk.ignores_case = ignores_case })
+    succeed("lend studio red reel1/1m1")
+    top = io.Folder.open_to_edit("studio")
+    set_all_modes(top, "reel1/1m1", 0o755)
+    top.rename(from, "aside")
+    top.rename("aside", to)
+    top.make_folders("{moved}/new/newer")
+    set_all_modes(top, moved, mode)
+
+    before = listing_of("studio")
+    for entry in top.walk("", _ => true) {
+      if entry.stat.kind is :folder and branches.overlap(entry.name, moved) {
+        expect refusal_of("lend studio blue {entry.name}")
+          .contains("already out under its old name")
+      }
+    }
+
+    expect listing_of("studio") == before and files_in("blue") == ["own="]
+    _ = trees.copy_tree(top, moved, top, "duplicate", false)
+    succeed("lend studio blue duplicate sounds")
+    for command in ["write-off studio red", "lend studio blue {moved}"] { succeed(command) }
+  })
+}
+
+fn set_all_modes(top: io.Folder, folder: Str, mode: modes.Mode) {
+  for (path, _) in trees.survey(top, folder) { modes.set_mode(top, path, mode) }
 }
