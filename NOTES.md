@@ -4,7 +4,7 @@
 - **Can a cue leave a reel that's lent whole?** It can come home early, and is then writable in the studio. But it can't be passed or lent by itself while the reel is out, which is the strict reading of "through a parent folder". Cues that may travel apart should be lent by name.
 - **What if a drive passed a cue on before it was written off?** If the studio hadn't heard of the pass, the cue counts as work from that drive and goes to review. Writing off single folders avoids that.
 - **Which folder is the cue, for review?** The program can't tell a cue from any other folder, so a review folder goes beside the one being returned. If you name a folder inside a written-off cue, its review folder is inside the studio's cue, though it replaces nothing. The alternative is to return a written-off copy only whole, as a reference copy is.
-- **How read-only is read-only?** Only the write bits are removed. Root or an owner can get round them, and anyone who may write the parent can rename the cue. One that's renamed and then made writable can be lent a second time. Stopping that would take the immutable flag, and so root.
+- **How read-only is read-only?** Only the write bits are removed. Root or an owner can get round them, and anyone who may write the parent can rename the cue.
 - **Should a loan be able to end while its original is renamed?** A write-off, or a return that's already under way, goes ahead. The original then stays read-only, and its old modes are forgotten. The alternatives are to search the studio for it, or to refuse the write-off, which would keep a deleted cue out for good.
 - **Is "close your sessions first" enough?** An edit in the last few system calls before its file is removed or replaced is lost. Moving the file aside before the last look would close that, at the cost of another stage to recover from.
 - **Should a private file stay private when it's renamed on a drive or placed for review?** It counts as new, so it gets the mode of the folder being returned. The alternative is to narrow that by its mode on the drive.
@@ -16,6 +16,7 @@
 4. Changes to reference copies never overwrite the studio's files.
 5. Work from a written-off drive goes beside the current cue for review, and never into it.
 6. No work leaves a drive until it's safe somewhere else, even if the drive is pulled or the power fails.
+7. Renaming a cue or changing its modes never lets it go out on a second drive.
 
 ## Other rules
 - An overdue loan stays out, and returns as usual. It's overdue from the day after its date, in local time.

@@ -77,6 +77,12 @@ fn hand_out(
   var ledger = copy studio.state.ledger
   for loan in loans {
     ledger.lend(loan) catch AlreadyOut(clash) {
+      // If what's in the way has been renamed, the ledger's name for it won't help anyone find it.
+      if trees.is_folder_as_spelled(studio.top, loan.folder) {
+        found = trees.survey(studio.top, loan.folder)
+        studio.state.modes.refuse_renamed(studio.top, loan.folder, found)
+      }
+
       fail Refusal("can't lend {clash.wanted}: {clash.loan.folder} is out on {clash.loan.drive()}")
     }
   }

@@ -27,7 +27,7 @@ pub fn Modes.new() -> Modes { Modes {} }
 // Notes the modes in a folder. Save them before calling `make_read_only`.
 pub fn Modes.remember(edit self, top: io.Folder, folder: Str) {
   found = trees.survey(top, folder).filter(((_, details)) => has_mode(details))
-  @refuse_renamed(top, found)
+  @refuse_renamed(top, folder, found)
   held = if any_hard_links(found) { @modes_by_file(top, _ => true) } else { Map() }
   for (path, details) in found {
     // A file's names share one mode, so another loan may have made it read-only already.
@@ -36,14 +36,26 @@ pub fn Modes.remember(edit self, top: io.Folder, folder: Str) {
   }
 }
 
-// A read-only folder can still be renamed, and mustn't go out again under its new name.
-fn Modes.refuse_renamed(self, top: io.Folder, found: [(Text, Metadata)]) {
-  folders = found.filter(((_, details)) => details.kind is :folder and (details.mode & 0o222) == 0)
-  by_inode = Map.of(folders, ((path, details)) => (details.inode, path))
+// A folder that's out can still be renamed and made writable, so it's known by its inode alone.
+// `found` is the survey of `folder`.
+pub fn Modes.refuse_renamed(self, top: io.Folder, folder: Str, found: [(Text, Metadata)]) {
+  var overlapping = found.filter(((_, details)) => details.kind is :folder)
+  for above in branches.ancestors(folder) {
+    overlapping.push((above, trees.details_of(top, above)))
+  }
+
+  by_inode = overlapping.group_by(((_, details)) => details.inode)
   for old_path, original in @originals {
-    new_path = by_inode.get(original.inode) else continue
-    if original.is_folder and trees.find(top, old_path)?.inode != original.inode {
-      fail Refusal("{new_path} is already out under its old name, {old_path}")
+    if not original.is_folder { continue }
+    suspects = by_inode.get(original.inode) else continue
+    for (new_path, details) in suspects {
+      if new_path == old_path { continue }
+      is_on_another_disk = trees.find(top, old_path) is some(lent)
+        and lent.inode == original.inode
+        and lent.device != details.device
+      if not is_on_another_disk {
+        fail Refusal("{new_path} is already out under its old name, {old_path}")
+      }
     }
   }
 }

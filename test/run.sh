@@ -30,6 +30,15 @@ same "$(find "studio/$cue" ! -type l -perm /222)" ""
 same "$(cat "red/$cue/harp")" harp
 refused "is out on red" lend studio blue cues
 
+# Nor does a new name free the cue, even if it's made writable.
+mv "studio/$cue" studio/cues/v2
+chmod -R u+w studio/cues/v2
+for folder in cues cues/v2 cues/v2/takes; do
+  refused "already out under its old name" lend studio blue "$folder"
+done
+
+mv studio/cues/v2 "studio/$cue"
+
 # This edit keeps the file's size and time.
 echo THEME > "red/$cue/score"
 touch -r "studio/$cue/score" "red/$cue/score"
