@@ -111,3 +111,17 @@ test "a copy that was renamed on its drive isn't said to have been taken off it"
       == ["{folder} is missing from red. If it was renamed or moved, its work is still there"]
   })
 }
+
+test "a lost cue's takes go beside the cue, which is out on another drive" with scenarios {
+  in_studio(() => {
+    lose_red_with_work()
+    write_file("red/reel1/1m1/takes/a", "lost take")
+    succeed("lend studio blue reel1/1m1")
+    expect output_of("return studio red reel1/1m1/takes") == [
+      "took reel1/1m1/takes off red, whose loan had ended",
+      "  for review: reel1/1m1.review-red",
+    ]
+    expect files_in("studio/reel1/1m1.review-red") == ["takes/a=lost take"]
+    expect files_in("red/reel1/1m1") == ["score=lost theme"]
+  })
+}
