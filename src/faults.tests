@@ -264,6 +264,25 @@ test "interrupted or not, a changed reference copy is placed for review once" wi
   })
 }
 
+test "interrupted or not, part of a lost copy is placed beside the lent folder" with scenarios {
+  in_studio(() => {
+    lend_and_work()
+    for command in ["write-off studio red", "lend studio blue reel1/1m1"] { succeed(command) }
+    review: List<Text> = [
+      "755 reel1/1m1.review-red/",
+      "755 reel1/1m1.review-red/mix/",
+      "644 reel1/1m1.review-red/mix/left=mix",
+    ]
+    rest = listing_of("red").filter(line => not line.contains("/mix/"))
+    after = Places(listing_of("studio") + review, red: rest)
+    expect_return_ends_with(
+      "return studio red reel1/1m1/mix",
+      after,
+      review: "reel1/1m1.review-red",
+    )
+  })
+}
+
 test "interrupted or not, a cue with conflicts keeps both versions" with scenarios {
   in_studio(() => {
     lend_and_work()

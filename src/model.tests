@@ -260,17 +260,18 @@ fn Model.take_in(edit self, held: Carried, folder: Str) {
     :lost | :lapsed => items != lent or is_only_copy
   })
 
-  beside = @nearest_folder(parent_of(folder))
-  name = "{beside}/{folder.cut_last('/').1 else folder}.review-{held.drive().name}"
+  cue = if held.purpose is :editing { folder } else { held.folder[..] }
+  beside = @nearest_folder(parent_of(cue))
+  name = "{beside}/{cue.cut_last('/').1 else cue}.review-{held.drive().name}"
   var review = copy name.trim_prefix("/"), number = 1
   while @studio.has(review) {
     number += 1
     review = "{name.trim_prefix("/")}-{number}"
   }
 
-  for path, item in items {
+  for path, item in held.items {
     if for_review.any(kept => is_under(kept, path)) {
-      @add("{review}{path[folder.size..]}", item, mode)
+      @add("{review}{path[cue.size..]}", item, mode)
     }
   }
 }

@@ -122,6 +122,19 @@ fn bring_folder(edit studio: Studio, edit drive: Drive, folder: Str) {
     }
   }
 
+  // Without a current loan, work is staged beside the whole folder that the drive was given, and
+  // its review folder is named after that.
+  claim before Studio.begin_staging(_, delivery) {
+    any Drive.parcel_with(_, within) returned some(parcel) {
+      within == folder
+        and if meeting.standing_of(parcel, old studio.state.ledger) is not :current(_) {
+          delivery.folder == parcel.folder and any staging_for(_, beside) returned staging {
+            beside == parcel.folder and staging == delivery.staging
+          }
+        }
+    }
+  }
+
   // A loan only ends, which frees its folder for another drive, once this one has stopped offering
   // it.
   claim before Ledger.end_loan(_, id) {

@@ -79,15 +79,15 @@ test "one loan can be written off by itself" with scenarios {
   })
 }
 
-test "part of a lost copy is placed beside that part, and the rest follows without it"
+test "part of a lost copy is placed beside the lent folder, and the rest follows without it"
     with scenarios {
   in_studio(() => {
     for command in ["lend studio red reel1", "write-off studio red"] { succeed(command) }
     for cue in ["1m1", "1m2"] { write_file("red/reel1/{cue}/score", "late") }
     for command in ["return studio red reel1/1m2", "return studio red"] { succeed(command) }
-    expect files_in("studio/reel1")
-      == ["1m1/score=theme", "1m1/takes/a=take a", "1m2.review-red/score=late", "1m2/score=chase"]
-    expect files_in("studio/reel1.review-red") == ["1m1/score=late", "1m1/takes/a=take a"]
+    expect files_in("studio/reel1") == ["1m1/score=theme", "1m1/takes/a=take a", "1m2/score=chase"]
+    expect files_in("studio/reel1.review-red") == ["1m2/score=late"]
+    expect files_in("studio/reel1.review-red-2") == ["1m1/score=late", "1m1/takes/a=take a"]
   })
 }
 
