@@ -3,7 +3,6 @@
 ## Open questions
 - **Can a cue leave a reel that's lent whole?** It can come home early, and is then writable in the studio. But it can't be passed or lent by itself while the reel is out, which is the strict reading of "through a parent folder". Cues that may travel apart should be lent by name.
 - **What if a drive passed a cue on before it was written off?** If the studio hadn't heard of the pass, the cue counts as work from that drive and goes to review. Writing off single folders avoids that.
-- **Which folder is the cue, for review?** The program can't tell a cue from any other folder, so a review folder goes beside the one being returned. If you name a folder inside a written-off cue, its review folder is inside the studio's cue, though it replaces nothing. The alternative is to return a written-off copy only whole, as a reference copy is.
 - **How read-only is read-only?** Only the write bits are removed. Root or an owner can get round them, and anyone who may write the parent can rename the cue.
 - **Should a loan be able to end while its original is renamed?** A write-off, or a return that's already under way, goes ahead. The original then stays read-only, and its old modes are forgotten. The alternatives are to search the studio for it, or to refuse the write-off, which would keep a deleted cue out for good.
 - **Is "close your sessions first" enough?** An edit in the last few system calls before its file is removed or replaced is lost. Moving the file aside before the last look would close that, at the cost of another stage to recover from.
@@ -14,17 +13,17 @@
 2. While a cue is out, its originals are read-only. When it's home, they have their old modes again.
 3. My edits, additions and deletions come home, but never over something that changed in the studio.
 4. Changes to reference copies never overwrite the studio's files.
-5. Work from a written-off drive goes beside the current cue for review, and never into it.
+5. Work from a written-off drive goes beside the current cue for review. It never lands inside the folder that was lent, whatever part I name.
 6. No work leaves a drive until it's safe somewhere else, even if the drive is pulled or the power fails.
 7. Renaming a cue or changing its modes never lets it go out on a second drive.
 
 ## Other rules
 - An overdue loan stays out, and returns as usual. It's overdue from the day after its date, in local time.
 - A review folder is called `CUE.review-DRIVE`, then `-2` and so on. It's writable, even inside a reel that's out. If the cue's parent has gone, it's put in the nearest folder that's left.
-- A written-off copy is placed for review whole, unless it's unchanged and the studio still has the folder.
+- A copy whose loan has ended is placed for review whole, or just the part that's named, unless that's unchanged and the studio still has the folder. Its review folder goes beside the folder that was lent, is named after it, and keeps the paths within it. The rest stays on the drive, and each later part gets a review folder of its own.
 - Of a reference copy, only new and changed files are placed for review. Deletions are ignored.
 - A folder that's out can still be taken as a reference. A drive keeps the reference copy that it has, so return that to get a fresh one.
-- If an original changed in the studio while it was out, it stays, and the drive's version is placed for review.
+- If an original changed in the studio while it was out, it stays, and the drive's version is placed for review beside the folder being returned.
 - Changes are found by content. A change of only a time or a mode on the drive doesn't come home.
 - A drive's copy has the original's mode, owner and group, where the drive and the system allow. Its owner can always edit it, and a reference copy's files are read-only.
 - An edited file keeps the original's mode, and its owner and group where the system allows. A new one takes those of the folder being returned, and is executable only if it was on the drive.

@@ -267,7 +267,8 @@ test "interrupted or not, a changed reference copy is placed for review once" wi
 test "interrupted or not, part of a lost copy is placed beside the lent folder" with scenarios {
   in_studio(() => {
     lend_and_work()
-    for command in ["write-off studio red", "lend studio blue reel1/1m1"] { succeed(command) }
+    succeed("write-off studio red")
+    write_file("studio/reel1/1m1/mix/left", "home")
     review: List<Text> = [
       "755 reel1/1m1.review-red/",
       "755 reel1/1m1.review-red/mix/",

@@ -269,7 +269,7 @@ fn Model.take_in(edit self, held: Carried, folder: Str) {
     review = "{name.trim_prefix("/")}-{number}"
   }
 
-  for path, item in held.items {
+  for path, item in part_of(held.items, cue) {
     if for_review.any(kept => is_under(kept, path)) {
       @add("{review}{path[cue.size..]}", item, mode)
     }

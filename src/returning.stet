@@ -83,7 +83,7 @@ fn bring_folder(edit studio: Studio, edit drive: Drive, folder: Str) {
   // A receipt lists only what was lent, what the studio was seen to have, and what's been staged.
   claim before Studio.commit(_, delivery, receipt) {
     any Drive.parcel_with returned some(parcel) {
-      (receipt.parcel, receipt.folder) == (parcel.id, delivery.folder)
+      (receipt.parcel, receipt.folder) == (parcel.id, folder)
         and any Delivery.stage(staged, top, _, _, _) returned _ {
           staged == delivery
             and identical(top, old studio.top)
@@ -103,8 +103,7 @@ fn bring_folder(edit studio: Studio, edit drive: Drive, folder: Str) {
 
   // The steps that are committed to are the plan for what the drive was just seen to hold.
   claim before Studio.commit(_, delivery, receipt) {
-    delivery.folder == folder
-      and last trees.scan(old drive.top, folder) returned scanned
+    last trees.scan(old drive.top, folder) returned scanned
       and identical(scanned, receipt.tree)
       and any merge.plan(_, _, returned) returned steps {
         identical(returned, scanned) and steps == delivery.steps
@@ -123,14 +122,14 @@ fn bring_folder(edit studio: Studio, edit drive: Drive, folder: Str) {
   }
 
   // Without a current loan, work is staged beside the whole folder that the drive was given, and
-  // its review folder is named after that.
-  claim before Studio.begin_staging(_, delivery) {
+  // its review folder is named after that. Otherwise it goes by the folder that's being returned.
+  claim before Studio.commit(_, delivery, _) {
     any Drive.parcel_with(_, within) returned some(parcel) {
+      is_current = meeting.standing_of(parcel, old studio.state.ledger) is :current(_)
       within == folder
-        and if meeting.standing_of(parcel, old studio.state.ledger) is not :current(_) {
-          delivery.folder == parcel.folder and any staging_for(_, beside) returned staging {
-            beside == parcel.folder and staging == delivery.staging
-          }
+        and (if is_current { delivery.folder == folder } else { delivery.folder == parcel.folder })
+        and any staging_for(_, beside) returned staging {
+          beside == delivery.folder and staging == delivery.staging
         }
     }
   }
@@ -156,11 +155,13 @@ fn bring_folder(edit studio: Studio, edit drive: Drive, folder: Str) {
 
   trees.refuse_if_in_use(drive.top, folder)
   returned = trees.scan(drive.top, folder)
-  wanted = wanted_entries(studio, folder, standing, lent, returned)
+  cue: Str = if standing is :current(_) { folder } else { parcel.folder }
+  wanted =
+    with_folders_between(cue, folder, wanted_entries(studio, folder, standing, lent, returned))
   steps = merge.plan(standing, lent, returned)
 
-  staging = staging_for(studio.top, folder)
-  delivery = Delivery { folder, staging, drive: drive.name(), steps, wanted }
+  staging = staging_for(studio.top, cue)
+  delivery = Delivery { folder: cue, staging, drive: drive.name(), steps, wanted }
   studio.begin_staging(delivery)
   delivery.stage(studio.top, drive.top, studio.access_of(folder), drive.keeps_modes())
   studio.make_way_for(delivery)
@@ -188,7 +189,7 @@ fn bring_folder(edit studio: Studio, edit drive: Drive, folder: Str) {
       "{folder} is missing from {drive.name()}. If it was renamed or moved, its work is still there"
     )
   } else {
-    report(standing, delivery, outcome)
+    report(folder, standing, delivery, outcome)
   }
 
   meeting.clear_returned(edit studio, edit drive)
@@ -262,17 +263,31 @@ fn wanted_entries(
   wanted
 }
 
+// Adds the folders that lead from `cue` to its `part`, if anything is wanted of that.
+fn with_folders_between(cue: Str, part: Str, wanted: Tree) -> Tree {
+  claim every path, content in wanted { result.get(path) == content }
+
+  var tree: Tree = Map()
+  if wanted.is_empty() { return tree }
+  for above in reverse branches.ancestors(part) {
+    if is_within(above, cue) { tree[above] = :folder }
+  }
+
+  for path, content in wanted { tree[path] = content }
+  tree
+}
+
 spec fn was_seen(top: io.Folder, path: Str, content: Content) -> Bool {
   any trees.content_at(place, at) returned found {
     identical(place, top) and at == path and found == content
   }
 }
 
-fn report(standing: Standing, delivery: Delivery, outcome: Outcome) {
+fn report(folder: Str, standing: Standing, delivery: Delivery, outcome: Outcome) {
   say(match standing {
-    :current(loan) => "returned {delivery.folder} from {delivery.drive}{due_dates.note(loan.due)}"
-    :reference => "took the reference copy of {delivery.folder} off {delivery.drive}"
-    :lapsed => "took {delivery.folder} off {delivery.drive}, whose loan had ended"
+    :current(loan) => "returned {folder} from {delivery.drive}{due_dates.note(loan.due)}"
+    :reference => "took the reference copy of {folder} off {delivery.drive}"
+    :lapsed => "took {folder} off {delivery.drive}, whose loan had ended"
   })
 
   for step in delivery.steps {
