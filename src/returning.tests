@@ -229,3 +229,18 @@ test "a new folder that can't come home alone is refused without advice to write
     expect read_file("studio/{folder}/horns") == "horns"
   })
 }
+
+test "a private file stays private when it's renamed or placed for review" with scenarios {
+  is_written_off = each(true, false)
+  in_studio(() => {
+    file_details.chmod("studio/reel1/1m1/score", 0o600)
+    file_details.chmod("studio/reel1/1m1/takes", 0o700)
+    succeed("lend studio red reel1/1m1")
+    io.rename("red/reel1/1m1/score", "red/reel1/1m1/fees")
+    io.rename("red/reel1/1m1/takes", "red/reel1/1m1/drafts")
+    if is_written_off { succeed("write-off studio red") }
+    succeed("return studio red")
+    cue: Path = if is_written_off { "studio/reel1/1m1.review-red" } else { "studio/reel1/1m1" }
+    expect (mode_of("{cue}/fees"), mode_of("{cue}/drafts")) == (0o600, 0o700)
+  })
+}
