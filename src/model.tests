@@ -55,6 +55,7 @@ data Carried {
   home: List<Text> = [],
   lent: Items,
   items: Items,
+  modes: Map<Text, Int>,  // as they were lent. What's made on the road can be read by anyone
 }
 
 data Model {
@@ -148,7 +149,8 @@ fn Model.copy_out(edit self, drive: Drive, named: Folder, purpose: Purpose) {
   if not is_allowed { return }
 
   lent = part_of(@studio, folder)
-  @copies.push(Carried { folder, purpose, route: [drive], lent, items: lent })
+  modes = Map.of(lent.keys(), path => (path, @modes[path]))
+  @copies.push(Carried { folder, purpose, route: [drive], lent, items: lent, modes })
   if purpose is :reference { return }
   for path, item in lent {
     @old_modes[path] = (@modes[path], item is :folder)
@@ -230,10 +232,24 @@ fn Model.add(edit self, path: Str, item: Item, folder_mode: Int) {
   @modes[path] = (folder_mode | 0o700) & if item is :folder { 0o7777 } else { 0o666 }
 }
 
+// The mode that `path` may have, if it's added or placed for review.
+fn Model.widest_mode(self, held: Carried, path: Str) -> Int {
+  original = if @studio.has(path) { @modes.get(path) } else { none }
+  var widest = 0o7777
+  for known in [held.modes.get(path), original, @old_modes.get(path)?.0] {
+    mode = known else continue
+    if (mode & 0o040) == 0 { widest &= 0o7707 }
+    if (mode & 0o004) == 0 { widest &= 0o7770 }
+  }
+
+  widest
+}
+
 fn Model.take_in(edit self, held: Carried, folder: Str) {
   (lent, items) = (part_of(held.lent, folder), part_of(held.items, folder))
   nearest = @nearest_folder(folder)
   mode = @old_modes.get(nearest)?.0 else @modes.get(nearest) else mode_of("studio")
+  modes = Map.of(held.items.keys(), path => (path, mode & @widest_mode(held, path)))
   is_only_copy = not @is_folder(folder)
   for path in reverse lent.keys().sorted() {
     is_gone = not items.has(path) or (items[path] is :folder) != (lent[path] is :folder)
@@ -250,7 +266,7 @@ fn Model.take_in(edit self, held: Carried, folder: Str) {
     if before is some(:file(_)) and after is :file(_) {
       if @studio.get(path) == before { @studio[path] = after }
     } else if not @studio.has(path) and @is_folder(parent_of(path)) {
-      @add(path, after, mode)
+      @add(path, after, modes[path])
     }
   }
 
@@ -271,7 +287,7 @@ fn Model.take_in(edit self, held: Carried, folder: Str) {
 
   for path, item in part_of(held.items, cue) {
     if for_review.any(kept => is_under(kept, path)) {
-      @add("{review}{path[cue.size..]}", item, mode)
+      @add("{review}{path[cue.size..]}", item, modes[path])
     }
   }
 }
@@ -283,6 +299,7 @@ fn Model.work_on(edit self, path: Str, text: Str?) {
     if held.items.get(parent_of(path)) is some(:file(_)) { continue }
     drive = held.drive().name
     held.items.retain((other, _) => not is_under(other, path))
+    held.modes.retain((other, _) => not is_under(other, path))
     io.remove_tree(on_disk(drive, path))
     version = text else continue
     held.items[path] = :file("{version} on {drive}")
