@@ -6,7 +6,6 @@
 - **How read-only is read-only?** Only the write bits are removed. Root or an owner can get round them, and anyone who may write the parent can rename the cue.
 - **Should a loan be able to end while its original is renamed?** A write-off, or a return that's already under way, goes ahead. The original then stays read-only, and its old modes are forgotten. The alternatives are to search the studio for it, or to refuse the write-off, which would keep a deleted cue out for good.
 - **Is "close your sessions first" enough?** An edit in the last few system calls before its file is removed or replaced is lost. Moving the file aside before the last look would close that, at the cost of another stage to recover from.
-- **Should a private file stay private when it's renamed on a drive or placed for review?** It counts as new, so it gets the mode of the folder being returned. The alternative is to narrow that by its mode on the drive.
 
 ## Rules that must always hold
 1. No folder is out for editing on two drives at once, including through a parent folder.
@@ -27,6 +26,7 @@
 - Changes are found by content. A change of only a time or a mode on the drive doesn't come home.
 - A drive's copy has the original's mode, owner and group, where the drive and the system allow. Its owner can always edit it, and a reference copy's files are read-only.
 - An edited file keeps the original's mode, and its owner and group where the system allows. A new one takes those of the folder being returned, and is executable only if it was on the drive.
+- A file or folder that's added or placed for review gives its group no access if that group can't read it on a drive that keeps modes, or can't read the studio's original at its path. The same goes for others. An original that's out also counts with the mode that it was lent with, and one that can't be looked at counts as private. What only some other group could read is closed to the cue's group.
 - A returned or passed folder is removed from its drive. That's so even if it or its parent was made read-only there. Anything else on a drive is left alone.
 - A lend happens wholly or not at all, though an interrupted one may leave its reference copies. A return goes folder by folder, and stops at the first that fails.
 - A return stages its work in `.takeaway-incoming` beside the folder, whose parent is writable by its owner meanwhile. After an interruption, the next command on the studio tidies up and puts the modes right. If the staged work has gone by then, the drive keeps its copy, and its next return places that for review.

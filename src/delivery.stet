@@ -4,11 +4,11 @@
 import file_details
 import io
 import json { Json }
-import unix { Process }
+import unix { Metadata, Process }
 import ./branches { records_folder }
 import ./contents { Content, Tree }
 import ./merge { Step }
-import ./modes { Mode }
+import ./modes { Mode, Modes }
 import ./trees
 
 pub data Delivery {
@@ -32,21 +32,24 @@ pub fn staging_for(top: io.Folder, folder: Str) -> Text {
   branches.join(trees.nearest_folder(top, branches.parent(folder)), "{records_folder}-incoming")
 }
 
-// The owner and permissions of a cue's folder. New files follow them, since a drive's own mean
-// nothing in the studio.
+// The owner and permissions of a cue's folder. New files follow them, but private ones stay so.
 pub data Access { user: Int, group: Int, mode: Mode }
 
-fn Access.give_to(self, top: io.Folder, path: Str, content: Content, is_program: Bool) {
-  trees.give_away(top, path, @user, @group)
-  match content {
-    :folder => modes.set_mode(top, path, @mode | 0o700)
-    :file(_) => modes.set_mode(top, path, (@mode | 0o700) & if is_program { 0o777 } else { 0o666 })
-    :link(_) | :other => {}
-  }
+fn Access.mode_for(self, content: Content, on_drive: Metadata?) -> Mode {
+  if content is :folder { return @mode | 0o700 }
+  is_program = on_drive is some(details) and (details.mode & 0o100) != 0
+  (@mode | 0o700) & if is_program { 0o777 } else { 0o666 }
 }
 
 // Copies what's wanted from the drive to the staging folder, durably.
-pub fn Delivery.stage(self, top: io.Folder, from: io.Folder, access: Access, keeps_modes: Bool) {
+pub fn Delivery.stage(
+  self,
+  top: io.Folder,
+  from: io.Folder,
+  access: Access,
+  originals: Modes,
+  keeps_modes: Bool,
+) {
   // All of it is copied, and is found to be what the drive held when it was first read.
   claim if succeeds {
     every path, content in @wanted {
@@ -78,10 +81,16 @@ pub fn Delivery.stage(self, top: io.Folder, from: io.Folder, access: Access, kee
       fail from.error(path, :changed)
     }
 
-    if not is_replacement {
-      is_program = keeps_modes and (trees.details_of(from, path).mode & 0o100) != 0
-      access.give_to(top, staged, content, is_program)
-    }
+    if not is_replacement { trees.give_away(top, staged, access.user, access.group) }
+    if content is :link(_) { continue }
+
+    // A replacement may yet go to review. If it doesn't, it gets its original's mode back.
+    made = trees.details_of(top, staged)
+    on_drive: Metadata? = if keeps_modes { trees.details_of(from, path) } else { none }
+    usual = if is_replacement { made.mode } else { access.mode_for(content, on_drive) }
+    var readers = originals.readers_at(top, path, made.group)
+    if on_drive is some(details) { readers &= modes.readers_of(details, made.group) }
+    modes.set_mode(top, staged, modes.only_for(usual, readers))
   }
 
   match @wanted.get(@folder) {
@@ -168,7 +177,8 @@ fn Delivery.has_arrived(self, top: io.Folder, path: Str, content: Content, place
 fn Delivery.make_writable(self, top: io.Folder, staged: Str) {
   details = trees.find(top, staged) else return
   if details.kind is not :file { return }
-  modes.set_mode(top, staged, details.mode | (trees.details_of(top, @staging).mode & 0o222))
+  writable = details.mode | (trees.details_of(top, @staging).mode & 0o222)
+  modes.set_mode(top, staged, modes.only_for(writable, readers: details.mode))
   top.sync(staged)
 }
 

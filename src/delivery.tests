@@ -24,7 +24,8 @@ fn staged<E>(work: fn(io.Folder, io.Folder) fails E, keeps_modes: Bool = true) -
   wanted.retain((path, content) => content is :folder or lent.get(path) != content)
   staging = staging_for(studio, "cue")
   delivery = Delivery { folder: "cue", staging, drive: "red", steps, wanted }
-  delivery.stage(studio, drive, Access { user: 500, group: 20, mode: 0o770 }, keeps_modes)
+  access = Access { user: 500, group: 20, mode: 0o770 }
+  delivery.stage(studio, drive, access, Modes.new(), keeps_modes)
   delivery
 }
 
@@ -33,8 +34,8 @@ test "edits, additions and deletions arrive, and new files get the cue's permiss
     drive.save("cue/score", "theme 2")
     drive.remove_tree("cue/takes")
     drive.make_folders("cue/mix")
-    drive.save("cue/mix/left", "l", mode: 0o600)
-    drive.save("cue/bounce", "#!", mode: 0o700)
+    drive.save("cue/mix/left", "l", mode: 0o644)
+    drive.save("cue/bounce", "#!", mode: 0o755)
   })
 
   expect outcome == Outcome { refused: Set(), review: none, is_whole: true }

@@ -16,6 +16,22 @@ pub fn read_only(mode: Mode) -> Mode {
   mode & 0o7555
 }
 
+// Closes `mode` to the group unless `readers` has the group's read bit, and likewise to others.
+pub fn only_for(mode: Mode, readers: Mode) -> Mode {
+  claim (result & 0o070) == if (readers & 0o040) == 0 { 0 } else { mode & 0o070 }
+  claim (result & 0o007) == if (readers & 0o004) == 0 { 0 } else { mode & 0o007 }
+  claim (result & 0o7700) == (mode & 0o7700)
+
+  read_bits = readers & 0o044
+  mode & (0o7700 | read_bits | (read_bits >> 1) | (read_bits >> 2))
+}
+
+// A file's read bits for `group` and for others. Any group but its own also counts among the
+// others.
+pub fn readers_of(details: Metadata, group: Int) -> Mode {
+  if details.group == group or (details.mode & 0o004) != 0 { details.mode & 0o044 } else { 0 }
+}
+
 data Original { mode: Mode, is_folder: Bool, inode: Int }
 
 pub type Modes { originals: Map<Text, Original> = Map() }
@@ -84,6 +100,14 @@ pub fn Modes.make_read_only(self, top: io.Folder, folder: Str) {
 }
 
 pub fn Modes.original_of(self, path: Str) -> Mode? { @originals.get(path)?.mode }
+
+// Who can read what the studio has at `path`, and could when it was lent. If there's no original,
+// nobody is left out.
+pub fn Modes.readers_at(self, top: io.Folder, path: Str, group: Int) -> Mode {
+  found = trees.find(top, path) catch io.Error { reason: :denied, .. } { return 0 }
+  when_lent = @original_of(path) else 0o044
+  if found is some(details) { when_lent & readers_of(details, group) } else { when_lent }
+}
 
 pub fn Modes.by_path(self) -> Map<Text, Int> {
   Map.of_pairs(@originals.map((path, original) => (path, Int(original.mode))))

@@ -1,6 +1,5 @@
 // However a file or a folder reaches the studio, it's closed to whoever couldn't read it before.
 import file_details
-import io
 import server/scenarios { write_file }
 import ./main { in_studio }
 import ./scene { mode_of, succeed }

@@ -84,7 +84,7 @@ fn bring_folder(edit studio: Studio, edit drive: Drive, folder: Str) {
   claim before Studio.commit(_, delivery, receipt) {
     any Drive.parcel_with returned some(parcel) {
       (receipt.parcel, receipt.folder) == (parcel.id, folder)
-        and any Delivery.stage(staged, top, _, _, _) returned _ {
+        and any Delivery.stage(staged, top, _, _, _, _) returned _ {
           staged == delivery
             and identical(top, old studio.top)
             and every path, content in receipt.tree {
@@ -97,7 +97,7 @@ fn bring_folder(edit studio: Studio, edit drive: Drive, folder: Str) {
   }
 
   // All that a step puts in the cue has been staged, so none of it depends on what's there now.
-  claim before Delivery.stage(delivery, _, _, _, _) {
+  claim before Delivery.stage(delivery, _, _, _, _, _) {
     every step in delivery.steps { step.to is none or delivery.wanted.get(step.path) == step.to }
   }
 
@@ -163,7 +163,8 @@ fn bring_folder(edit studio: Studio, edit drive: Drive, folder: Str) {
   staging = staging_for(studio.top, cue)
   delivery = Delivery { folder: cue, staging, drive: drive.name(), steps, wanted }
   studio.begin_staging(delivery)
-  delivery.stage(studio.top, drive.top, studio.access_of(folder), drive.keeps_modes())
+  access = studio.access_of(folder)
+  delivery.stage(studio.top, drive.top, access, studio.state.modes, drive.keeps_modes())
   studio.make_way_for(delivery)
 
   if standing is :current(loan) {

@@ -57,3 +57,20 @@ same "$(stat -c '%a %y' "studio/$cue/score")" "664 $(stat -c %y expected/score)"
 same "$(ls -A studio/cues)" "1m1 Main Title"
 same "$(ls remounted)" ""
 same "$("$PROGRAM" status studio)" "nothing is out"
+
+# What's private stays so, under a new name and then in a review folder.
+mkdir -p studio/deal/drafts
+echo fees > studio/deal/drafts/fees
+chmod 755 studio/deal
+chmod -R go= studio/deal/drafts
+"$PROGRAM" lend studio red deal
+mv red/deal/drafts red/deal/final
+"$PROGRAM" return studio red
+same "$(stat --printf '%a ' studio/deal/final studio/deal/final/fees)" "700 600 "
+"$PROGRAM" lend studio red deal
+echo more >> red/deal/final/fees
+chmod -R go+rX red/deal
+"$PROGRAM" write-off studio red
+"$PROGRAM" return studio red
+cd studio/deal.review-red
+same "$(stat --printf '%a ' . final final/fees)" "755 700 600 "
