@@ -35,3 +35,19 @@ test "each place tells what it knows" with scenarios {
     expect refusal_of("status green") == "green is neither a studio nor a drive"
   })
 }
+
+test "lending a cue again moves its due date, which follows a pass" with scenarios {
+  in_studio(() => {
+    succeed("lend studio red reel2 {each("--due 2098-03-01", "--due 2100-01-01", "")}")
+    write_file("red/reel2/2m1/score", "recorded")
+    expect output_of("lend studio red reel2 reel1 --due 2099-04-01") == [
+      "red keeps the copy of reel2 that it already has",
+      "reel2 is now due 2099-04-01",
+      "lent reel1 to red",
+    ]
+    expect output_of("status studio")[1] == "reel2 is on red, due 2099-04-01"
+    succeed("pass red blue reel2")
+    expect output_of("status blue")[1] == "reel2 is for editing, by way of red, due 2099-04-01"
+    expect read_file("blue/reel2/2m1/score") == "recorded"
+  })
+}
