@@ -63,6 +63,26 @@ test "an interrupted lend happens wholly or not at all" with scenarios {
   })
 }
 
+fn due_date_in(place: Str) -> Text? {
+  (try run_command("status {place}").stdout.cut_text(", due ").1).trim()
+}
+
+test "a new due date that's interrupted reaches the drive, wherever the cue has gone"
+    with scenarios {
+  in_studio(() => {
+    lend_and_work()
+    drive = each("red", "blue")
+    interrupt("lend studio red reel1/1m1 --due 2099-04-01")
+    if drive == "blue" { finish("pass red blue") }
+    finish("lend studio {drive} reel1/1m1")
+    expect due_date_in(drive) == due_date_in("studio")
+
+    finish("lend studio {drive} reel1/1m1 --due 2099-04-01")
+    expect due_date_in(drive) == "2099-04-01" and due_date_in("studio") == "2099-04-01"
+    expect is_out() and files_in("./{drive}/reel1/1m1") == cue_with_work
+  })
+}
+
 test "after an interrupted return the cue is whole, even without the drive" with scenarios {
   in_studio(() => {
     lend_and_work()
@@ -452,6 +472,7 @@ test "two commands at once act as if one ran after the other" with scenarios {
     ("return studio red", "lend studio blue reel1"),
     ("pass red blue", "return studio red"),
     ("pass red blue", "pass blue red"),
+    ("pass red blue", "lend studio red reel1/1m1 --due 2099-04-01"),
     ("return studio red reel1/1m1/mix", "write-off studio red reel1/1m1"),
   )
   in_studio(() => {

@@ -27,10 +27,15 @@ table File         | path: Str {
   instead_of_takes | "reel1/1m1/takes"
 }
 
+table Due | date: Str {
+  sooner  | "2098-03-01"
+  later   | "2099-04-01"
+}
+
 // Work on the road is done on every drive that has the path. Work at home ignores read-only modes.
 type Event =
-  | lend(Drive, Folder)
-  | refer(Drive, Folder)
+  | lend(Drive, Folder, Due?)
+  | refer(Drive, Folder, Due?)
   | write(File)
   | delete(File)
   | delete_folder(Folder)
@@ -52,6 +57,7 @@ data Carried {
   purpose: Purpose,
   route: List<Drive>,
   heard: Int = 1,  // how much of the route the studio knows
+  due: Due?,
   home: List<Text> = [],
   lent: Items,
   items: Items,
@@ -131,16 +137,21 @@ fn Model.meet(edit self, drive: Drive) {
   @restore_modes()
 }
 
-fn Model.copy_out(edit self, drive: Drive, named: Folder, purpose: Purpose) {
+fn Model.copy_out(edit self, drive: Drive, named: Folder, purpose: Purpose, due: Due?) {
   @meet(drive)
   folder = named.path
-  command = "lend studio {drive.name}{if purpose is :reference { " --ref" } else { "" }}"
-  has_it = @copies.any(
+  option: Text = if due is some(day) { " --due {day.date}" } else { "" }
+  command = "lend studio {drive.name}{option}{if purpose is :reference { " --ref" } else { "" }}"
+  kept = @copies.find_where(
     held => held.drive() == drive
       and held.items.get(folder) == :folder
       and (purpose is :reference or held.may_edit(folder))
   )
-  if has_it { return expect_exit(command, named, true) }
+  if kept is some(at) {
+    if purpose is :reference or due is none { return expect_exit(command, named, true) }
+    if @copies[at].folder == folder { @copies[at].due = due }
+    return expect_exit(command, named, @copies[at].due == due)
+  }
 
   is_taken =
     purpose is :editing and @copies.any(held => held.purpose is :editing and held.touches(folder))
@@ -150,7 +161,7 @@ fn Model.copy_out(edit self, drive: Drive, named: Folder, purpose: Purpose) {
 
   lent = part_of(@studio, folder)
   modes = Map.of(lent.keys(), path => (path, @modes[path]))
-  @copies.push(Carried { folder, purpose, route: [drive], lent, items: lent, modes })
+  @copies.push(Carried { folder, purpose, route: [drive], due, lent, items: lent, modes })
   if purpose is :reference { return }
   for path, item in lent {
     @old_modes[path] = (@modes[path], item is :folder)
@@ -325,8 +336,8 @@ fn Model.work_at_home(edit self, path: Str, text: Str?) {
 
 fn Model.play(edit self, event: Event, text: Str) {
   match event {
-    :lend(drive, folder) => @copy_out(drive, folder, :editing)
-    :refer(drive, folder) => @copy_out(drive, folder, :reference)
+    :lend(drive, folder, due) => @copy_out(drive, folder, :editing, due)
+    :refer(drive, folder, due) => @copy_out(drive, folder, :reference, due)
     :write(file) => @work_on(file.path, text)
     :delete(file) => @work_on(file.path, none)
     :delete_folder(folder) => @work_on(folder.path, none)
@@ -338,6 +349,7 @@ fn Model.play(edit self, event: Event, text: Str) {
   }
 
   @expect_same_as_disks()
+  if event is :lend(drive, _, _) | :pass(_, drive, _) { @expect_same_dates(drive) }
 }
 
 // The first reel and its review folders.
@@ -383,6 +395,17 @@ fn Model.expect_same_loans(self) {
       .map(loan => "{loan.folder} is on {loan.route[loan.heard - 1].name}")
 }
 
+fn Model.expect_same_dates(self, drive: Drive) {
+  for place in ["studio", drive.name] {
+    lines = output_of("status {place}")
+    for loan in @copies.filter(held => held.purpose is :editing and held.drive() == drive) {
+      line = lines.first_where(line => line.starts_with("{loan.folder} is "))
+        else panic("status leaves out a loan")
+      expect line.cut_text(", due ").1 == loan.due?.date
+    }
+  }
+}
+
 // Runs `history` in a studio whose modes differ, and then brings every drive home.
 fn compare(history: fn(edit Model)) {
   in_studio(() => {
@@ -405,7 +428,7 @@ test "any history leaves the files and modes that the model has" (first: Folder,
     with scenarios {
   set_time_limit(120s)
   compare((edit model) => {
-    model.play(:lend(:red, first), "")
+    model.play(:lend(:red, first, :sooner), "")
     for number, event in history { model.play(event, "version {number}") }
   })
 }
@@ -416,20 +439,24 @@ fn pick<T: Copy + Owned>(edit rng: Rng, choices: [T]) -> T { choices[rng.below(c
 fn Model.likely_event(self, edit rng: Rng) -> Event {
   (drive, folder, file) =
     (pick(edit rng, Drive.all), pick(edit rng, Folder.all), pick(edit rng, File.all))
-  if @copies.is_empty() { return :lend(drive, pick(edit rng, [:reel, :first_cue])) }
+  due: Due? = if rng.below(3) == 0 { none } else { pick(edit rng, Due.all) }
+  if @copies.is_empty() {
+    return :lend(drive, pick(edit rng, [:reel, :first_cue]), due)
+  }
 
   held = pick(edit rng, @copies)
   within = Folder.all.filter(part => held.touches(part.path))
   named: Folder? = if rng.below(4) == 0 { none } else { pick(edit rng, within) }
-  match rng.below(20) {
-    0..=2 => :lend(drive, folder)
-    3 => :refer(drive, folder)
+  match rng.below(22) {
+    0..=2 => :lend(drive, folder, due)
+    3 => :refer(drive, folder, due)
     4..=8 => :write(file)
     9 => if rng.below(2) == 0 { :delete(file) } else { :delete_folder(folder) }
     10 => if rng.below(3) == 0 { :delete_at_home(file) } else { :write_at_home(file) }
     11..=13 => :pass(held.drive(), drive, named)
     14..=16 => :bring_home(held.drive(), named)
     17 => :bring_home(pick(edit rng, held.route), named)
+    18..=19 => :lend(held.drive(), named else folder, due)
     else => :write_off(pick(edit rng, held.route), named)
   }
 }

@@ -1,3 +1,4 @@
+import file_details
 import server/scenarios { move_clock, read_file, write_file }
 import ./main { in_studio }
 import ./scene { output_of, refusal_of, succeed }
@@ -49,5 +50,27 @@ test "lending a cue again moves its due date, which follows a pass" with scenari
     succeed("pass red blue reel2")
     expect output_of("status blue")[1] == "reel2 is for editing, by way of red, due 2099-04-01"
     expect read_file("blue/reel2/2m1/score") == "recorded"
+  })
+}
+
+test "a lend that's refused, or gives no other date, moves none" with scenarios {
+  in_studio(() => {
+    succeed("lend studio red reel1/1m1 reel2 --due 2098-03-01")
+    succeed("lend studio blue reel1/1m2")
+    file_details.make_pipe("studio/sounds/live", 0o644)
+    before = (output_of("status studio"), output_of("status red"))
+    for (other, reason) in [
+      ("reel1/1m1/takes", "is only part of the loan of reel1/1m1"),
+      ("reel1/1m2", "is out on blue"),
+      ("reel3", "isn't a folder"),
+      ("--ref sounds", "can't be copied"),
+    ] {
+      expect refusal_of("lend studio red reel2 {other} --due 2099-04-01").contains(reason)
+    }
+
+    (folder, option) = (each("reel2", "reel2/2m1"), each("", "--due 2098-03-01"))
+    expect output_of("lend studio red {folder} {option}")
+      == ["red keeps the copy of {folder} that it already has"]
+    expect (output_of("status studio"), output_of("status red")) == before
   })
 }
