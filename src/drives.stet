@@ -6,7 +6,7 @@ import time { Date }
 import uuid { Uuid }
 import ./branches { Branch, overlap, records_folder }
 import ./contents { Tree }
-import ./ledger { DriveName, Route }
+import ./ledger { DriveName, Ledger, Route }
 import ./output { say }
 import ./records
 import ./refusal { Refusal }
@@ -308,6 +308,19 @@ pub fn Drive.set_role(edit self, ids: [Uuid], role: Role) {
   }
 
   @save()
+}
+
+// A date moves in the ledger first, so after an interruption the drive's may be out of date.
+pub fn Drive.copy_due_dates(edit self, ledger: Ledger) {
+  var has_changed = false
+  for edit parcel in @state.parcels {
+    loan = ledger.loans.first_where(loan => loan.id == parcel.id) else continue
+    if parcel.due == loan.due { continue }
+    parcel.due = loan.due
+    has_changed = true
+  }
+
+  if has_changed { @save() }
 }
 
 // Removes the copies that were passed on.

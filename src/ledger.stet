@@ -81,6 +81,19 @@ pub fn Ledger.lend(edit self, loan: Loan) {
   @loans.push(loan)
 }
 
+// Gives a new date to the loans of exactly these folders.
+pub fn Ledger.set_due(edit self, folders: [Branch], due: Date?) {
+  claim @loans.size == old @loans.size
+  claim every i in 0..@loans.size {
+    was = (old @loans)[i]
+    @loans[i] == if folders.has(was.folder) { Loan { ..was, due } } else { was }
+  }
+
+  for edit loan in @loans {
+    if folders.has(loan.folder) { loan.due = due }
+  }
+}
+
 pub fn Ledger.end_loan(edit self, id: Uuid) {
   claim @loans == (old @loans).filter(loan => loan.id != id)
 

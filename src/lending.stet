@@ -22,7 +22,10 @@ pub fn lend(
   // Skipping what the drive has lets an interrupted lend simply be run again.
   new_loans = folders.filter(folder => not is_lent_already(folder, studio, drive))
   new_references = references.filter(folder => not has_copy(drive, folder))
-  hand_out(edit studio, edit drive, new_loans, new_references, due) catch failure {
+  redated = folders.filter(
+    folder => not new_loans.has(folder) and gets_new_date(folder, due, studio.state.ledger)
+  )
+  hand_out(edit studio, edit drive, new_loans, new_references, redated, due) catch failure {
     studio.recover()
     drive.recover()
     fail failure
@@ -35,8 +38,22 @@ pub fn lend(
       say("copied {folder} to {drive.name()} for reference")
     } else {
       say("{drive.name()} keeps the copy of {folder} that it already has")
+      if redated.has(folder) and due is some(date) { say("{folder} is now due {date}") }
     }
   }
+}
+
+// For a folder that's out already. A loan has one date, so a part of it can't be given another.
+fn gets_new_date(folder: Str, due: Date?, ledger: Ledger) -> Bool {
+  loan = ledger.loans.first_where(loan => loan.covers(folder)) else panic("the folder is out")
+  if due is none or due == loan.due { return false }
+  if folder != loan.folder {
+    fail Refusal(
+      "{folder} is only part of the loan of {loan.folder}. Name that to move its due date"
+    )
+  }
+
+  true
 }
 
 fn has_copy(drive: Drive, folder: Str) -> Bool {
@@ -54,6 +71,7 @@ fn hand_out(
   edit drive: Drive,
   folders: [Branch],
   references: [Branch],
+  redated: [Branch],
   due: Date?,
 ) {
   // No folder is copied for editing until its originals are read-only.
@@ -75,6 +93,7 @@ fn hand_out(
   })
 
   var ledger = copy studio.state.ledger
+  ledger.set_due(redated, due)
   for loan in loans {
     ledger.lend(loan) catch AlreadyOut(clash) {
       // If what's in the way has been renamed, the ledger's name for it won't help anyone find it.
@@ -132,6 +151,7 @@ fn hand_out(
   studio.state.ledger = ledger
   studio.save()
   for parcel in parcels { drive.accept(parcel) }
+  drive.copy_due_dates(studio.state.ledger)
   drive.sweep()
 }
 

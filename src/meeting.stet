@@ -17,6 +17,7 @@ pub fn catch_up(edit studio: Studio, edit drive: Drive) {
   drive.forget_handovers()
   settle_arrivals(studio.state.ledger, edit drive)
   clear_returned(edit studio, edit drive)
+  drive.copy_due_dates(studio.state.ledger)
   for parcel in drive.carried() {
     if parcel.role is not :editing | :returning { continue }
     standing = standing_of(Parcel { ..parcel, role: :editing }, studio.state.ledger)
