@@ -1,5 +1,5 @@
 import file_details
-import server/scenarios { move_clock, read_file, write_file }
+import server/scenarios { move_clock, read_file, run_command, write_file }
 import ./main { in_studio }
 import ./scene { output_of, refusal_of, succeed }
 
@@ -72,5 +72,29 @@ test "a lend that's refused, or gives no other date, moves none" with scenarios 
     expect output_of("lend studio red {folder} {option}")
       == ["red keeps the copy of {folder} that it already has"]
     expect (output_of("status studio"), output_of("status red")) == before
+  })
+}
+
+test "a time zone that can't be found is taken for UTC, with one warning" with scenarios {
+  in_studio(() => {
+    succeed("lend studio red reel1 --due 2027-03-01")
+    succeed("lend studio red reel2 --due 2027-03-02")
+    move_clock(each(15h + 5m, 38h + 55m))  // to either end of 2 March in UTC
+    for (command, stdout) in [
+      ("status studio", "reel1 is on red, 1 day overdue\nreel2 is on red, due 2027-03-02\n"),
+      (
+        "status red",
+        "red carries 2 folders\nreel1 is for editing, 1 day overdue\nreel2 is for editing, due 2027-03-02\n",
+      ),
+      (
+        "return studio red",
+        "returned reel1 from red, 1 day overdue\nreturned reel2 from red, due 2027-03-02\n",
+      ),
+      ("status red", "red carries 0 folders\n"),
+    ] {
+      outcome = run_command("TZ=Nowhere/Land {command}")
+      expect (outcome.exit_code, outcome.stdout) == (0, stdout)
+      expect outcome.stderr.lines().size == 1 and outcome.stderr.contains("UTC")
+    }
   })
 }
