@@ -285,6 +285,9 @@ spec fn was_seen(top: io.Folder, path: Str, content: Content) -> Bool {
 }
 
 fn report(folder: Str, standing: Standing, delivery: Delivery, outcome: Outcome) {
+  // The loan has ended by now, so a failure here would leave the return half done.
+  claim succeeds
+
   say(match standing {
     :current(loan) => "returned {folder} from {delivery.drive}{due_dates.note(loan.due)}"
     :reference => "took the reference copy of {folder} off {delivery.drive}"

@@ -19,6 +19,8 @@ pub fn show(path: Path) {
 }
 
 fn show_ledger(ledger: Ledger) {
+  claim succeeds
+
   if ledger.loans.is_empty() { say("nothing is out") }
   for loan in ledger.loans.sorted_by(loan => loan.folder[..]) {
     say("{loan.folder} is on {loan.drive()}{origin(loan.route)}{due_dates.note(loan.due)}")
@@ -29,6 +31,8 @@ fn show_ledger(ledger: Ledger) {
 }
 
 fn show_drive(drive: Drive) {
+  claim succeeds
+
   say("{drive.name()} carries {drive.carried().size.with_noun("folder", "folders")}")
   for parcel in drive.carried().sorted_by(parcel => parcel.folder[..]) {
     purpose: Text = match parcel.role {
