@@ -17,7 +17,7 @@
 7. Renaming a cue or changing its modes never lets it go out on a second drive.
 
 ## Other rules
-- An overdue loan stays out, and returns as usual. It's overdue from the day after its date, in local time.
+- An overdue loan stays out, and returns as usual. It's overdue from the day after its date, in local time. If the time zone can't be found, `return` and `status` use UTC and warn once, even if no loan has a date.
 - Lending a whole loan again to the drive that has it, with a different `--due`, moves its date and leaves the copy alone. A different date for part of a loan is refused, and a folder named by `--ref` keeps its date. A refused lend moves no date. After an interrupted one, a drive takes the studio's date when they next meet.
 - A review folder is called `CUE.review-DRIVE`, then `-2` and so on. It's writable, even inside a reel that's out. If the cue's parent has gone, it's put in the nearest folder that's left.
 - A copy whose loan has ended is placed for review whole, or just the part that's named, unless that's unchanged and the studio still has the folder. Its review folder goes beside the folder that was lent, is named after it, and keeps the paths within it. The rest stays on the drive, and each later part gets a review folder of its own.

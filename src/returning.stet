@@ -1,6 +1,7 @@
 // The command `return`. Each folder comes home by itself: its work is staged in the studio, one
 // save ends the loan and commits to the delivery, and only after that is the drive's copy removed.
 import io
+import time { Date }
 import ./branches { Branch, is_within }
 import ./contents { Content, Tree }
 import ./delivery { Delivery, Outcome, staging_for }
@@ -16,6 +17,7 @@ import ./trees
 
 // Brings home what's within the `named` folders, or everything if there are none.
 pub fn bring_home(edit studio: Studio, edit drive: Drive, named: [Branch]) {
+  today = due_dates.local_date()
   var folders = List<Text>()
   for folder in named { folders.append(folders_meant_by(folder, studio, drive)) }
   if named.is_empty() {
@@ -24,7 +26,7 @@ pub fn bring_home(edit studio: Studio, edit drive: Drive, named: [Branch]) {
   }
 
   for folder in folders {
-    bring_folder(edit studio, edit drive, folder) catch failure {
+    bring_folder(edit studio, edit drive, folder, today) catch failure {
       studio.recover()
       fail failure
     }
@@ -79,7 +81,7 @@ fn folders_meant_by(named: Str, studio: Studio, drive: Drive) -> List<Text> {
   folders
 }
 
-fn bring_folder(edit studio: Studio, edit drive: Drive, folder: Str) {
+fn bring_folder(edit studio: Studio, edit drive: Drive, folder: Str, today: Date) {
   // A receipt lists only what was lent, what the studio was seen to have, and what's been staged.
   claim before Studio.commit(_, delivery, receipt) {
     any Drive.parcel_with returned some(parcel) {
@@ -190,7 +192,7 @@ fn bring_folder(edit studio: Studio, edit drive: Drive, folder: Str) {
       "{folder} is missing from {drive.name()}. If it was renamed or moved, its work is still there"
     )
   } else {
-    report(folder, standing, delivery, outcome)
+    report(folder, standing, delivery, outcome, today)
   }
 
   meeting.clear_returned(edit studio, edit drive)
@@ -284,12 +286,12 @@ spec fn was_seen(top: io.Folder, path: Str, content: Content) -> Bool {
   }
 }
 
-fn report(folder: Str, standing: Standing, delivery: Delivery, outcome: Outcome) {
+fn report(folder: Str, standing: Standing, delivery: Delivery, outcome: Outcome, today: Date) {
   // The loan has ended by now, so a failure here would leave the return half done.
   claim succeeds
 
   say(match standing {
-    :current(loan) => "returned {folder} from {delivery.drive}{due_dates.note(loan.due)}"
+    :current(loan) => "returned {folder} from {delivery.drive}{due_dates.note(loan.due, today)}"
     :reference => "took the reference copy of {folder} off {delivery.drive}"
     :lapsed => "took {folder} off {delivery.drive}, whose loan had ended"
   })

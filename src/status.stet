@@ -1,5 +1,6 @@
 // The command `status`.
 import io
+import time { Date }
 import ./drives { Drive }
 import ./due_dates
 import ./ledger { Ledger, Route }
@@ -10,33 +11,33 @@ import ./studios { Studio }
 pub fn show(path: Path) {
   top = io.Folder.open_to_read(path)
   if studios.is_studio(top) {
-    show_ledger(Studio.open(path).state.ledger)
+    show_ledger(Studio.open(path).state.ledger, due_dates.local_date())
   } else if drives.is_drive(top) {
-    show_drive(Drive.open(path))
+    show_drive(Drive.open(path), due_dates.local_date())
   } else {
     fail Refusal("{top.name} is neither a studio nor a drive")
   }
 }
 
-fn show_ledger(ledger: Ledger) {
+fn show_ledger(ledger: Ledger, today: Date) {
   claim succeeds
 
   if ledger.loans.is_empty() { say("nothing is out") }
   for loan in ledger.loans.sorted_by(loan => loan.folder[..]) {
-    say("{loan.folder} is on {loan.drive()}{origin(loan.route)}{due_dates.note(loan.due)}")
+    say("{loan.folder} is on {loan.drive()}{origin(loan.route)}{due_dates.note(loan.due, today)}")
     for folder in loan.home { say("  {folder} is home already") }
   }
 
   for drive in ledger.written_off { say("{drive} is written off") }
 }
 
-fn show_drive(drive: Drive) {
+fn show_drive(drive: Drive, today: Date) {
   claim succeeds
 
   say("{drive.name()} carries {drive.carried().size.with_noun("folder", "folders")}")
   for parcel in drive.carried().sorted_by(parcel => parcel.folder[..]) {
     purpose: Text = match parcel.role {
-      :editing => "for editing{origin(parcel.route)}{due_dates.note(parcel.due)}"
+      :editing => "for editing{origin(parcel.route)}{due_dates.note(parcel.due, today)}"
       :reference => "for reference"
       :lapsed => "no longer on loan. Return it for review"
       :returning => "being returned. Run the return again"
