@@ -1,6 +1,6 @@
 // These tests run the real main on a simulated machine.
 import server/scenarios { main_host, run_command, write_file }
-import ./scene { refusal_of, succeed }
+import ./scene { files_in, output_of, refusal_of, succeed }
 
 // Runs `steps` in a studio with two reels and some shared sounds, beside the drives red and blue.
 // Each drive is a disk of its own, so nothing can be renamed or linked from one place to another.
@@ -42,5 +42,28 @@ test "damaged records are refused, and not replaced" with scenarios {
   in_studio(() => {
     write_file("studio/.takeaway/studio.json", "\{")
     expect refusal_of(each("init studio", "label studio green green")).contains("is damaged")
+  })
+}
+
+test "a cue gets a later date, is written off, and comes back in two parts" with scenarios {
+  in_studio(() => {
+    write_file("studio/cues/1m1/score", "theme")
+    write_file("studio/cues/1m1/takes/t1", "first")
+    expect output_of("lend studio red cues/1m1 --due 2098-03-01") == ["lent cues/1m1 to red"]
+    expect output_of("lend studio red cues/1m1 --due 2099-04-01")
+      == ["red keeps the copy of cues/1m1 that it already has", "cues/1m1 is now due 2099-04-01"]
+    expect output_of("status red")
+      == ["red carries 1 folder", "cues/1m1 is for editing, due 2099-04-01"]
+    expect output_of("write-off studio red") == ["wrote off red", "cues/1m1 is the studio's again"]
+
+    write_file("red/cues/1m1/takes/t1", "second")
+    write_file("red/cues/1m1/score", "theme, slower")
+    expect output_of("return studio red cues/1m1/takes")
+      == ["took cues/1m1/takes off red, whose loan had ended", "  for review: cues/1m1.review-red"]
+    expect output_of("return studio red")
+      == ["took cues/1m1 off red, whose loan had ended", "  for review: cues/1m1.review-red-2"]
+    expect files_in("studio/cues/1m1") == ["score=theme", "takes/t1=first"]
+    expect files_in("studio/cues/1m1.review-red") == ["takes/t1=second"]
+    expect files_in("studio/cues/1m1.review-red-2") == ["score=theme, slower"]
   })
 }

@@ -98,3 +98,12 @@ test "a time zone that can't be found is taken for UTC, with one warning" with s
     }
   })
 }
+
+test "a time zone that can be found says which day it is" with scenarios {
+  in_studio(() => {
+    succeed("lend studio red reel2 --due 2027-03-01")
+    move_clock(7h)
+    expect output_of("TZ=UTC status studio") == ["reel2 is on red, due 2027-03-01"]
+    expect output_of("TZ=JST-9 status studio") == ["reel2 is on red, 1 day overdue"]
+  })
+}
