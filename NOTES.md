@@ -1,11 +1,7 @@
 # Notes
 
 ## Open questions
-- **Can a cue leave a reel that's lent whole?** It can come home early, and is then writable in the studio. But it can't be passed or lent by itself while the reel is out, which is the strict reading of "through a parent folder". Cues that may travel apart should be lent by name.
-- **What if a drive passed a cue on before it was written off?** If the studio hadn't heard of the pass, the cue counts as work from that drive and goes to review. Writing off single folders avoids that.
-- **How read-only is read-only?** Only the write bits are removed. Root or an owner can get round them, and anyone who may write the parent can rename the cue.
-- **Should a loan be able to end while its original is renamed?** A write-off, or a return that's already under way, goes ahead. The original then stays read-only, and its old modes are forgotten. The alternatives are to search the studio for it, or to refuse the write-off, which would keep a deleted cue out for good.
-- **Is "close your sessions first" enough?** An edit in the last few system calls before its file is removed or replaced is lost. Moving the file aside before the last look would close that, at the cost of another stage to recover from.
+- **Is a drive's group the studio's group?** "The group can't read it" is taken to mean the group that the file gets at home. So a new file of 660 that has another group on the drive, such as a laptop's own, comes home as 600. Going by the mode alone would share it, but would also open one group's files to another.
 
 ## Rules that must always hold
 1. No folder is out for editing on two drives at once, including through a parent folder.
@@ -19,6 +15,8 @@
 ## Other rules
 - An overdue loan stays out, and returns as usual. It's overdue from the day after its date, in local time. If the time zone can't be found, `return` and `status` use UTC and warn once, even if no loan has a date.
 - Lending a whole loan again to the drive that has it, with a different `--due`, moves its date and leaves the copy alone. A different date for part of a loan is refused, and a folder named by `--ref` keeps its date. A refused lend moves no date. After an interrupted one, a drive takes the studio's date when they next meet.
+- A cue can't be lent or passed alone while its reel is out, even if it has come home early. Cues that may travel apart should be lent by name.
+- A cue that a drive passed on goes to review if that drive is written off before the studio hears of the pass. Writing off single folders avoids that.
 - A review folder is called `CUE.review-DRIVE`, then `-2` and so on. It's writable, even inside a reel that's out. If the cue's parent has gone, it's put in the nearest folder that's left.
 - A copy whose loan has ended is placed for review whole, or just the part that's named, unless that's unchanged and the studio still has the folder. Its review folder goes beside the folder that was lent, is named after it, and keeps the paths within it. The rest stays on the drive, and each later part gets a review folder of its own.
 - Of a reference copy, only new and changed files are placed for review. Deletions are ignored.

@@ -126,7 +126,7 @@ test "work that's moved or deleted on its way into the studio isn't lost" with s
       expect run_command("return studio red").exit_code == 0
       expect holds("studio", "recorded") and files_in("red") == ["own="]
 
-      // A cue whose loan ends while it's renamed stays read-only, as NOTES.md says.
+      // A cue whose loan ends while it's renamed stays read-only, as README.md says.
       file_details.chmod("studio/reel2/2m1", 0o755)
       for name in io.list_names("studio") {
         if name.contains(".review-") { io.remove_tree("studio/{name}") }
