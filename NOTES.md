@@ -1,7 +1,8 @@
 # Notes
 
 ## Open questions
-- **Is a drive's group the studio's group?** "The group can't read it" is taken to mean the group that the file gets at home. So a new file of 660 that has another group on the drive, such as a laptop's own, comes home as 600. Going by the mode alone would share it, but would also open one group's files to another.
+- **Should a check-in take in a cue that came home early, and was then made again on the drive?** Its loan is taken to have ended, so it's left alone as "no longer on loan", and naming it is refused. The other choice is to place it for review, as a return does.
+- **May a check-in finish what another command began?** Like a lend or a return, it first hears of passes and finishes an interrupted run, even with `--dry-run`. So a loan that was passed to a written-off drive ends then, and a copy that an interrupted return had brought home is removed. These are taken to be the write-off's and the return's doing.
 
 ## Rules that must always hold
 1. No folder is out for editing on two drives at once, including through a parent folder.
@@ -11,30 +12,43 @@
 5. Work from a written-off drive goes beside the current cue for review. It never lands inside the folder that was lent, whatever part I name.
 6. No work leaves a drive until it's safe somewhere else, even if the drive is pulled or the power fails.
 7. Renaming a cue or changing its modes never lets it go out on a second drive.
+8. A check-in never ends a loan, frees a folder for another drive, or changes my files on the drive.
+9. If nobody changes the originals, the return leaves them with the same contents as if I'd never checked in, and nothing for review.
 
 ## Other rules
-- An overdue loan stays out, and returns as usual. It's overdue from the day after its date, in local time. If the time zone can't be found, `return` and `status` use UTC and warn once, even if no loan has a date.
+- An overdue loan stays out, and returns as usual. It's overdue from the day after its date, in local time. If the time zone can't be found, `return`, `check-in` and `status` use UTC and warn once, even if no loan has a date.
 - Lending a whole loan again to the drive that has it, with a different `--due`, moves its date and leaves the copy alone. A different date for part of a loan is refused, and a folder named by `--ref` keeps its date. A refused lend moves no date. After an interrupted one, a drive takes the studio's date when they next meet.
 - A cue can't be lent or passed alone while its reel is out, even if it has come home early. Cues that may travel apart should be lent by name.
 - A cue that a drive passed on goes to review if that drive is written off before the studio hears of the pass. Writing off single folders avoids that.
 - A review folder is called `CUE.review-DRIVE`, then `-2` and so on. It's writable, even inside a reel that's out. If the cue's parent has gone, it's put in the nearest folder that's left.
-- A copy whose loan has ended is placed for review whole, or just the part that's named, unless that's unchanged and the studio still has the folder. Its review folder goes beside the folder that was lent, is named after it, and keeps the paths within it. The rest stays on the drive, and each later part gets a review folder of its own.
+- A copy whose loan has ended is placed for review whole, or just the part that's named, unless that's as it was last checked in, or else lent, and the studio still has the folder. Its review folder goes beside the folder that was lent, is named after it, and keeps the paths within it. The rest stays on the drive, and each later part gets a review folder of its own.
 - Of a reference copy, only new and changed files are placed for review. Deletions are ignored.
 - A folder that's out can still be taken as a reference. A drive keeps the reference copy that it has, so return that to get a fresh one.
 - If an original changed in the studio while it was out, it stays, and the drive's version is placed for review beside the folder being returned.
 - Changes are found by content. A change of only a time or a mode on the drive doesn't come home.
 - A drive's copy has the original's mode, owner and group, where the drive and the system allow. Its owner can always edit it, and a reference copy's files are read-only.
 - An edited file keeps the original's mode, and its owner and group where the system allows. A new one takes those of the folder being returned, and is executable only if it was on the drive.
-- A file or folder that's added or placed for review gives its group no access if that group can't read it on a drive that keeps modes, or can't read the studio's original at its path. The same goes for others. An original that's out also counts with the mode that it was lent with, and one that can't be looked at counts as private. What only some other group could read is closed to the cue's group.
+- A file or folder that's added or placed for review gives its group no access if that group can't read it on a drive that keeps modes, or can't read the studio's original at its path. The group is the one that it gets at home, and the same goes for others. An original that's out also counts with the mode that it was lent with, even after a check-in has deleted it, and one that can't be looked at counts as private. What only some other group could read is closed to the cue's group.
 - A returned or passed folder is removed from its drive. That's so even if it or its parent was made read-only there. Anything else on a drive is left alone.
 - A lend happens wholly or not at all, though an interrupted one may leave its reference copies. A return goes folder by folder, and stops at the first that fails.
-- A return stages its work in `.takeaway-incoming` beside the folder, whose parent is writable by its owner meanwhile. After an interruption, the next command on the studio tidies up and puts the modes right. If the staged work has gone by then, the drive keeps its copy, and its next return places that for review.
+- A return or a check-in stages its work in `.takeaway-incoming` beside the folder, whose parent is writable by its owner meanwhile. After an interruption, the next command on the studio tidies up and puts the modes right. If the staged work has gone by then, the drive keeps its copy, and its next return places that for review. What a check-in lost that way comes with the next check-in or the return.
 - A return has to be able to write to the drive. If it's interrupted, the drive may be unable to pass that cue on until it has met the studio again.
 - A drive keeps `.takeaway/spare`, of twice its records' size plus 256 KB, and gives that up to save its records when it's full.
 - Names that begin with `.takeaway` are the program's. One that's made in a cue can block a lend or a return until it's renamed.
 - If a drive's copy is edited after an interrupted return or pass had already taken effect, it stays there, and its next return places it for review.
 - A lent folder that's missing from the drive or the studio isn't taken for deleted. The return is refused until it's put back or written off. A reference or written-off copy that's missing is reported, and then forgotten.
-- A pass also copies the giver's reference copies that the receiver lacks. The studio learns of it at its next lend or return with either drive.
+- A pass also copies the giver's reference copies that the receiver lacks. The studio learns of it at its next lend, check-in or return with either drive.
 - A written-off drive can be used again once it turns up. A name stays with its drive, even a lost one.
 - Symbolic links are copied as links and never followed, so a drive that can't store them can't take that folder. A file with several hard links is read-only until all of its names are home, and an edit comes home to just one name.
 - A folder can't be lent if it holds a pipe, a socket, a device, a mount point or a file that's open for writing. Linux only tells a file's owner or root about the last. The top of the studio can't be lent, and nor can a folder on a disk that ignores modes. Studios and drives can't be nested.
+
+### Check-ins
+- A check-in brings work home by a return's rules, with its refusals and its report. The loan, its due date and the drive's copy stay as they are.
+- It passes over reference copies silently, and says that a copy whose loan has ended is no longer on loan. Naming either kind, or part of one, is refused before any work comes home, but naming a folder above one isn't. A drive with no loans ends with "has nothing to check in".
+- What it adds is read-only and out like the rest, and so is whatever the studio keeps in a conflict. When the loan ends, an addition gets the mode that a return would have given it at that check-in.
+- Later check-ins and the return bring and list only what changed on the drive since that path was last checked in, on whichever drive.
+- A conflict is listed and placed for review once, until the path changes on the drive again. That change comes home if the studio has gone back to what it had, or has taken the drive's version. What changed only in the studio makes no review folder until the return, which places whatever differs.
+- An original that's unchanged but open for writing is kept as in a conflict, and the next check-in or the return tries it again.
+- A write-off leaves the studio with what was checked in.
+- `--dry-run` prints the same lines, with "would check in" and no review folder. It brings nothing home and records no check-in.
+- The studio's `status` gives the local date on which a loan was last checked in whole, even with no changes. Checking in its parts doesn't count.
