@@ -34,7 +34,11 @@ pub fn readers_of(details: Metadata, group: Int) -> Mode {
 
 data Original { mode: Mode, is_folder: Bool, inode: Int }
 
-pub type Modes { originals: Map<Text, Original> = Map() }
+pub type Modes {
+  originals: Map<Text, Original> = Map(),
+  deleted: Map<Text, Mode> = Map(),  // by check-ins. These still say who may read their paths
+  closing: Map<Text, Mode> = Map(),  // the read-only modes that a check-in has yet to set
+}
 
 pub Modes is Json
 
@@ -44,6 +48,10 @@ pub fn Modes.new() -> Modes { Modes {} }
 pub fn Modes.remember(edit self, top: io.Folder, folder: Str) {
   found = trees.survey(top, folder).filter(((_, details)) => has_mode(details))
   @refuse_renamed(top, folder, found)
+  @add_originals(top, found)
+}
+
+fn Modes.add_originals(edit self, top: io.Folder, found: [(Text, Metadata)]) {
   held = if any_hard_links(found) { @modes_by_file(top, _ => true) } else { Map() }
   for (path, details) in found {
     // A file's names share one mode, so another loan may have made it read-only already.
@@ -99,13 +107,56 @@ pub fn Modes.make_read_only(self, top: io.Folder, folder: Str) {
   top.sync_tree(folder)
 }
 
+// For an original that a check-in has deleted. The disk may give its inode to anything now.
+pub fn Modes.forget(edit self, path: Str) {
+  original = @originals.swap_remove(path) else return
+  @deleted[path] = original.mode
+}
+
+// Makes originals of whatever a check-in has left at `paths`. Those that have `arrived` hold the
+// drive's work, and the rest the studio's. Save before calling `close_adopted`.
+pub fn Modes.adopt(edit self, top: io.Folder, paths: [Text], arrived: Set<Text>) {
+  var added = List<(Text, Metadata)>()
+  for path in paths {
+    details = trees.find(top, path) else continue
+    if not has_mode(details) { continue }
+    if edit @originals.get(path) is some(original)
+        and original.is_folder == (details.kind is :folder) {
+      original.inode = details.inode
+      @closing[path] = read_only(if arrived.has(path) { original.mode } else { details.mode })
+    } else {
+      @forget(path)
+      added.push((path, details))
+      @closing[path] = read_only(details.mode)
+    }
+  }
+
+  @add_originals(top, added)
+}
+
+pub fn Modes.any_to_close(self) -> Bool { not @closing.is_empty() }
+
+// Makes what was adopted read-only, durably.
+pub fn Modes.close_adopted(edit self, top: io.Folder) {
+  paths = @find_all(top, path => @closing.has(path)).map(((path, _)) => path)
+  for path in paths {
+    // Someone else's file may have been forced into the cue, and mustn't hold up every command.
+    set_mode(top, path, @closing[path]) catch io.Error { reason: :denied, .. } {
+      Log.line("takeaway: {path} is someone else's, so it can't be made read-only")
+    }
+  }
+
+  top.sync_all(paths)
+  @closing = Map()
+}
+
 pub fn Modes.original_of(self, path: Str) -> Mode? { @originals.get(path)?.mode }
 
 // Who can read what the studio has at `path`, and could when it was lent. If there's no original,
 // nobody is left out.
 pub fn Modes.readers_at(self, top: io.Folder, path: Str, group: Int) -> Mode {
   found = trees.find(top, path) catch io.Error { reason: :denied, .. } { return 0 }
-  when_lent = @original_of(path) else 0o044
+  when_lent = (@original_of(path) else 0o044) & (@deleted.get(path) else 0o044)
   if found is some(details) { when_lent & readers_of(details, group) } else { when_lent }
 }
 
@@ -127,6 +178,7 @@ pub fn Modes.restore(edit self, top: io.Folder, ledger: Ledger) {
   }
 
   @originals.retain((path, _) => ledger.is_out(path))
+  @deleted.retain((path, _) => ledger.is_out(path))
 }
 
 // Call this before replacing or deleting originals, or their other names would stay read-only.

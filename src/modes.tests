@@ -76,3 +76,51 @@ test "a folder isn't lent if any of it stays writable, as on a disk that ignores
   var modes = Modes.new()
   expect modes.lend(top, "1m1") fails Refusal { .. }
 }
+
+fn Modes.check_in(edit self, top: io.Folder, paths: [Text]) {
+  @adopt(top, paths, arrived: Set.of(paths))
+  @close_adopted(top)
+}
+
+test "what a check-in adds is out like the rest, until its loan ends" {
+  top = top_with_cues()
+  var modes = Modes.new()
+  modes.lend(top, "1m1")
+  set_mode(top, "1m1", 0o755)
+  top.make_folders("1m1/mix", 0o750)
+  top.save("1m1/mix/left", "mix", mode: 0o640)
+  modes.check_in(top, ["1m1/mix", "1m1/mix/left"])
+  expect (mode_of(top, "1m1/mix"), mode_of(top, "1m1/mix/left")) == (0o550, 0o440)
+
+  top.rename("1m1/mix", "1m1/final")
+  expect modes.remember(top, "1m1/final") fails Refusal { .. }
+  top.rename("1m1/final", "1m1/mix")
+  modes.restore(top, Ledger.new())
+  expect (mode_of(top, "1m1/mix"), mode_of(top, "1m1/mix/left")) == (0o750, 0o640)
+}
+
+test "an edit takes its original's mode, and what the studio kept only loses its write bits" {
+  top = top_with_cues()
+  var modes = Modes.new()
+  modes.lend(top, "1m1")
+  set_mode(top, "1m1/score", 0o600)
+  (arrived, while_out) = each(("1m1/score", 0o444), ("1m1/part", 0o400))
+  modes.adopt(top, ["1m1/score"], Set.of([copy arrived]))
+  modes.close_adopted(top)
+  expect mode_of(top, "1m1/score") == while_out
+}
+
+test "a deleted original still says who may read its path, but gives it no mode" {
+  top = top_with_cues()
+  set_mode(top, "1m1/score", 0o640)
+  var modes = Modes.new()
+  modes.lend(top, "1m1")
+  set_mode(top, "1m1", 0o755)
+  top.remove("1m1/score")
+  modes.forget("1m1/score")
+  expect modes.readers_at(top, "1m1/score", group: 0) == 0o040
+
+  top.save("1m1/score", "new", mode: 0o600)
+  modes.restore(top, Ledger.new())
+  expect mode_of(top, "1m1/score") == 0o600 and modes == Modes.new()
+}
