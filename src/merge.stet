@@ -1,4 +1,5 @@
-// Decides what a copy that has come back may change in the studio.
+// Decides what a copy that has come back may change in the studio. Work that has been checked in
+// counts here as if it had been `lent`.
 import json { Json }
 import ./branches { is_within }
 import ./contents { Content, Tree }

@@ -82,7 +82,8 @@ fn folders_meant_by(named: Str, studio: Studio, drive: Drive) -> List<Text> {
 }
 
 fn bring_folder(edit studio: Studio, edit drive: Drive, folder: Str, today: Date) {
-  // A receipt lists only what was lent, what the studio was seen to have, and what's been staged.
+  // A receipt lists only what was lent or checked in, what the studio was seen to have, and what's
+  // been staged.
   claim before Studio.commit(_, delivery, receipt) {
     any Drive.parcel_with returned some(parcel) {
       (receipt.parcel, receipt.folder) == (parcel.id, folder)
@@ -90,7 +91,7 @@ fn bring_folder(edit studio: Studio, edit drive: Drive, folder: Str, today: Date
           staged == delivery
             and identical(top, old studio.top)
             and every path, content in receipt.tree {
-              parcel.lent.get(path) == content
+              (old studio).check_ins_of(parcel.id).baseline(parcel).get(path) == content
                 or staged.wanted.get(path) == content
                 or was_seen(old studio.top, path, content)
             }
@@ -112,13 +113,14 @@ fn bring_folder(edit studio: Studio, edit drive: Drive, folder: Str, today: Date
       }
   }
 
-  // That plan goes by the ledger, and by all that was lent of the folder.
+  // That plan goes by the ledger, and by all that was lent or checked in of the folder.
   claim before merge.plan(standing, lent, _) {
     any Drive.parcel_with(_, within) returned some(parcel) {
+      baseline = (old studio).check_ins_of(parcel.id).baseline(parcel)
       within == folder
         and standing == meeting.standing_of(parcel, old studio.state.ledger)
         and every path: Text {
-          lent.get(path) == if is_within(path, folder) { parcel.lent.get(path) } else { none }
+          lent.get(path) == if is_within(path, folder) { baseline.get(path) } else { none }
         }
     }
   }
@@ -151,9 +153,9 @@ fn bring_folder(edit studio: Studio, edit drive: Drive, folder: Str, today: Date
 
   parcel = drive.parcel_with(folder) else panic("only folders on the drive are chosen")
   standing = meeting.standing_of(parcel, studio.state.ledger)
-  var lent = copy parcel.lent
+  var lent = studio.check_ins_of(parcel.id).baseline(parcel)
+  if standing is :current(_) { require_both_in_place(studio, drive, folder, lent) }
   lent.retain((path, _) => is_within(path, folder))
-  if standing is :current(_) { require_both_in_place(studio, drive, folder, parcel.lent) }
 
   trees.refuse_if_in_use(drive.top, folder)
   returned = trees.scan(drive.top, folder)

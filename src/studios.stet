@@ -3,6 +3,7 @@ import io
 import json { Json }
 import uuid { Uuid }
 import ./branches { records_folder }
+import ./check_ins { CheckIns }
 import ./contents { Tree }
 import ./delivery { Access, Delivery, Outcome }
 import ./ledger { Ledger }
@@ -20,7 +21,8 @@ pub type State {
   pub id: Uuid,
   pub ledger: Ledger,
   pub modes: Modes,
-  pub readonly receipts: List<Receipt> = [],  // only `Studio.commit` adds one
+  pub readonly receipts: List<Receipt> = [],            // only `Studio.commit` adds one
+  pub readonly check_ins: Map<Uuid, CheckIns> = Map(),  // by loan
 
   // The rest describe a return that's under way. Each is saved before it's acted on.
   staging: Text? = none,
@@ -98,6 +100,10 @@ pub fn Studio.commit(edit self, delivery: Delivery, receipt: Receipt) {
 pub fn Studio.forget_receipts(edit self, drive: Str) {
   @state.receipts.retain(receipt => receipt.drive != drive)
   @save()
+}
+
+pub fn Studio.check_ins_of(self, loan: Uuid) -> CheckIns {
+  @state.check_ins.get(loan) else CheckIns.new()
 }
 
 // Makes the files agree with the saved state. It can be stopped anywhere and run again.

@@ -1,0 +1,32 @@
+import uuid
+
+fn file(version: u8) -> Content { :file([version; 32]) }
+
+fn cue() -> Parcel {
+  var lent: Tree = Map()
+  lent["cue"] = :folder
+  lent["cue/part"] = file(1)
+  lent["cue/score"] = file(2)
+  Parcel {
+    id: uuid.nil,
+    folder: "cue",
+    role: :editing,
+    route: ["red"],
+    due: none,
+    lent,
+    batch: none,
+  }
+}
+
+test "the baseline has what was checked in, with each folder before its contents" {
+  var check_ins = CheckIns.new()
+  expect check_ins.baseline(cue()) == cue().lent
+
+  check_ins.record(Step { path: "cue/part", from: file(1), to: none })
+  check_ins.record(Step { path: "cue/score", from: file(2), to: file(3) })
+  check_ins.record(Step { path: "cue/mix/left", from: none, to: file(4) })
+  check_ins.record(Step { path: "cue/mix", from: none, to: :folder })
+  saved = json.decode<CheckIns>(json.encode(check_ins))
+  expect saved.baseline(cue()).into_list()
+    == [("cue", :folder), ("cue/mix", :folder), ("cue/mix/left", file(4)), ("cue/score", file(3))]
+}
