@@ -1,9 +1,17 @@
 // What has been checked in of one loan. Only the studio keeps this, under the loan's id, so it's
 // right wherever the copy is passed and whenever a drive is pulled.
 import json { Json }
+import uuid { Uuid }
 import ./contents { Content, Tree }
 import ./drives { Parcel }
 import ./merge { Step }
+
+pub const missing_work = "some work went missing on its way home. Check it in again"
+
+// A check-in that's under way. It's recorded once its delivery has been made.
+pub data CheckIn { loan: Uuid, lent_folder: Text }
+
+pub CheckIn is Json
 
 pub type CheckIns {
   // What the drive held at each path that has changed. It's none for a deletion.

@@ -1,5 +1,3 @@
-import uuid
-
 fn file(version: u8) -> Content { :file([version; 32]) }
 
 fn cue() -> Parcel {

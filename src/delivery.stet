@@ -173,6 +173,24 @@ fn Delivery.has_arrived(self, top: io.Folder, path: Str, content: Content, place
   false
 }
 
+// The paths at which the cue has what the steps were to leave there. This goes by the disk, since
+// a run that finishes another's work can't tell a step that was taken from one that was lost.
+pub fn Delivery.arrived(self, top: io.Folder, outcome: Outcome) -> Set<Text> {
+  var paths = Set<Text>()
+  for step in @steps {
+    is_there = if step.to is none {
+      not outcome.refused.has(step.path) or trees.find(top, step.path) is none
+    } else {
+      trees.content_at(top, step.path) == step.to
+    }
+
+    // Where a path has two steps, the later one decides.
+    if is_there { paths.add(step.path) } else { paths.swap_remove(step.path) }
+  }
+
+  paths
+}
+
 // A file that was staged to replace an original has its read-only mode, which won't do for review.
 fn Delivery.make_writable(self, top: io.Folder, staged: Str) {
   details = trees.find(top, staged) else return

@@ -4,6 +4,7 @@ import io
 import printf
 import time { Date }
 import ./branches { Branch }
+import ./checking_in
 import ./delivery
 import ./drives { Drive }
 import ./ledger { DriveName }
@@ -45,6 +46,8 @@ type Command =
   | lend(studio: cli.File, drive: cli.File, folders: List<Text>, Lend)  // take folders away to edit
   // bring some or all work home
   | bring_home(studio: cli.File, drive: cli.File, folders: List<Text>)
+  // bring some or all work home, and keep the loans
+  | check_in(studio: cli.File, drive: cli.File, folders: List<Text>)
   // move some or all loans to another drive, away from the studio
   | pass(from: cli.File, to: cli.File, folders: List<Text>)
   // give up on a lost drive, or on some of its loans
@@ -119,6 +122,11 @@ fn run(command: Command) {
       folders = parse_folders(typed)
       var (studio, drive) = open_both(home, mount)
       returning.bring_home(edit studio, edit drive, folders)
+    }
+    :check_in(home, mount, typed) => {
+      folders = parse_folders(typed)
+      var (studio, drive) = open_both(home, mount)
+      checking_in.check_in(edit studio, drive, folders)
     }
     :pass(from, to, typed) => {
       folders = parse_folders(typed)

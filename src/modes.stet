@@ -164,8 +164,8 @@ pub fn Modes.by_path(self) -> Map<Text, Int> {
   Map.of_pairs(@originals.map((path, original) => (path, Int(original.mode))))
 }
 
-pub fn Modes.any_to_restore(self, ledger: Ledger) -> Bool {
-  @originals.any((path, _) => not ledger.is_out(path))
+pub fn Modes.any_to_set(self, ledger: Ledger) -> Bool {
+  @any_to_close() or @originals.any((path, _) => not ledger.is_out(path))
 }
 
 // Restores the mode of all that's no longer out, durably, and then forgets it.

@@ -18,13 +18,8 @@ import ./trees
 // Brings home what's within the `named` folders, or everything if there are none.
 pub fn bring_home(edit studio: Studio, edit drive: Drive, named: [Branch]) {
   today = due_dates.local_date()
-  var folders = List<Text>()
-  for folder in named { folders.append(folders_meant_by(folder, studio, drive)) }
-  if named.is_empty() {
-    for parcel in drive.carried() { folders.push(parcel.folder) }
-    if folders.is_empty() { say("{drive.name()} carries nothing") }
-  }
-
+  folders = chosen_folders(named, studio, drive)
+  if named.is_empty() and folders.is_empty() { say("{drive.name()} carries nothing") }
   for folder in folders {
     bring_folder(edit studio, edit drive, folder, today) catch failure {
       studio.recover()
@@ -32,6 +27,15 @@ pub fn bring_home(edit studio: Studio, edit drive: Drive, named: [Branch]) {
     }
   }
 
+  report_strays(folders, drive)
+}
+
+pub fn chosen_folders(named: [Branch], studio: Studio, drive: Drive) -> List<Text> {
+  if named.is_empty() { return drive.carried().map(parcel => parcel.folder) }
+  named.flat_map(folder => folders_meant_by(folder, studio, drive))
+}
+
+pub fn report_strays(folders: [Text], drive: Drive) {
   for path in strays_beside(folders, drive) {
     say("{path} isn't in any lent folder, and stays on {drive.name()}")
   }
@@ -201,7 +205,7 @@ fn bring_folder(edit studio: Studio, edit drive: Drive, folder: Str, today: Date
 }
 
 // A folder that's missing was more likely moved than deleted, so neither side takes it as a change.
-fn require_both_in_place(studio: Studio, drive: Drive, folder: Str, lent: Tree) {
+pub fn require_both_in_place(studio: Studio, drive: Drive, folder: Str, lent: Tree) {
   advice = "Put it back, or if it's lost, write it off"
   if not trees.is_folder(drive.top, folder) {
     fail Refusal("{folder} is missing from {drive.name()}. {advice}")
@@ -298,15 +302,19 @@ fn report(folder: Str, standing: Standing, delivery: Delivery, outcome: Outcome,
     :lapsed => "took {folder} off {delivery.drive}, whose loan had ended"
   })
 
-  for step in delivery.steps {
-    if outcome.refused.has(step.path) {
+  report_steps(delivery.steps, outcome.refused, outcome.review)
+}
+
+pub fn report_steps(steps: [Step], refused: Set<Text>, review: Text?) {
+  for step in steps {
+    if refused.has(step.path) {
       say("  kept {step.path}, which changed in the studio")
     } else {
       say("  {verb_for(step)} {step.path}")
     }
   }
 
-  if outcome.review is some(review) { say("  for review: {review}") }
+  if review is some(folder) { say("  for review: {folder}") }
 }
 
 fn verb_for(step: Step) -> Str {

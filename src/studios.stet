@@ -1,9 +1,10 @@
 // The studio's tree, and the records that are kept at its top.
 import io
 import json { Json }
+import system
 import uuid { Uuid }
 import ./branches { records_folder }
-import ./check_ins { CheckIns }
+import ./check_ins { CheckIn, CheckIns }
 import ./contents { Tree }
 import ./delivery { Access, Delivery, Outcome }
 import ./ledger { Ledger }
@@ -24,9 +25,10 @@ pub type State {
   pub readonly receipts: List<Receipt> = [],            // only `Studio.commit` adds one
   pub readonly check_ins: Map<Uuid, CheckIns> = Map(),  // by loan
 
-  // The rest describe a return that's under way. Each is saved before it's acted on.
+  // The rest describe a return or a check-in that's under way. Each is saved before it's acted on.
   staging: Text? = none,
   pub readonly delivery: Delivery? = none,
+  check_in: CheckIn? = none,
   opened: Map<Text, Mode> = Map(),  // read-only folders that had to be made writable
 }
 
@@ -68,10 +70,16 @@ pub fn Studio.open(path: Path) -> Studio {
 }
 
 fn Studio.finish_interrupted(edit self) {
+  (command, if_missing): (Str, Str) = if @state.check_in is none {
+    ("return", missing_work)
+  } else {
+    ("check-in", check_ins.missing_work)
+  }
+
   outcome = @settle() else return
-  if not outcome.is_whole { Log.line("takeaway: {missing_work}") }
+  if not outcome.is_whole { Log.line("takeaway: {system.unquoted_line(if_missing)}") }
   if outcome.review is some(review) {
-    Log.line("takeaway: an interrupted return has left {review} for review")
+    Log.line("takeaway: an interrupted {command} has left {review} for review")
   }
 }
 
@@ -94,6 +102,12 @@ pub fn Studio.commit(edit self, delivery: Delivery, receipt: Receipt) {
 
   @state.delivery = delivery
   @state.receipts.push(receipt)
+  @save()
+}
+
+// Takes responsibility for staged work whose loan goes on. There's no receipt, so the copy stays.
+pub fn Studio.commit_check_in(edit self, delivery: Delivery, check_in: CheckIn) {
+  (@state.delivery, @state.check_in) = (delivery, check_in)
   @save()
 }
 
@@ -128,7 +142,7 @@ pub fn Studio.settle(edit self) -> Outcome? {
     }
   }
 
-  if @state.staging is none and not @state.modes.any_to_restore(@state.ledger) { return none }
+  if @state.staging is none and not @state.modes.any_to_set(@state.ledger) { return none }
 
   var outcome: Outcome? = none
   if (copy @state.delivery) is some(delivery) {
@@ -137,6 +151,11 @@ pub fn Studio.settle(edit self) -> Outcome? {
     applied = delivery.apply(@top)
     if not applied.is_whole {
       @state.receipts.retain(receipt => receipt.drive != delivery.drive)
+    }
+
+    if @state.check_in.take() is some(check_in) {
+      @close_folders()
+      @record(check_in, delivery, applied)
     }
 
     outcome = applied
@@ -153,7 +172,34 @@ pub fn Studio.settle(edit self) -> Outcome? {
   @state.modes.restore(@top, @state.ledger)
   (@state.staging, @state.delivery) = (none, none)
   @save()
+
+  // What a check-in brought is only closed now that the modes to give back have been saved.
+  if @state.modes.any_to_close() {
+    @state.modes.close_adopted(@top)
+    @save()
+  }
+
   outcome
+}
+
+// Notes what a check-in has done. The next one tries again whatever is left out here.
+fn Studio.record(edit self, check_in: CheckIn, delivery: Delivery, outcome: Outcome) {
+  // If the cue has just been renamed, its files would all seem to have been deleted.
+  if not trees.is_folder(@top, check_in.lent_folder) { return }
+
+  arrived = delivery.arrived(@top, outcome)
+  edit recorded = @state.check_ins.get_or_insert(check_in.loan, CheckIns.new())
+  var remaining = List<Text>()
+  for step in delivery.steps {
+    if arrived.has(step.path) or outcome.is_whole { recorded.record(step) }
+    if arrived.has(step.path) and step.to is none {
+      @state.modes.forget(step.path)
+    } else {
+      remaining.push(step.path)
+    }
+  }
+
+  @state.modes.adopt(@top, remaining, arrived)
 }
 
 // Reserves the staging folder's name, which `settle` clears unless the delivery is saved by then.

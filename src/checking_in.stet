@@ -1,0 +1,77 @@
+// The command `check-in`. It delivers work as a return does, but it only reads the drive, and the
+// save that commits to a delivery leaves the loan as it is.
+import time { Date }
+import ./branches { Branch, is_within }
+import ./check_ins { CheckIn }
+import ./contents { Tree }
+import ./delivery { Delivery, staging_for }
+import ./drives { Drive, Parcel }
+import ./due_dates
+import ./ledger { Loan }
+import ./meeting
+import ./merge { Step }
+import ./output { say }
+import ./refusal { Refusal }
+import ./returning
+import ./studios { Studio }
+import ./trees
+
+// Checks in the loans within the `named` folders, or all of them if there are none.
+pub fn check_in(edit studio: Studio, drive: Drive, named: [Branch]) {
+  today = due_dates.local_date()
+  var checked_in = List<Text>()
+  for folder in returning.chosen_folders(named, studio, drive) {
+    parcel = drive.parcel_with(folder) else panic("only folders on the drive are chosen")
+    :current(loan) = meeting.standing_of(parcel, studio.state.ledger) else continue
+    delivery = find_work(studio, drive, parcel, loan, folder)
+    deliver(edit studio, drive, loan, delivery, today) catch failure {
+      studio.recover()
+      fail failure
+    }
+
+    checked_in.push(folder)
+  }
+
+  returning.report_strays(checked_in, drive)
+}
+
+// Plans the delivery of what has changed in `folder` since it was lent or last checked in.
+fn find_work(studio: Studio, drive: Drive, parcel: Parcel, loan: Loan, folder: Str) -> Delivery {
+  var baseline = studio.check_ins_of(loan.id).baseline(parcel)
+  returning.require_both_in_place(studio, drive, folder, baseline)
+  baseline.retain((path, _) => is_within(path, folder))
+  trees.refuse_if_in_use(drive.top, folder)
+  found = trees.scan(drive.top, folder)
+  steps = merge.plan(:current(loan), baseline, found)
+
+  // After the commit, an original that can't be read would hold up every command.
+  for step in steps { _ = trees.content_at(studio.top, step.path) }
+
+  staging = staging_for(studio.top, folder)
+  Delivery { folder, staging, drive: drive.name(), steps, wanted: needed_by(steps, found) }
+}
+
+// Only what the steps bring is staged, so what changed just in the studio makes no review folder.
+fn needed_by(steps: [Step], found: Tree) -> Tree {
+  var paths = Set<Text>()
+  for step in steps {
+    if step.to is none { continue }
+    paths.add(step.path)
+    for above in branches.ancestors(step.path) { paths.add(above) }
+  }
+
+  found.filter((path, _) => paths.has(path))
+}
+
+fn deliver(edit studio: Studio, drive: Drive, loan: Loan, delivery: Delivery, today: Date) {
+  studio.begin_staging(delivery)
+  access = studio.access_of(delivery.folder)
+  delivery.stage(studio.top, drive.top, access, studio.state.modes, drive.keeps_modes())
+  studio.make_way_for(delivery)
+  studio.commit_check_in(delivery, CheckIn { loan: loan.id, lent_folder: loan.folder })
+
+  outcome = studio.settle() else panic("a delivery was just saved")
+  if not outcome.is_whole { fail Refusal(check_ins.missing_work) }
+  say("checked in {delivery.folder} from {delivery.drive}{due_dates.note(loan.due, today)}")
+  returning.report_steps(delivery.steps, outcome.refused, outcome.review)
+}

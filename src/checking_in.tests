@@ -1,0 +1,150 @@
+import file_details
+import io
+import server/scenarios { read_file, write_file }
+import ./main { in_studio }
+import ./scene { files_in, listing_of, mode_of, output_of, refusal_of, succeed }
+
+test "work comes home, and the loan and the drive's copy stay as they are" with scenarios {
+  in_studio(() => {
+    succeed("lend studio red reel1/1m1 --due 2099-04-01")
+    write_file("red/reel1/1m1/score", "THEME")
+    write_file("red/reel1/1m1/mix/left", "mix")
+    write_file("red/reel1/1m3/score", "sketch")
+    io.remove_tree("red/reel1/1m1/takes")
+    on_drive = (listing_of("red"), output_of("status red"))
+
+    expect output_of("check-in studio red") == [
+      "checked in reel1/1m1 from red, due 2099-04-01",
+      "  deleted reel1/1m1/takes/a",
+      "  deleted reel1/1m1/takes",
+      "  added reel1/1m1/mix",
+      "  added reel1/1m1/mix/left",
+      "  edited reel1/1m1/score",
+      "reel1/1m3 isn't in any lent folder, and stays on red",
+    ]
+    expect listing_of("studio/reel1") == [
+      "555 1m1/",
+      "555 1m1/mix/",
+      "444 1m1/mix/left=mix",
+      "444 1m1/score=THEME",
+      "755 1m2/",
+      "644 1m2/score=chase",
+    ]
+    expect (listing_of("red"), output_of("status red")) == on_drive
+    expect refusal_of("lend studio blue reel1/1m1/mix").contains("is out on red")
+  })
+}
+
+test "next time brings only what has changed since, on whichever drive" with scenarios {
+  (drive, (command, done)) =
+    (each("red", "blue"), each(("check-in", "checked in"), ("return", "returned")))
+  in_studio(() => {
+    succeed("lend studio red reel2")
+    for name in ["score", "part", "idea"] { write_file("red/reel2/2m1/{name}", "away") }
+    succeed("check-in studio red")
+    expect output_of("check-in studio red") == ["checked in reel2 from red"]
+
+    write_file("red/reel2/2m1/score", "finale")
+    io.remove("red/reel2/2m1/idea")
+    if drive == "blue" { succeed("pass red blue") }
+    expect output_of("{command} studio {drive}")
+      == ["{done} reel2 from {drive}", "  deleted reel2/2m1/idea", "  edited reel2/2m1/score"]
+    expect files_in("studio/reel2") == ["2m1/part=away", "2m1/score=finale"]
+  })
+}
+
+test "what was checked in gets a return's modes when its loan ends" with scenarios {
+  in_studio(() => {
+    file_details.chmod("studio/reel2/2m1", 0o775)
+    succeed("lend studio red reel2/2m1")
+    write_file("red/reel2/2m1/mix/left", "away")
+    for (name, mode) in [("bounce", 0o755), ("fees", 0o600), ("score", 0o600)] {
+      write_file("red/reel2/2m1/{name}", "away")
+      file_details.chmod("red/reel2/2m1/{name}", mode)
+    }
+
+    succeed("check-in studio red")
+    expect (mode_of("studio/reel2/2m1/fees"), mode_of("studio/reel2/2m1/score")) == (0o400, 0o444)
+    write_file("red/reel2/2m1/mix/left", "later")
+    for name in ["bounce", "fees"] { file_details.chmod("red/reel2/2m1/{name}", 0o644) }
+    succeed("check-in studio red")
+
+    succeed(each("return studio red", "write-off studio red"))
+    expect listing_of("studio/reel2") == [
+      "775 2m1/",
+      "775 2m1/bounce=away",
+      "600 2m1/fees=away",
+      "775 2m1/mix/",
+      "664 2m1/mix/left=later",
+      "644 2m1/score=away",
+    ]
+  })
+}
+
+test "a folder that was checked in can't go out again under a new name" with scenarios {
+  in_studio(() => {
+    succeed("lend studio red reel2")
+    write_file("red/reel2/2m2/score", "credits")
+    succeed("check-in studio red reel2/2m2")
+    file_details.chmod("studio/reel2", 0o755)
+    file_details.chmod("studio/reel2/2m2", 0o755)
+    io.rename("studio/reel2/2m2", "studio/credits")
+    expect refusal_of("lend studio blue credits")
+      == "credits is already out under its old name, reel2/2m2"
+  })
+}
+
+type Obstacle = drive_renamed | studio_renamed | session | pipe | staging | no_parent | no_folder
+
+test "a check-in is refused where a return would be" with scenarios {
+  obstacle = each(Obstacle.all)
+  in_studio(() => {
+    succeed("lend studio red reel2")
+    write_file("red/reel2/2m2/mix/left", "mix")
+    _session =
+      io.open_to_write(if obstacle is :session { "red/reel2/2m1/score" } else { "red/own" })
+    var named = ""
+    match obstacle {
+      :drive_renamed => io.rename("red/reel2", "red/last")
+      :studio_renamed => io.rename("studio/reel2", "studio/last")
+      :session => {}
+      :pipe => file_details.make_pipe("red/reel2/live", 0o644)
+      :staging => write_file("studio/.takeaway-incoming/notes", "mine")
+      :no_parent => named = "reel2/2m2/mix"
+      :no_folder => named = "reel2 reel3"
+    }
+
+    before = listing_of("studio")
+    refusal = refusal_of("check-in studio red {named}")
+    expect listing_of("studio") == before and refusal == refusal_of("return studio red {named}")
+  })
+}
+
+test "a conflict is listed and placed once, and the return places whatever differs" with scenarios {
+  in_studio(() => {
+    succeed("lend studio red reel1")
+    write_file("studio/reel1/1m2/score", "home")
+    expect output_of("check-in studio red") == ["checked in reel1 from red"]
+
+    for path in ["score", "takes/a"] { write_file("studio/reel1/1m1/{path}", "home") }
+    write_file("red/reel1/1m1/score", "away")
+    io.remove("red/reel1/1m1/takes/a")
+    expect output_of("check-in studio red") == [
+      "checked in reel1 from red",
+      "  kept reel1/1m1/takes/a, which changed in the studio",
+      "  kept reel1/1m1/score, which changed in the studio",
+      "  for review: reel1.review-red",
+    ]
+    expect listing_of("studio/reel1.review-red") == ["755 1m1/", "644 1m1/score=away"]
+    expect output_of("check-in studio red") == ["checked in reel1 from red"]
+
+    write_file("red/reel1/1m1/score", each("further", "theme"))
+    expect output_of("check-in studio red")[1..]
+      == ["  kept reel1/1m1/score, which changed in the studio", "  for review: reel1.review-red-2"]
+    score = read_file("red/reel1/1m1/score") else panic("it was just written")
+    expect output_of("return studio red")
+      == ["returned reel1 from red", "  for review: reel1.review-red-3"]
+    expect files_in("studio/reel1") == ["1m1/score=home", "1m1/takes/a=home", "1m2/score=home"]
+    expect files_in("studio/reel1.review-red-3") == ["1m1/score={score}", "1m2/score=chase"]
+  })
+}
