@@ -7,7 +7,7 @@ import ./contents { Tree }
 import ./delivery { Delivery, staging_for }
 import ./drives { Drive, Parcel }
 import ./due_dates
-import ./ledger { Loan }
+import ./ledger { Ledger, Loan }
 import ./meeting
 import ./merge { Step }
 import ./output { say }
@@ -19,10 +19,14 @@ import ./trees
 // Checks in the loans within the `named` folders, or all of them if there are none.
 pub fn check_in(edit studio: Studio, drive: Drive, named: [Branch]) {
   today = due_dates.local_date()
+  for folder in named { refuse_unless_on_loan(folder, studio.state.ledger, drive) }
+
   var checked_in = List<Text>()
   for folder in returning.chosen_folders(named, studio, drive) {
     parcel = drive.parcel_with(folder) else panic("only folders on the drive are chosen")
-    :current(loan) = meeting.standing_of(parcel, studio.state.ledger) else continue
+    standing = meeting.standing_of(parcel, studio.state.ledger)
+    if standing is :lapsed { say(no_longer_on_loan(folder)) }
+    :current(loan) = standing else continue
     delivery = find_work(studio, drive, parcel, loan, folder)
     deliver(edit studio, drive, loan, delivery, today) catch failure {
       studio.recover()
@@ -30,10 +34,36 @@ pub fn check_in(edit studio: Studio, drive: Drive, named: [Branch]) {
     }
 
     checked_in.push(folder)
+    for early in loan.home {
+      if is_within(early, folder) and trees.is_folder(drive.top, early) {
+        say(no_longer_on_loan(early))
+      }
+    }
   }
 
   returning.report_strays(checked_in, drive)
+  if not drive.carried()
+      .any(parcel => meeting.standing_of(parcel, studio.state.ledger) is :current(_)) {
+    say("{drive.name()} has nothing to check in")
+  }
 }
+
+// For a folder that was named. One that's above a copy, or isn't on the drive, passes.
+fn refuse_unless_on_loan(folder: Str, ledger: Ledger, drive: Drive) {
+  parcel = drive.parcel_with(folder) else return
+  match meeting.standing_of(parcel, ledger) {
+    :reference => fail Refusal("the reference copy of {parcel.folder} can't be checked in")
+    :lapsed => fail Refusal(no_longer_on_loan(folder))
+    :current(loan) => {
+      // It came home early, and has been made again on the drive.
+      if not loan.covers(folder) and trees.is_folder(drive.top, folder) {
+        fail Refusal(no_longer_on_loan(folder))
+      }
+    }
+  }
+}
+
+fn no_longer_on_loan(folder: Str) -> Text { "{folder} is no longer on loan. Return it for review" }
 
 // Plans the delivery of what has changed in `folder` since it was lent or last checked in.
 fn find_work(studio: Studio, drive: Drive, parcel: Parcel, loan: Loan, folder: Str) -> Delivery {

@@ -148,3 +148,60 @@ test "a conflict is listed and placed once, and the return places whatever diffe
     expect files_in("studio/reel1.review-red-3") == ["1m1/score={score}", "1m2/score=chase"]
   })
 }
+
+test "copies that aren't on loan are passed over, and can't be named" with scenarios {
+  in_studio(() => {
+    succeed("lend studio red reel1/1m1 reel1/1m2 --ref sounds --ref reel2/2m1")
+    succeed("write-off studio red reel1/1m1")
+    for path in ["reel1/1m1/score", "reel1/1m2/score", "sounds/harp"] {
+      write_file("red/{path}", "away")
+    }
+
+    before = (listing_of("studio"), listing_of("red"))
+    for (named, refusal) in [
+      ("sounds", "the reference copy of sounds can't be checked in"),
+      ("sounds/harp", "the reference copy of sounds can't be checked in"),
+      ("reel1/1m1", "reel1/1m1 is no longer on loan. Return it for review"),
+      ("reel1/1m1/takes", "reel1/1m1/takes is no longer on loan. Return it for review"),
+    ] {
+      expect refusal_of("check-in studio red reel1/1m2 {named}") == refusal
+    }
+
+    expect (listing_of("studio"), listing_of("red")) == before
+    expect output_of("check-in studio red {each("", "reel1 reel2")}") == [
+      "reel1/1m1 is no longer on loan. Return it for review",
+      "checked in reel1/1m2 from red",
+      "  edited reel1/1m2/score",
+    ]
+    expect files_in("studio/reel1") == ["1m1/score=theme", "1m1/takes/a=take a", "1m2/score=away"]
+    expect read_file("studio/sounds/harp") == "harp" and listing_of("red") == before.1
+  })
+}
+
+test "a drive with no loans has nothing to check in" with scenarios {
+  in_studio(() => {
+    expect output_of("check-in studio red") == ["red has nothing to check in"]
+    for command in ["lend studio red reel2 --ref sounds", "write-off studio red"] {
+      succeed(command)
+    }
+
+    expect output_of("check-in studio red")
+      == ["reel2 is no longer on loan. Return it for review", "red has nothing to check in"]
+  })
+}
+
+test "a cue that came home early is left alone, even if it's made again on the drive"
+    with scenarios {
+  in_studio(() => {
+    for command in ["lend studio red reel1", "return studio red reel1/1m1"] { succeed(command) }
+    expect output_of("check-in studio red") == ["checked in reel1 from red"]
+    expect output_of("check-in studio red reel1/1m1") == ["red has nothing left of reel1/1m1"]
+
+    write_file("red/reel1/1m1/score", "afterthought")
+    before = listing_of("studio")
+    notice = "reel1/1m1 is no longer on loan. Return it for review"
+    expect refusal_of("check-in studio red reel1/1m1") == notice
+    expect output_of("check-in studio red") == ["checked in reel1 from red", notice]
+    expect listing_of("studio") == before
+  })
+}
