@@ -1,10 +1,13 @@
 // What has been checked in of one loan. Only the studio keeps this, under the loan's id, so it's
 // right wherever the copy is passed and whenever a drive is pulled.
+import io
 import json { Json }
 import uuid { Uuid }
+import ./branches { is_within }
 import ./contents { Content, Tree }
 import ./drives { Parcel }
 import ./merge { Step }
+import ./trees
 
 pub const missing_work = "some work went missing on its way home. Check it in again"
 
@@ -16,22 +19,50 @@ pub CheckIn is Json
 pub type CheckIns {
   // What the drive held at each path that has changed. It's none for a deletion.
   pub readonly changes: Map<Text, Content?> = Map(),
+
+  // The changes that didn't come home, with what the studio had there before it changed too.
+  conflicts: Map<Text, Content?> = Map(),
 }
 
 pub CheckIns is Json
 
 pub fn CheckIns.new() -> CheckIns { CheckIns {} }
 
-// What the copy held when each path was last checked in, or else when it was lent.
-pub fn CheckIns.baseline(self, parcel: Parcel) -> Tree {
-  if @changes.is_empty() { return parcel.lent }
+// What the copy held at `path` when that was last checked in, or else when it was lent.
+pub fn CheckIns.held_at(self, parcel: Parcel, path: Str) -> Content? {
+  if @changes.has(path) { @changes[path] } else { parcel.lent.get(path) }
+}
+
+// The same for all of `folder`. This is what the copy's new work is measured from.
+pub fn CheckIns.baseline(self, parcel: Parcel, folder: Str) -> Tree {
+  var paths = (parcel.lent.keys() + @changes.keys()).filter(path => is_within(path, folder))
+  paths.sort()
   var tree: Tree = Map()
-  for path in (parcel.lent.keys() + @changes.keys()).sorted() {
-    held = if @changes.has(path) { @changes[path] } else { parcel.lent.get(path) }
-    if held is some(content) { tree[path] = content }
+  for path in paths {
+    if @held_at(parcel, path) is some(content) { tree[path] = content }
   }
 
   tree
 }
 
-pub fn CheckIns.record(edit self, step: Step) { @changes[step.path] = step.to }
+pub fn CheckIns.record(edit self, step: Step, has_arrived: Bool) {
+  @changes[step.path] = step.to
+  if has_arrived {
+    @conflicts.swap_remove(step.path)
+  } else if not @conflicts.has(step.path) {
+    @conflicts[step.path] = step.from
+  }
+}
+
+// If the studio has undone its side of a conflict, the drive's next change there has to start from
+// what the studio has again. `found` is what the drive holds now in `folder`.
+pub fn CheckIns.without_undone(self, studio: io.Folder, folder: Str, found: Tree) -> CheckIns {
+  var changes = copy @changes
+  for path, before in @conflicts {
+    now = found.get(path)
+    is_new = is_within(path, folder) and now != @changes[path] and now != before
+    if is_new and trees.content_at(studio, path) == before { changes[path] = before }
+  }
+
+  CheckIns { ..self, changes }
+}

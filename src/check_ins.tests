@@ -18,13 +18,13 @@ fn cue() -> Parcel {
 
 test "the baseline has what was checked in, with each folder before its contents" {
   var check_ins = CheckIns.new()
-  expect check_ins.baseline(cue()) == cue().lent
+  expect check_ins.baseline(cue(), "cue") == cue().lent
 
-  check_ins.record(Step { path: "cue/part", from: file(1), to: none })
-  check_ins.record(Step { path: "cue/score", from: file(2), to: file(3) })
-  check_ins.record(Step { path: "cue/mix/left", from: none, to: file(4) })
-  check_ins.record(Step { path: "cue/mix", from: none, to: :folder })
+  check_ins.record(Step { path: "cue/part", from: file(1), to: none }, true)
+  check_ins.record(Step { path: "cue/score", from: file(2), to: file(3) }, true)
+  check_ins.record(Step { path: "cue/mix/left", from: none, to: file(4) }, true)
+  check_ins.record(Step { path: "cue/mix", from: none, to: :folder }, true)
   saved = json.decode<CheckIns>(json.encode(check_ins))
-  expect saved.baseline(cue()).into_list()
+  expect saved.baseline(cue(), "cue").into_list()
     == [("cue", :folder), ("cue/mix", :folder), ("cue/mix/left", file(4)), ("cue/score", file(3))]
 }

@@ -67,11 +67,10 @@ fn no_longer_on_loan(folder: Str) -> Text { "{folder} is no longer on loan. Retu
 
 // Plans the delivery of what has changed in `folder` since it was lent or last checked in.
 fn find_work(studio: Studio, drive: Drive, parcel: Parcel, loan: Loan, folder: Str) -> Delivery {
-  var baseline = studio.check_ins_of(loan.id).baseline(parcel)
-  returning.require_both_in_place(studio, drive, folder, baseline)
-  baseline.retain((path, _) => is_within(path, folder))
+  returning.require_both_in_place(studio, drive, parcel, folder)
   trees.refuse_if_in_use(drive.top, folder)
   found = trees.scan(drive.top, folder)
+  baseline = studio.baseline_for(parcel, :current(loan), folder, found)
   steps = merge.plan(:current(loan), baseline, found)
 
   // After the commit, an original that can't be read would hold up every command.

@@ -205,3 +205,44 @@ test "a cue that came home early is left alone, even if it's made again on the d
     expect listing_of("studio") == before
   })
 }
+
+test "once a conflict is settled either way, the drive's next change comes home" with scenarios {
+  (command, is_undone) = (each("check-in", "return"), each(true, false))
+  in_studio(() => {
+    succeed("lend studio red reel2/2m1")
+    for name in ["part", "score"] {
+      write_file("studio/reel2/2m1/{name}", "home")
+      write_file("red/reel2/2m1/{name}", "away")
+    }
+
+    succeed("check-in studio red")
+    if is_undone {
+      scenarios.remove_file("studio/reel2/2m1/part")
+      write_file("studio/reel2/2m1/score", "finale")
+    } else {
+      for name in ["part", "score"] { write_file("studio/reel2/2m1/{name}", "away") }
+    }
+
+    expect output_of("check-in studio red").size == 1
+    for name in ["part", "score"] { write_file("red/reel2/2m1/{name}", "further") }
+    expect output_of("{command} studio red")[1..] == [
+      "  {if is_undone { "added" } else { "edited" }} reel2/2m1/part",
+      "  edited reel2/2m1/score",
+    ]
+    expect files_in("studio/reel2/2m1") == ["part=further", "score=further"]
+  })
+}
+
+test "an original that was only open for writing is tried again" with scenarios {
+  in_studio(() => {
+    succeed("lend studio red reel1/1m1")
+    io.remove_tree("red/reel1/1m1/takes")
+    file_details.chmod("studio/reel1/1m1/takes/a", 0o644)
+    session = io.open_to_write("studio/reel1/1m1/takes/a")
+    expect output_of("check-in studio red").count(line => line.starts_with("  kept")) == 2
+
+    session.close()
+    expect output_of("{each("check-in", "return")} studio red")[1..]
+      == ["  deleted reel1/1m1/takes/a", "  deleted reel1/1m1/takes"]
+  })
+}

@@ -191,6 +191,14 @@ pub fn Delivery.arrived(self, top: io.Folder, outcome: Outcome) -> Set<Text> {
   paths
 }
 
+// The files that were kept though they hadn't changed, as they are if they're open for writing.
+pub fn Delivery.held_up(self, top: io.Folder, arrived: Set<Text>) -> List<Text> {
+  @steps
+    .filter(step => step.from is some(:file(_)) and not arrived.has(step.path))
+    .filter(step => step.verdict(trees.content_at(top, step.path)) is :due)
+    .map(step => step.path)
+}
+
 // A file that was staged to replace an original has its read-only mode, which won't do for review.
 fn Delivery.make_writable(self, top: io.Folder, staged: Str) {
   details = trees.find(top, staged) else return

@@ -5,7 +5,7 @@ import time { Date }
 import ./branches { Branch, is_within }
 import ./contents { Content, Tree }
 import ./delivery { Delivery, Outcome, staging_for }
-import ./drives { Drive }
+import ./drives { Drive, Parcel }
 import ./due_dates
 import ./ledger { Ledger }
 import ./meeting
@@ -95,7 +95,7 @@ fn bring_folder(edit studio: Studio, edit drive: Drive, folder: Str, today: Date
           staged == delivery
             and identical(top, old studio.top)
             and every path, content in receipt.tree {
-              (old studio).check_ins_of(parcel.id).baseline(parcel).get(path) == content
+              (old studio).check_ins_of(parcel.id).held_at(parcel, path) == content
                 or staged.wanted.get(path) == content
                 or was_seen(old studio.top, path, content)
             }
@@ -118,13 +118,14 @@ fn bring_folder(edit studio: Studio, edit drive: Drive, folder: Str, today: Date
   }
 
   // That plan goes by the ledger, and by all that was lent or checked in of the folder.
-  claim before merge.plan(standing, lent, _) {
+  claim before merge.plan(standing, lent, returned) {
     any Drive.parcel_with(_, within) returned some(parcel) {
-      baseline = (old studio).check_ins_of(parcel.id).baseline(parcel)
       within == folder
         and standing == meeting.standing_of(parcel, old studio.state.ledger)
-        and every path: Text {
-          lent.get(path) == if is_within(path, folder) { baseline.get(path) } else { none }
+        and any Studio.baseline_for(of, carried, _, part, found) returned baseline {
+          identical(of, old studio)
+            and identical((carried, found, baseline), (parcel, returned, lent))
+            and part == folder
         }
     }
   }
@@ -157,12 +158,11 @@ fn bring_folder(edit studio: Studio, edit drive: Drive, folder: Str, today: Date
 
   parcel = drive.parcel_with(folder) else panic("only folders on the drive are chosen")
   standing = meeting.standing_of(parcel, studio.state.ledger)
-  var lent = studio.check_ins_of(parcel.id).baseline(parcel)
-  if standing is :current(_) { require_both_in_place(studio, drive, folder, lent) }
-  lent.retain((path, _) => is_within(path, folder))
+  if standing is :current(_) { require_both_in_place(studio, drive, parcel, folder) }
 
   trees.refuse_if_in_use(drive.top, folder)
   returned = trees.scan(drive.top, folder)
+  lent = studio.baseline_for(parcel, standing, folder, returned)
   cue: Str = if standing is :current(_) { folder } else { parcel.folder }
   wanted =
     with_folders_between(cue, folder, wanted_entries(studio, folder, standing, lent, returned))
@@ -205,15 +205,21 @@ fn bring_folder(edit studio: Studio, edit drive: Drive, folder: Str, today: Date
 }
 
 // A folder that's missing was more likely moved than deleted, so neither side takes it as a change.
-pub fn require_both_in_place(studio: Studio, drive: Drive, folder: Str, lent: Tree) {
+pub fn require_both_in_place(studio: Studio, drive: Drive, parcel: Parcel, folder: Str) {
   advice = "Put it back, or if it's lost, write it off"
   if not trees.is_folder(drive.top, folder) {
     fail Refusal("{folder} is missing from {drive.name()}. {advice}")
   }
 
-  original = if lent.has(folder) { folder } else { branches.parent(folder) }
+  check_ins = studio.check_ins_of(parcel.id)
+  original = if check_ins.held_at(parcel, folder) is not none {
+    folder
+  } else {
+    branches.parent(folder)
+  }
+
   if trees.is_folder(studio.top, original) { return }
-  if lent.get(original) == :folder {
+  if check_ins.held_at(parcel, original) == :folder {
     fail Refusal("{original} is missing from the studio. {advice}")
   }
 

@@ -7,7 +7,9 @@ import ./branches { records_folder }
 import ./check_ins { CheckIn, CheckIns }
 import ./contents { Tree }
 import ./delivery { Access, Delivery, Outcome }
+import ./drives { Parcel }
 import ./ledger { Ledger }
+import ./merge { Standing }
 import ./modes { Mode, Modes }
 import ./records
 import ./refusal { Refusal }
@@ -120,6 +122,20 @@ pub fn Studio.check_ins_of(self, loan: Uuid) -> CheckIns {
   @state.check_ins.get(loan) else CheckIns.new()
 }
 
+// What `found`, which is all that `parcel` now holds in `folder`, is compared with to find new
+// work.
+pub fn Studio.baseline_for(
+  self,
+  parcel: Parcel,
+  standing: Standing,
+  folder: Str,
+  found: Tree,
+) -> Tree {
+  recorded = @check_ins_of(parcel.id)
+  if standing is not :current(_) { return recorded.baseline(parcel, folder) }
+  recorded.without_undone(@top, folder, found).baseline(parcel, folder)
+}
+
 // Makes the files agree with the saved state. It can be stopped anywhere and run again.
 // Originals become writable last, so that nobody starts work on a cue that's half home.
 pub fn Studio.settle(edit self) -> Outcome? {
@@ -188,11 +204,14 @@ fn Studio.record(edit self, check_in: CheckIn, delivery: Delivery, outcome: Outc
   if not trees.is_folder(@top, check_in.lent_folder) { return }
 
   arrived = delivery.arrived(@top, outcome)
+  in_use = delivery.held_up(@top, arrived)
   edit recorded = @state.check_ins.get_or_insert(check_in.loan, CheckIns.new())
   var remaining = List<Text>()
   for step in delivery.steps {
-    if arrived.has(step.path) or outcome.is_whole { recorded.record(step) }
-    if arrived.has(step.path) and step.to is none {
+    has_arrived = arrived.has(step.path)
+    is_conflict = outcome.is_whole and not in_use.any(path => branches.overlap(path, step.path))
+    if has_arrived or is_conflict { recorded.record(step, has_arrived) }
+    if has_arrived and step.to is none {
       @state.modes.forget(step.path)
     } else {
       remaining.push(step.path)
