@@ -2,7 +2,7 @@ import file_details
 import io
 import server/scenarios { read_file, write_file }
 import ./main { in_studio }
-import ./scene { files_in, listing_of, mode_of, output_of, refusal_of, succeed }
+import ./scene { files_in, listing_of, mode_of, output_of, read_only_paths, refusal_of, succeed }
 
 test "work comes home, and the loan and the drive's copy stay as they are" with scenarios {
   in_studio(() => {
@@ -244,5 +244,49 @@ test "an original that was only open for writing is tried again" with scenarios 
     session.close()
     expect output_of("{each("check-in", "return")} studio red")[1..]
       == ["  deleted reel1/1m1/takes/a", "  deleted reel1/1m1/takes"]
+  })
+}
+
+test "a file's other name is writable again once no name of it is out" with scenarios {
+  (change, is_other_out) = (each("edit", "delete", "conflict"), each(false, true))
+  in_studio(() => {
+    file_details.make_hard_link("studio/sounds/harp", "studio/reel2/harp")
+    succeed("lend studio red reel2")
+    if is_other_out { succeed("lend studio blue sounds") }
+    if change == "delete" {
+      io.remove("red/reel2/harp")
+    } else {
+      write_file("red/reel2/harp", "away")
+    }
+
+    if change == "conflict" {
+      file_details.chmod("studio/reel2/harp", 0o644)
+      io.open_to_write("studio/reel2/harp").write_at(0, "home")
+    }
+
+    succeed("check-in studio red")
+    is_out = is_other_out or change == "conflict"
+    expect mode_of("studio/sounds/harp") == if is_out { 0o444 } else { 0o644 }
+    if change != "delete" { expect mode_of("studio/reel2/harp") == 0o444 }
+    for drive in ["red", "blue"] { succeed("return studio {drive}") }
+    expect read_only_paths() == []
+  })
+}
+
+test "a cue that was moved in the studio stays out, whatever is checked in at its old path"
+    with scenarios {
+  in_studio(() => {
+    succeed("lend studio red reel2")
+    file_details.chmod("studio/reel2", 0o755)
+    file_details.chmod("studio/reel2/2m1", 0o755)
+    io.rename("studio/reel2/2m1", "studio/finale")
+    io.remove_tree("red/reel2/2m1")
+    for _ in 0..2 {
+      succeed("check-in studio red")
+      expect refusal_of("lend studio blue finale").contains("already out under its old name")
+      write_file("red/reel2/2m1/score", "afresh")
+    }
+
+    for command in ["return studio red", "lend studio blue finale"] { succeed(command) }
   })
 }

@@ -37,6 +37,7 @@ data Original { mode: Mode, is_folder: Bool, inode: Int }
 pub type Modes {
   originals: Map<Text, Original> = Map(),
   deleted: Map<Text, Mode> = Map(),  // by check-ins. These still say who may read their paths
+  moved: List<(Text, Int)> = [],  // the old paths and inodes of folders that a check-in found gone
   closing: Map<Text, Mode> = Map(),  // the read-only modes that a check-in has yet to set
 }
 
@@ -69,13 +70,17 @@ pub fn Modes.refuse_renamed(self, top: io.Folder, folder: Str, found: [(Text, Me
   }
 
   by_inode = overlapping.group_by(((_, details)) => details.inode)
-  for old_path, original in @originals {
-    if not original.is_folder { continue }
-    suspects = by_inode.get(original.inode) else continue
+  var out = copy @moved
+  for path, original in @originals {
+    if original.is_folder { out.push((path, original.inode)) }
+  }
+
+  for (old_path, inode) in out {
+    suspects = by_inode.get(inode) else continue
     for (new_path, details) in suspects {
       if new_path == old_path { continue }
       is_on_another_disk = trees.find(top, old_path) is some(lent)
-        and lent.inode == original.inode
+        and lent.inode == inode
         and lent.device != details.device
       if not is_on_another_disk {
         fail Refusal("{new_path} is already out under its old name, {old_path}")
@@ -105,6 +110,14 @@ pub fn Modes.make_read_only(self, top: io.Folder, folder: Str) {
   }
 
   top.sync_tree(folder)
+}
+
+// Call this before a check-in changes `path`. A folder that someone has moved from there stays out.
+pub fn Modes.note_if_moved(edit self, top: io.Folder, path: Str) {
+  original = @originals.get(path) else return
+  if original.is_folder and trees.find(top, path)?.inode != original.inode {
+    @moved.push_unique((path, original.inode))
+  }
 }
 
 // For an original that a check-in has deleted. The disk may give its inode to anything now.
@@ -171,7 +184,7 @@ pub fn Modes.any_to_set(self, ledger: Ledger) -> Bool {
 // Restores the mode of all that's no longer out, durably, and then forgets it.
 pub fn Modes.restore(edit self, top: io.Folder, ledger: Ledger) {
   home = @find_all(top, path => not ledger.is_out(path))
-  @restore_each(top, ledger, home)
+  @restore_each(top, home, path => ledger.is_out(path))
   paths = Set.of(home.map(((path, _)) => path))
   for (path, details) in home {
     if details.kind is :folder and not paths.has(branches.parent(path)) { top.sync_tree(path) }
@@ -179,18 +192,19 @@ pub fn Modes.restore(edit self, top: io.Folder, ledger: Ledger) {
 
   @originals.retain((path, _) => ledger.is_out(path))
   @deleted.retain((path, _) => ledger.is_out(path))
+  @moved.retain(((path, _)) => ledger.is_out(path))
 }
 
 // Call this before replacing or deleting originals, or their other names would stay read-only.
-pub fn Modes.restore_hard_links(self, top: io.Folder, ledger: Ledger) {
-  home = @find_all(top, path => not ledger.is_out(path))
+pub fn Modes.restore_hard_links(self, top: io.Folder, ledger: Ledger, changing: Set<Text>) {
+  home = @find_all(top, path => changing.has(path) or not ledger.is_out(path))
   linked = home.filter(((_, details)) => is_hard_linked(details))
-  @restore_each(top, ledger, linked)
+  @restore_each(top, linked, path => not changing.has(path) and ledger.is_out(path))
   top.sync_all(linked.map(((path, _)) => path))
 }
 
-fn Modes.restore_each(self, top: io.Folder, ledger: Ledger, home: [(Text, Metadata)]) {
-  held = if any_hard_links(home) { @modes_by_file(top, path => ledger.is_out(path)) } else { Map() }
+fn Modes.restore_each(self, top: io.Folder, home: [(Text, Metadata)], stays_out: fn(Str) -> Bool) {
+  held = if any_hard_links(home) { @modes_by_file(top, stays_out) } else { Map() }
   for (path, details) in home {
     original = @originals.get(path) else panic("only remembered paths are restored")
     if not held.has((details.device, details.inode)) { set_mode(top, path, original.mode) }

@@ -109,6 +109,7 @@ pub fn Studio.commit(edit self, delivery: Delivery, receipt: Receipt) {
 
 // Takes responsibility for staged work whose loan goes on. There's no receipt, so the copy stays.
 pub fn Studio.commit_check_in(edit self, delivery: Delivery, check_in: CheckIn) {
+  for step in delivery.steps { @state.modes.note_if_moved(@top, step.path) }
   (@state.delivery, @state.check_in) = (delivery, check_in)
   @save()
 }
@@ -162,7 +163,8 @@ pub fn Studio.settle(edit self) -> Outcome? {
 
   var outcome: Outcome? = none
   if (copy @state.delivery) is some(delivery) {
-    @state.modes.restore_hard_links(@top, @state.ledger)
+    changing = Set.of(delivery.steps.map(step => step.path))
+    @state.modes.restore_hard_links(@top, @state.ledger, changing)
     @open_folders(delivery.folders_to_change(@top))
     applied = delivery.apply(@top)
     if not applied.is_whole {
