@@ -30,7 +30,8 @@ pub fn CheckIns.new() -> CheckIns { CheckIns {} }
 
 // What the copy held at `path` when that was last checked in, or else when it was lent.
 pub fn CheckIns.held_at(self, parcel: Parcel, path: Str) -> Content? {
-  if @changes.has(path) { @changes[path] } else { parcel.lent.get(path) }
+  is_checked_in = @changes.has(path) and not parcel.gone.any(part => is_within(path, part))
+  if is_checked_in { @changes[path] } else { parcel.lent.get(path) }
 }
 
 // The same for all of `folder`. This is what the copy's new work is measured from.

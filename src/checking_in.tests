@@ -290,3 +290,44 @@ test "a cue that was moved in the studio stays out, whatever is checked in at it
     for command in ["return studio red", "lend studio blue finale"] { succeed(command) }
   })
 }
+
+test "a lost copy is unchanged only if it's as it was last checked in" with scenarios {
+  (score, drive) = (each("recorded", "theme", "later"), each("red", "blue"))
+  in_studio(() => {
+    succeed("lend studio red reel1/1m1")
+    write_file("red/reel1/1m1/score", "recorded")
+    for command in ["check-in studio red", "write-off studio red"] { succeed(command) }
+    write_file("red/reel1/1m1/score", score)
+    if drive == "blue" { succeed("pass red blue") }
+
+    succeed("return studio {drive}")
+    expect read_file("studio/reel1/1m1/score") == "recorded"
+    expect io.exists("studio/reel1/1m1.review-{drive}") == (score != "recorded")
+    if score != "recorded" {
+      expect files_in("studio/reel1/1m1.review-{drive}") == ["score={score}", "takes/a=take a"]
+    }
+  })
+}
+
+test "nor does it count as changed because a part has been returned" with scenarios {
+  (first, second) = ("return studio red reel1/1m1/mix", "write-off studio red")
+  in_studio(() => {
+    succeed("lend studio red reel1/1m1")
+    write_file("red/reel1/1m1/mix/left", "mix")
+    succeed("check-in studio red")
+    for command in each([first, second], [second, first]) { succeed(command) }
+    expect output_of("return studio red") == ["took reel1/1m1 off red, whose loan had ended"]
+    expect files_in("studio/reel1").size == 4 and read_only_paths() == []
+  })
+}
+
+test "a return leaves no record of check-ins behind" with scenarios {
+  in_studio(() => {
+    at_first = read_file("studio/.takeaway/studio.json")
+    succeed("lend studio red reel1")
+    write_file("red/reel1/1m1/mix/left", "mix")
+    io.remove_tree("red/reel1/1m2")
+    for command in ["check-in studio red", "return studio red"] { succeed(command) }
+    expect read_file("studio/.takeaway/studio.json") == at_first
+  })
+}

@@ -33,7 +33,8 @@ pub data Parcel {
   role: Role,
   route: Route,
   due: Date?,
-  lent: Tree,  // what it held when it left the studio
+  lent: Tree,             // what it held when it left the studio
+  gone: List<Text> = [],  // the folders within it that have been returned by themselves
 
   // A new copy stays hidden in this batch until its giver has durably recorded giving it.
   batch: Uuid?,
@@ -279,6 +280,7 @@ pub fn Drive.clear(edit self, id: Uuid, folder: Str, delivered: Tree) -> Bool {
     }
   } else {
     @state.parcels[index].lent.retain((path, _) => not branches.is_within(path, folder))
+    @state.parcels[index].gone.push_unique(folder)
   }
 
   trees.sync_ancestors(@top, folder)

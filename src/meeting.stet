@@ -128,8 +128,11 @@ pub fn clear_returned(edit studio: Studio, edit drive: Drive) {
   for receipt in receipts {
     // The receipt for a stale copy can outlast it, and the loan itself can then be passed here.
     if is_on_loan(receipt.folder, drive, studio.state.ledger) { continue }
+    ends_loan = drive.parcel_with(receipt.folder)?.role == :returning
     if not drive.clear(receipt.parcel, receipt.folder, receipt.tree) {
       say("{receipt.folder} changed on {drive.name()} after it came home, and needs another return")
+    } else if ends_loan {
+      studio.forget_check_ins(receipt.parcel)
     }
   }
 

@@ -123,6 +123,10 @@ pub fn Studio.check_ins_of(self, loan: Uuid) -> CheckIns {
   @state.check_ins.get(loan) else CheckIns.new()
 }
 
+// For a loan whose copy has come home and left its drive. A written-off loan's are kept for good,
+// since an interrupted pass may have left a second copy, and either may turn up first.
+pub fn Studio.forget_check_ins(edit self, loan: Uuid) { @state.check_ins.swap_remove(loan) }
+
 // What `found`, which is all that `parcel` now holds in `folder`, is compared with to find new
 // work.
 pub fn Studio.baseline_for(
