@@ -2,6 +2,7 @@
 // right wherever the copy is passed and whenever a drive is pulled.
 import io
 import json { Json }
+import time { Date }
 import uuid { Uuid }
 import ./branches { is_within }
 import ./contents { Content, Tree }
@@ -12,11 +13,13 @@ import ./trees
 pub const missing_work = "some work went missing on its way home. Check it in again"
 
 // A check-in that's under way. It's recorded once its delivery has been made.
-pub data CheckIn { loan: Uuid, lent_folder: Text }
+pub data CheckIn { loan: Uuid, lent_folder: Text, date: Date }
 
 pub CheckIn is Json
 
 pub type CheckIns {
+  pub last_whole: Date? = none,  // when all of the loan was last checked in at once
+
   // What the drive held at each path that has changed. It's none for a deletion.
   pub readonly changes: Map<Text, Content?> = Map(),
 

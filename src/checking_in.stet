@@ -97,7 +97,7 @@ fn deliver(edit studio: Studio, drive: Drive, loan: Loan, delivery: Delivery, to
   access = studio.access_of(delivery.folder)
   delivery.stage(studio.top, drive.top, access, studio.state.modes, drive.keeps_modes())
   studio.make_way_for(delivery)
-  studio.commit_check_in(delivery, CheckIn { loan: loan.id, lent_folder: loan.folder })
+  studio.commit_check_in(delivery, CheckIn { loan: loan.id, lent_folder: loan.folder, date: today })
 
   outcome = studio.settle() else panic("a delivery was just saved")
   if not outcome.is_whole { fail Refusal(check_ins.missing_work) }

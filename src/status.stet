@@ -3,15 +3,15 @@ import io
 import time { Date }
 import ./drives { Drive }
 import ./due_dates
-import ./ledger { Ledger, Route }
+import ./ledger { Route }
 import ./output { say }
 import ./refusal { Refusal }
-import ./studios { Studio }
+import ./studios { State, Studio }
 
 pub fn show(path: Path) {
   top = io.Folder.open_to_read(path)
   if studios.is_studio(top) {
-    show_ledger(Studio.open(path).state.ledger, due_dates.local_date())
+    show_studio(Studio.open(path).state, due_dates.local_date())
   } else if drives.is_drive(top) {
     show_drive(Drive.open(path), due_dates.local_date())
   } else {
@@ -19,12 +19,14 @@ pub fn show(path: Path) {
   }
 }
 
-fn show_ledger(ledger: Ledger, today: Date) {
+fn show_studio(state: State, today: Date) {
   claim succeeds
 
+  ledger = state.ledger
   if ledger.loans.is_empty() { say("nothing is out") }
   for loan in ledger.loans.sorted_by(loan => loan.folder[..]) {
     say("{loan.folder} is on {loan.drive()}{origin(loan.route)}{due_dates.note(loan.due, today)}")
+    if state.check_ins.get(loan.id)?.last_whole is some(date) { say("  last checked in {date}") }
     for folder in loan.home { say("  {folder} is home already") }
   }
 

@@ -87,6 +87,10 @@ test "a time zone that can't be found is taken for UTC, with one warning" with s
         "red carries 2 folders\nreel1 is for editing, 1 day overdue\nreel2 is for editing, due 2027-03-02\n",
       ),
       (
+        "check-in studio red",
+        "checked in reel1 from red, 1 day overdue\nchecked in reel2 from red, due 2027-03-02\n",
+      ),
+      (
         "return studio red",
         "returned reel1 from red, 1 day overdue\nreturned reel2 from red, due 2027-03-02\n",
       ),
@@ -105,5 +109,33 @@ test "a time zone that can be found says which day it is" with scenarios {
     move_clock(7h)
     expect output_of("TZ=UTC status studio") == ["reel2 is on red, due 2027-03-01"]
     expect output_of("TZ=JST-9 status studio") == ["reel2 is on red, 1 day overdue"]
+  })
+}
+
+test "the studio says when a loan was last checked in whole, in local time" with scenarios {
+  in_studio(() => {
+    for command in ["lend studio red reel1 reel2", "return studio red reel1/1m2"] {
+      succeed(command)
+    }
+
+    succeed("check-in studio red reel1/1m1")
+    expect not output_of("status studio").any(line => line.contains("checked in"))
+
+    move_clock(7h)
+    succeed("TZ=JST-9 check-in studio red reel1")
+    move_clock(48h)
+    succeed("check-in studio red reel1/1m1")
+    expect output_of("status studio") == [
+      "reel1 is on red",
+      "  last checked in 2027-03-02",
+      "  reel1/1m2 is home already",
+      "reel2 is on red",
+    ]
+
+    for command in ["pass red blue reel1", "check-in studio blue"] { succeed(command) }
+    expect output_of("status studio")[..2]
+      == ["reel1 is on blue, by way of red", "  last checked in 2027-03-03"]
+    for command in ["write-off studio blue reel1", "lend studio red reel1"] { succeed(command) }
+    expect output_of("status studio") == ["reel1 is on red", "reel2 is on red"]
   })
 }

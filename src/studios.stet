@@ -212,6 +212,10 @@ fn Studio.record(edit self, check_in: CheckIn, delivery: Delivery, outcome: Outc
   arrived = delivery.arrived(@top, outcome)
   in_use = delivery.held_up(@top, arrived)
   edit recorded = @state.check_ins.get_or_insert(check_in.loan, CheckIns.new())
+  if outcome.is_whole and delivery.folder == check_in.lent_folder {
+    recorded.last_whole = check_in.date
+  }
+
   var remaining = List<Text>()
   for step in delivery.steps {
     has_arrived = arrived.has(step.path)
