@@ -7,6 +7,7 @@ import ./contents { Tree }
 import ./delivery { Delivery, staging_for }
 import ./drives { Drive, Parcel }
 import ./due_dates
+import ./forecast
 import ./ledger { Ledger, Loan }
 import ./meeting
 import ./merge { Step }
@@ -17,7 +18,7 @@ import ./studios { Studio }
 import ./trees
 
 // Checks in the loans within the `named` folders, or all of them if there are none.
-pub fn check_in(edit studio: Studio, drive: Drive, named: [Branch]) {
+pub fn check_in(edit studio: Studio, drive: Drive, named: [Branch], is_dry_run: Bool) {
   today = due_dates.local_date()
   for folder in named { refuse_unless_on_loan(folder, studio.state.ledger, drive) }
 
@@ -28,9 +29,13 @@ pub fn check_in(edit studio: Studio, drive: Drive, named: [Branch]) {
     if standing is :lapsed { say(no_longer_on_loan(folder)) }
     :current(loan) = standing else continue
     delivery = find_work(studio, drive, parcel, loan, folder)
-    deliver(edit studio, drive, loan, delivery, today) catch failure {
-      studio.recover()
-      fail failure
+    if is_dry_run {
+      preview(studio, drive, loan, delivery, today)
+    } else {
+      deliver(edit studio, drive, loan, delivery, today) catch failure {
+        studio.recover()
+        fail failure
+      }
     }
 
     checked_in.push(folder)
@@ -90,6 +95,17 @@ fn needed_by(steps: [Step], found: Tree) -> Tree {
   }
 
   found.filter((path, _) => paths.has(path))
+}
+
+fn preview(studio: Studio, drive: Drive, loan: Loan, delivery: Delivery, today: Date) {
+  studio.require_free(delivery.staging)
+  for path, content in delivery.wanted {
+    if content is :other { fail trees.uncopyable(drive.top, path) }
+  }
+
+  refused = forecast.refused_paths(studio.top, delivery.steps)
+  say("would check in {delivery.folder} from {delivery.drive}{due_dates.note(loan.due, today)}")
+  returning.report_steps(delivery.steps, refused, review: none)
 }
 
 fn deliver(edit studio: Studio, drive: Drive, loan: Loan, delivery: Delivery, today: Date) {

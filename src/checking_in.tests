@@ -96,7 +96,7 @@ test "a folder that was checked in can't go out again under a new name" with sce
 
 type Obstacle = drive_renamed | studio_renamed | session | pipe | staging | no_parent | no_folder
 
-test "a check-in is refused where a return would be" with scenarios {
+test "a check-in or its dry run is refused where a return would be" with scenarios {
   obstacle = each(Obstacle.all)
   in_studio(() => {
     succeed("lend studio red reel2")
@@ -115,7 +115,7 @@ test "a check-in is refused where a return would be" with scenarios {
     }
 
     before = listing_of("studio")
-    refusal = refusal_of("check-in studio red {named}")
+    refusal = refusal_of("check-in studio red {named} {each("", "--dry-run")}")
     expect listing_of("studio") == before and refusal == refusal_of("return studio red {named}")
   })
 }

@@ -47,7 +47,7 @@ type Command =
   // bring some or all work home
   | bring_home(studio: cli.File, drive: cli.File, folders: List<Text>)
   // bring some or all work home, and keep the loans
-  | check_in(studio: cli.File, drive: cli.File, folders: List<Text>)
+  | check_in(studio: cli.File, drive: cli.File, folders: List<Text>, CheckIn)
   // move some or all loans to another drive, away from the studio
   | pass(from: cli.File, to: cli.File, folders: List<Text>)
   // give up on a lost drive, or on some of its loans
@@ -58,6 +58,10 @@ type Command =
 data Lend {
   references: List<Text>,  // also copy this folder, for reference only
   due: Date?,              // when the folders are expected back, as 2027-03-01
+}
+
+data CheckIn {
+  dry_run: Bool,  // only say what would come home
 }
 
 Command is cli.Cli { bring_home as "return" }
@@ -123,10 +127,10 @@ fn run(command: Command) {
       var (studio, drive) = open_both(home, mount)
       returning.bring_home(edit studio, edit drive, folders)
     }
-    :check_in(home, mount, typed) => {
+    :check_in(home, mount, typed, options) => {
       folders = parse_folders(typed)
       var (studio, drive) = open_both(home, mount)
-      checking_in.check_in(edit studio, drive, folders)
+      checking_in.check_in(edit studio, drive, folders, options.dry_run)
     }
     :pass(from, to, typed) => {
       folders = parse_folders(typed)

@@ -67,3 +67,48 @@ test "a cue gets a later date, is written off, and comes back in two parts" with
     expect files_in("studio/cues/1m1.review-red-2") == ["score=theme, slower"]
   })
 }
+
+test "two cues are looked at, checked in by parts, and then returned" with scenarios {
+  in_studio(() => {
+    write_file("studio/cues/1m1/score", "theme")
+    write_file("studio/cues/1m1/takes/t1", "first")
+    write_file("studio/cues/1m2/score", "chase")
+    succeed("lend studio red cues/1m1 cues/1m2 --ref sounds --due 2099-04-01")
+
+    write_file("red/cues/1m1/score", "theme, slower")
+    write_file("red/cues/1m1/takes/t2", "second")
+    expect output_of("check-in studio red --dry-run") == [
+      "would check in cues/1m1 from red, due 2099-04-01",
+      "  edited cues/1m1/score",
+      "  added cues/1m1/takes/t2",
+      "would check in cues/1m2 from red, due 2099-04-01",
+    ]
+    expect refusal_of("check-in studio red cues/1m1 sounds").contains("reference")
+    expect output_of("check-in studio red cues/1m1/takes")
+      == ["checked in cues/1m1/takes from red, due 2099-04-01", "  added cues/1m1/takes/t2"]
+
+    write_file("red/cues/1m2/score", "chase, with brass")
+    expect output_of("check-in studio red") == [
+      "checked in cues/1m1 from red, due 2099-04-01",
+      "  edited cues/1m1/score",
+      "checked in cues/1m2 from red, due 2099-04-01",
+      "  edited cues/1m2/score",
+    ]
+
+    write_file("red/cues/1m1/score", "theme")
+    write_file("red/cues/1m1/takes/t2", "second, trimmed")
+    expect output_of("return studio red") == [
+      "returned cues/1m1 from red, due 2099-04-01",
+      "  edited cues/1m1/score",
+      "  edited cues/1m1/takes/t2",
+      "returned cues/1m2 from red, due 2099-04-01",
+      "took the reference copy of sounds off red",
+    ]
+    expect files_in("studio/cues") == [
+      "1m1/score=theme",
+      "1m1/takes/t1=first",
+      "1m1/takes/t2=second, trimmed",
+      "1m2/score=chase, with brass",
+    ]
+  })
+}

@@ -231,10 +231,14 @@ fn Studio.record(edit self, check_in: CheckIn, delivery: Delivery, outcome: Outc
   @state.modes.adopt(@top, remaining, arrived)
 }
 
+pub fn Studio.require_free(self, staging: Str) {
+  if @top.exists(staging) { fail Refusal("{@top.name_of(staging)} is in the way") }
+}
+
 // Reserves the staging folder's name, which `settle` clears unless the delivery is saved by then.
 pub fn Studio.begin_staging(edit self, delivery: Delivery) {
   staging = delivery.staging
-  if @top.exists(staging) { fail Refusal("{@top.name_of(staging)} is in the way") }
+  @require_free(staging)
   @state.staging = staging
   @save()
   if not delivery.wanted.is_empty() { @open_folders([branches.parent(staging)]) }

@@ -191,9 +191,12 @@ pub fn copy_entry(
       make_link(to, at, target)
       :link(target)
     }
-    else =>
-      fail Refusal("{from.name_of(path)} is a pipe, a socket or a device, and can't be copied")
+    else => fail uncopyable(from, path)
   }
+}
+
+pub fn uncopyable(top: io.Folder, path: Str) -> Refusal {
+  Refusal("{top.name_of(path)} is a pipe, a socket or a device, and can't be copied")
 }
 
 // A cue may link to a sample library anywhere, so the target is kept exactly as it is.
