@@ -331,3 +331,19 @@ test "a return leaves no record of check-ins behind" with scenarios {
     expect read_file("studio/.takeaway/studio.json") == at_first
   })
 }
+
+test "what the studio kept gets its own mode back, even if the drive comes to match it"
+    with scenarios {
+  in_studio(() => {
+    succeed("lend studio red reel2")
+    write_file("studio/reel2/mix", "same")
+    write_file("red/reel2/mix/left", "away")
+    succeed("check-in studio red")
+    expect mode_of("studio/reel2/mix") == 0o444
+
+    io.remove_tree("red/reel2/mix")
+    write_file("red/reel2/mix", "same")
+    for command in ["check-in studio red", "return studio red"] { succeed(command) }
+    expect mode_of("studio/reel2/mix") == 0o644
+  })
+}

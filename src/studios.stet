@@ -221,7 +221,9 @@ fn Studio.record(edit self, check_in: CheckIn, delivery: Delivery, outcome: Outc
     has_arrived = arrived.has(step.path)
     is_conflict = outcome.is_whole and not in_use.any(path => branches.overlap(path, step.path))
     if has_arrived or is_conflict { recorded.record(step, has_arrived) }
-    if has_arrived and step.to is none {
+
+    // A deletion may be followed by an addition, of something that the studio had already.
+    if has_arrived and delivery.wanted.get(step.path) is none | some(:link(_)) {
       @state.modes.forget(step.path)
     } else {
       remaining.push(step.path)
