@@ -6,7 +6,7 @@ import io
 import random { Rng }
 import server/scenarios { run_command, write_file }
 import ./main { in_studio }
-import ./scene { mode_of, output_of, succeed }
+import ./scene { listing_of, mode_of, output_of, read_only_paths, succeed }
 
 type Drive = red | blue | green
 
@@ -41,7 +41,10 @@ type Event =
   | delete_folder(Folder)
   | write_at_home(File)
   | delete_at_home(File)
+  | write_theme(File)  // what the first score held at first
+  | write_theme_at_home(File)
   | pass(Drive, Drive, Folder?)
+  | check_in(Drive, Folder?)
   | bring_home(Drive, Folder?)
   | write_off(Drive, Folder?)
 
@@ -59,7 +62,9 @@ data Carried {
   heard: Int = 1,  // how much of the route the studio knows
   due: Due?,
   home: List<Text> = [],
-  lent: Items,
+  lent: Items,                          // or as it was last checked in
+  conflicts: Map<Text, Item?> = Map(),  // what the studio had before both sides changed it
+  is_checked_in: Bool = false,
   items: Items,
   modes: Map<Text, Int>,  // as they were lent. What's made on the road can be read by anyone
 }
@@ -68,6 +73,7 @@ data Model {
   studio: Items = Map(),
   modes: Map<Text, Int> = Map(),
   old_modes: Map<Text, (Int, Bool)> = Map(),  // of what's out, and whether it was a folder
+  deleted_modes: Map<Text, Int> = Map(),      // of what's out, but was deleted by a check-in
   copies: List<Carried> = [],
   written_off: List<Drive> = [],
 }
@@ -114,6 +120,7 @@ fn Model.has_room(self, drive: Drive, folder: Str) -> Bool {
 }
 
 fn Model.restore_modes(edit self) {
+  @deleted_modes = @deleted_modes.filter((path, _) => @is_out(path))
   for path, (mode, was_folder) in copy @old_modes {
     if @is_out(path) { continue }
     if @is_folder(path) == was_folder { @modes[path] = mode }
@@ -218,12 +225,94 @@ fn Model.bring_home(edit self, drive: Drive, named: Folder?) {
   }
 }
 
+fn Model.check_in(edit self, drive: Drive, named: Folder?) {
+  @meet(drive)
+  command = "check-in studio {drive.name}"
+  var chosen = List<(Int, Text)>()
+  for at, held in @copies {
+    if held.drive() != drive { continue }
+    if named is some(part) and is_under(part.path, held.folder) {
+      if held.purpose is not :editing { return expect_exit(command, named, false) }
+      if held.items.get(part.path) != :folder { continue }
+      if not held.may_edit(part.path) or not @has_place_for(held, part.path) {
+        return expect_exit(command, named, false)
+      }
+
+      chosen.push((at, part.path))
+    } else if held.is_named(named) {
+      chosen.push((at, held.folder))
+    }
+  }
+
+  is_absent =
+    chosen.is_empty() and named is some(part) and (@is_out(part.path) or not @is_folder(part.path))
+  expect_exit(command, named, not is_absent)
+  for (at, folder) in chosen {
+    if @copies[at].purpose is :editing { @check_in_folder(at, folder) }
+  }
+}
+
+fn Model.check_in_folder(edit self, at: Int, folder: Str) {
+  var held = copy @copies[at]
+  changed = Set.of(held.lent.keys() + held.items.keys())
+    .keys()
+    .filter(
+      path => is_under(path, folder)
+        and held.may_edit(path)
+        and held.lent.get(path) != held.items.get(path)
+    )
+  modes = @modes_on_arrival(held, folder)
+  @apply_changes(held, folder, modes)
+  for_review =
+    changed.filter(path => held.items.has(path) and @studio.get(path) != held.items.get(path))
+  @place_for_review(held, folder, for_review, modes)
+
+  for path in changed {
+    has_arrived = @studio.get(path) == held.items.get(path)
+    if has_arrived {
+      held.conflicts.swap_remove(path)
+    } else if not held.conflicts.has(path) {
+      held.conflicts[path] = held.lent.get(path)
+    }
+
+    if held.items.get(path) is some(item) {
+      held.lent[path] = item
+    } else {
+      held.lent.swap_remove(path)
+    }
+
+    if has_arrived or @studio.has(path) { @keep_out(path, has_arrived) }
+  }
+
+  if folder == held.folder { held.is_checked_in = true }
+  @copies[at] = held
+}
+
+// Whatever a check-in leaves at a path is read-only until its loan ends.
+fn Model.keep_out(edit self, path: Str, has_arrived: Bool) {
+  if (copy @old_modes.get(path)) is some((mode, was_folder)) {
+    if not @studio.has(path) or @is_folder(path) != was_folder {
+      @old_modes.swap_remove(path)
+      @deleted_modes[path] = mode
+    } else if has_arrived {
+      @modes[path] = mode
+    }
+  }
+
+  if not @studio.has(path) { return }
+  if not @old_modes.has(path) { @old_modes[path] = (@modes[path], @is_folder(path)) }
+  @modes[path] &= 0o7555
+}
+
+fn Model.has_place_for(self, held: Carried, folder: Str) -> Bool {
+  @is_folder(if held.lent.has(folder) { folder } else { parent_of(folder) })
+}
+
 // Returns false if that part of the copy can't come home by itself.
 fn Model.take_part(edit self, at: Int, folder: Str) -> Bool {
   held = copy @copies[at]
-  original = if held.lent.has(folder) { folder } else { parent_of(folder) }
   if held.purpose is :reference { return false }
-  if held.purpose is :editing and not @is_folder(original) { return false }
+  if held.purpose is :editing and not @has_place_for(held, folder) { return false }
 
   @take_in(held, folder)
   edit rest = @copies[at]
@@ -247,7 +336,7 @@ fn Model.add(edit self, path: Str, item: Item, folder_mode: Int) {
 fn Model.widest_mode(self, held: Carried, path: Str) -> Int {
   original = if @studio.has(path) { @modes.get(path) } else { none }
   var widest = 0o7777
-  for known in [held.modes.get(path), original, @old_modes.get(path)?.0] {
+  for known in [held.modes.get(path), original, @old_modes.get(path)?.0, @deleted_modes.get(path)] {
     mode = known else continue
     if (mode & 0o040) == 0 { widest &= 0o7707 }
     if (mode & 0o004) == 0 { widest &= 0o7770 }
@@ -256,12 +345,20 @@ fn Model.widest_mode(self, held: Carried, path: Str) -> Int {
   widest
 }
 
-fn Model.take_in(edit self, held: Carried, folder: Str) {
-  (lent, items) = (part_of(held.lent, folder), part_of(held.items, folder))
+fn Model.modes_on_arrival(self, held: Carried, folder: Str) -> Map<Text, Int> {
   nearest = @nearest_folder(folder)
   mode = @old_modes.get(nearest)?.0 else @modes.get(nearest) else mode_of("studio")
-  modes = Map.of(held.items.keys(), path => (path, mode & @widest_mode(held, path)))
-  is_only_copy = not @is_folder(folder)
+  Map.of(held.items.keys(), path => (path, mode & @widest_mode(held, path)))
+}
+
+fn Model.apply_changes(edit self, held: Carried, folder: Str, modes: Map<Text, Int>) {
+  var (lent, items) = (part_of(held.lent, folder), part_of(held.items, folder))
+  for path, before in held.conflicts {
+    is_undone = is_under(path, folder) and @studio.get(path) == before
+    if not is_undone or items.get(path) == lent.get(path) { continue }
+    if before is some(item) { lent[path] = item } else { lent.swap_remove(path) }
+  }
+
   for path in reverse lent.keys().sorted() {
     is_gone = not items.has(path) or (items[path] is :folder) != (lent[path] is :folder)
     if is_gone
@@ -280,13 +377,29 @@ fn Model.take_in(edit self, held: Carried, folder: Str) {
       @add(path, after, modes[path])
     }
   }
+}
 
+fn Model.take_in(edit self, held: Carried, folder: Str) {
+  (lent, items) = (part_of(held.lent, folder), part_of(held.items, folder))
+  modes = @modes_on_arrival(held, folder)
+  is_only_copy = not @is_folder(folder)
+  @apply_changes(held, folder, modes)
   for_review = items.keys().filter(path => match held.purpose {
     :editing => @studio.get(path) != items[path]
     :reference => lent.get(path) != items[path]
     :lost | :lapsed => items != lent or is_only_copy
   })
 
+  @place_for_review(held, folder, for_review, modes)
+}
+
+fn Model.place_for_review(
+  edit self,
+  held: Carried,
+  folder: Str,
+  for_review: [Text],
+  modes: Map<Text, Int>,
+) {
   cue = if held.purpose is :editing { folder } else { held.folder[..] }
   beside = @nearest_folder(parent_of(cue))
   name = "{beside}/{cue.cut_last('/').1 else cue}.review-{held.drive().name}"
@@ -313,8 +426,9 @@ fn Model.work_on(edit self, path: Str, text: Str?) {
     held.modes.retain((other, _) => not is_under(other, path))
     io.remove_tree(on_disk(drive, path))
     version = text else continue
-    held.items[path] = :file("{version} on {drive}")
-    write_file("{drive}/{path}", "{version} on {drive}")
+    written: Text = if version == "theme" { version } else { "{version} on {drive}" }
+    held.items[path] = :file(written)
+    write_file("{drive}/{path}", written)
     var above = parent_of(path)
     while not held.items.has(above) {
       held.items[above] = :folder
@@ -343,7 +457,10 @@ fn Model.play(edit self, event: Event, text: Str) {
     :delete_folder(folder) => @work_on(folder.path, none)
     :write_at_home(file) => @work_at_home(file.path, text)
     :delete_at_home(file) => @work_at_home(file.path, none)
+    :write_theme(file) => @work_on(file.path, "theme")
+    :write_theme_at_home(file) => @work_at_home(file.path, "theme")
     :pass(from, to, named) => @pass(from, to, named)
+    :check_in(drive, named) => @check_in(drive, named)
     :bring_home(drive, named) => @bring_home(drive, named)
     :write_off(drive, named) => @write_off(drive, named)
   }
@@ -387,9 +504,10 @@ fn Model.expect_same_as_disks(self) {
 
 fn Model.expect_same_loans(self) {
   loans = @copies.filter(held => held.purpose is :editing)
-  expect output_of("status studio")
-      .filter(line => line.contains(" is on "))
-      .map(line => copy line.cut(',').0)
+  status = output_of("status studio")
+  expect status.count(line => line.contains("last checked in"))
+    == loans.count(loan => loan.is_checked_in)
+  expect status.filter(line => line.contains(" is on ")).map(line => copy line.cut(',').0)
     == loans
       .sorted_by(loan => loan.folder[..])
       .map(loan => "{loan.folder} is on {loan.route[loan.heard - 1].name}")
@@ -447,7 +565,7 @@ fn Model.likely_event(self, edit rng: Rng) -> Event {
   held = pick(edit rng, @copies)
   within = Folder.all.filter(part => held.touches(part.path))
   named: Folder? = if rng.below(4) == 0 { none } else { pick(edit rng, within) }
-  match rng.below(22) {
+  match rng.below(30) {
     0..=2 => :lend(drive, folder, due)
     3 => :refer(drive, folder, due)
     4..=8 => :write(file)
@@ -457,6 +575,9 @@ fn Model.likely_event(self, edit rng: Rng) -> Event {
     14..=16 => :bring_home(held.drive(), named)
     17 => :bring_home(pick(edit rng, held.route), named)
     18..=19 => :lend(held.drive(), named else folder, due)
+    20..=25 => :check_in(held.drive(), named)
+    26 => :write_theme(file)
+    27 => :write_theme_at_home(file)
     else => :write_off(pick(edit rng, held.route), named)
   }
 }
@@ -465,6 +586,62 @@ test "so does a long and busy history" (seed: u64) with scenarios {
   set_time_limit(120s)
   var rng = random.new(seed)
   compare((edit model) => {
-    for number in 0..50 { model.play(model.likely_event(edit rng), "version {number}") }
+    for number in 0..70 { model.play(model.likely_event(edit rng), "version {number}") }
+  })
+}
+
+// Both sides keep changing the same few paths of one loan.
+fn clashing_event(edit rng: Rng) -> Event {
+  (folder, file) = (pick(edit rng, Folder.all), pick(edit rng, File.all))
+  match rng.below(12) {
+    0..=1 => :write(file)
+    2 => :write_theme(file)
+    3 => :delete(file)
+    4 => :delete_folder(folder)
+    5 => :write_at_home(file)
+    6 => :write_theme_at_home(file)
+    7 => :delete_at_home(file)
+    8 => :check_in(:red, folder)
+    else => :check_in(:red, none)
+  }
+}
+
+test "so does a history of check-ins with many conflicts" (seed: u64) with scenarios {
+  set_time_limit(120s)
+  var rng = random.new(seed)
+  compare((edit model) => {
+    model.play(:lend(:red, :reel, none), "")
+    for number in 0..40 { model.play(clashing_event(edit rng), "version {number}") }
+  })
+}
+
+// This goes by the disks alone. Without check-ins, a return would leave just what the drive held.
+test "check-ins change nothing on the drive, or in how the trip ends" (seed: u64) with scenarios {
+  set_time_limit(120s)
+  var rng = random.new(seed)
+  compare((edit model) => {
+    model.play(:lend(:red, :reel, none), "")
+    var drive = Drive.red
+    for number in 0..30 {
+      match clashing_event(edit rng) {
+        :write_at_home(_) | :write_theme_at_home(_) => {}
+        :delete_at_home(_) => {
+          next = pick(edit rng, Drive.all.filter(other => other != drive))
+          model.play(:pass(drive, next, none), "")
+          drive = next
+        }
+        :check_in(_, named) => {
+          on_drive = listing_of("./{drive.name}")
+          model.play(:check_in(drive, named), "")
+          expect listing_of("./{drive.name}") == on_drive
+          expect Set.of(read_only_paths()) == Set.of(items_in("studio").keys())
+        }
+        work => model.play(work, "version {number}")
+      }
+    }
+
+    on_drive = items_in(drive.name)
+    model.play(:bring_home(drive, none), "")
+    expect items_in("studio") == on_drive
   })
 }
