@@ -86,6 +86,37 @@ test "so is an edit that keeps the file's size and time" with scenarios {
   })
 }
 
+test "a file that's saved on the drive during a check-in comes home with the return"
+    with scenarios {
+  set_time_limit(120s)
+  name = each("score", "idea")
+  in_studio(() => {
+    var operation = 0
+    loop {
+      operation += 1
+      lend_afresh()
+      (_, saved) = sim.pause_at_file_operation(
+        operation,
+        1m,
+        () => run_command("check-in studio red"),
+        _ => {
+          write_file("red/reel2/2m1/{name}", "late")
+          name
+        },
+      )
+
+      if saved is none {
+        expect operation > 100
+        return
+      }
+
+      succeed("return studio red")
+      expect read_file("studio/reel2/2m1/{name}") == "late"
+      expect io.list_names("studio/reel2") == ["2m1"] and read_only_paths() == []
+    }
+  })
+}
+
 type Meddling = tidy_staging | rename_reel
 
 test "work that's moved or deleted on its way into the studio isn't lost" with scenarios {
