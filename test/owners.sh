@@ -26,7 +26,18 @@ takeaway label studio red red
 takeaway lend studio red --ref library/strings
 same "$(takeaway return studio red)" "took the reference copy of library/strings off red"
 
-# A return that can't be carried out changes nothing, and holds up no other command.
+# Someone else's file that's in a check-in's way can't be closed, but holds up no command.
+mkdir studio/cue
+takeaway lend studio red cue
+echo away > red/cue/part
+echo home > studio/cue/part
+chown 500 studio/cue/part
+takeaway check-in studio red 2> err
+grep -qF "cue/part is someone else's" err
+takeaway return studio red
+same "$(cat studio/cue/part studio/cue.review-red/part)" "$(printf 'home\naway')"
+
+# A check-in or a return that can't be carried out changes nothing, and holds up no other command.
 for obstacle in closed_parent closed_subfolder unreadable_original damaged_record; do
   echo "with a $obstacle"
   mkdir "$obstacle"
@@ -46,9 +57,12 @@ for obstacle in closed_parent closed_subfolder unreadable_original damaged_recor
   esac
 
   before=$(modes_in studio/reel)
-  code=0
-  takeaway return studio red || code=$?
-  same "$code" 1
+  for command in check-in return; do
+    code=0
+    takeaway "$command" studio red || code=$?
+    same "$code" 1
+  done
+
   same "$(takeaway status studio)" "reel/cue is on red"
   same "$(modes_in studio/reel)" "$before"
   same "$(cat studio/reel/cue/score) $(cat red/reel/cue/score)" "old new"

@@ -72,6 +72,15 @@ append_to studio/reel/1m1/score
 denied append_to studio/reel/new
 denied append_to studio/reel/1m2/score
 
+# What's checked in can't be changed in the studio either.
+mkdir -p red/reel/1m2/final/stems
+echo new > red/reel/1m2/final/stems/horns
+"$PROGRAM" check-in studio red
+denied append_to studio/reel/1m2/final/stems/horns
+denied append_to studio/reel/1m2/final/stems/new
+denied append_to studio/reel/1m2/final/new
+rm -r red/reel/1m2/final/stems
+
 # Work comes home even to a folder that was read-only before it was lent.
 "$PROGRAM" pass red blue
 echo new > blue/reel/1m2/final/mix

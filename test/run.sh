@@ -74,3 +74,21 @@ chmod -R go+rX red/deal
 "$PROGRAM" return studio red
 cd studio/deal.review-red
 same "$(stat --printf '%a ' . final final/fees)" "755 700 600 "
+cd ../..
+
+# Work is checked in on the way, and the cue stays out.
+"$PROGRAM" lend studio red "$cue"
+mv "red/$cue/mix" "red/$cue/stems"
+ln -sfn /third/library "red/$cue/library"
+echo slower > "red/$cue/score"
+foretold=$("$PROGRAM" check-in studio red --dry-run)
+same "$("$PROGRAM" check-in studio red | sed 's/^checked in/would check in/')" "$foretold"
+diff -r --no-dereference "red/$cue" "studio/$cue"
+same "$(find "studio/$cue" ! -type l -perm /222)" ""
+
+# A new folder may get the inode of the one that the check-in deleted, and isn't taken for it.
+for number in 1 2 3 4 5 6 7 8; do mkdir -p "studio/$number/takes"; done
+"$PROGRAM" lend studio remounted 1 2 3 4 5 6 7 8
+
+same "$("$PROGRAM" return studio red)" "returned $cue from red"
+same "$(stat --printf '%a ' "studio/$cue/stems" "studio/$cue/score")" "2770 664 "
