@@ -24,7 +24,7 @@ pub type CheckIns {
   pub readonly changes: Map<Text, Content?> = Map(),
 
   // The changes that didn't come home, with what the studio had there before it changed too.
-  conflicts: Map<Text, Content?> = Map(),
+  pub readonly conflicts: Map<Text, Content?> = Map(),
 }
 
 pub CheckIns is Json
@@ -33,16 +33,33 @@ pub fn CheckIns.new() -> CheckIns { CheckIns {} }
 
 // What the copy held at `path` when that was last checked in, or else when it was lent.
 pub fn CheckIns.held_at(self, parcel: Parcel, path: Str) -> Content? {
+  claim if not @changes.has(path) { result == parcel.lent.get(path) }
+  claim if @changes.has(path) and every part in parcel.gone { not is_within(path, part) } {
+    result == @changes[path]
+  }
+
   is_checked_in = @changes.has(path) and not parcel.gone.any(part => is_within(path, part))
   if is_checked_in { @changes[path] } else { parcel.lent.get(path) }
 }
 
 // The same for all of `folder`. This is what the copy's new work is measured from.
 pub fn CheckIns.baseline(self, parcel: Parcel, folder: Str) -> Tree {
+  claim every path: Text {
+    result.get(path) == if is_within(path, folder) { @held_at(parcel, path) } else { none }
+  }
+
   var paths = (parcel.lent.keys() + @changes.keys()).filter(path => is_within(path, folder))
   paths.sort()
+  prove every path: Text {
+    paths.has(path) == (is_within(path, folder) and (parcel.lent.has(path) or @changes.has(path)))
+  }
+
   var tree: Tree = Map()
-  for path in paths {
+  for at, path in paths {
+    invariant every done: Text {
+      tree.get(done) == if paths[..at].has(done) { @held_at(parcel, done) } else { none }
+    }
+
     if @held_at(parcel, path) is some(content) { tree[path] = content }
   }
 
@@ -61,6 +78,19 @@ pub fn CheckIns.record(edit self, step: Step, has_arrived: Bool) {
 // If the studio has undone its side of a conflict, the drive's next change there has to start from
 // what the studio has again. `found` is what the drive holds now in `folder`.
 pub fn CheckIns.without_undone(self, studio: io.Folder, folder: Str, found: Tree) -> CheckIns {
+  // This neither hides a change on the drive nor invents one.
+  claim if succeeds {
+    every path: Text {
+      result.changes.has(path) == @changes.has(path)
+        and if @changes.has(path) and result.changes[path] != @changes[path] {
+          found.get(path) != @changes[path]
+            and found.get(path) != result.changes[path]
+            and @conflicts.has(path)
+            and result.changes[path] == @conflicts[path]
+        }
+    }
+  }
+
   var changes = copy @changes
   for path, before in @conflicts {
     now = found.get(path)

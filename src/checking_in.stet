@@ -19,6 +19,17 @@ import ./trees
 
 // Checks in the loans within the `named` folders, or all of them if there are none.
 pub fn check_in(edit studio: Studio, drive: Drive, named: [Branch], is_dry_run: Bool) {
+  // Only `deliver` and the recovery from its failure write anything, and a dry run calls neither.
+  claim never uses files except [files.read, deliver, Studio.recover]
+  claim if is_dry_run { deliver never called and Studio.recover never called }
+
+  // No work is taken from a reference copy, or from one whose loan has ended.
+  claim before find_work(of, _, parcel, loan, _) {
+    meeting.standing_of(parcel, of.state.ledger) == :current(loan)
+  }
+
+  claim before deliver(_, _, _, delivery, _) { find_work returned delivery }
+
   today = due_dates.local_date()
   for folder in named { refuse_unless_on_loan(folder, studio.state.ledger, drive) }
 
@@ -72,6 +83,27 @@ fn no_longer_on_loan(folder: Str) -> Text { "{folder} is no longer on loan. Retu
 
 // Plans the delivery of what has changed in `folder` since it was lent or last checked in.
 fn find_work(studio: Studio, drive: Drive, parcel: Parcel, loan: Loan, folder: Str) -> Delivery {
+  // The steps are a return's plan for what the drive was seen to hold.
+  claim if succeeds {
+    any trees.scan(top, scanned) returned found {
+      identical(top, drive.top)
+        and scanned == folder
+        and any Studio.baseline_for(of, carried, _, part, held) returned baseline {
+          identical((of, carried, held), (studio, parcel, found))
+            and part == folder
+            and any merge.plan(standing, from, to) returned steps {
+              standing == :current(loan)
+                and identical((from, to), (baseline, found))
+                and steps == result.steps
+            }
+        }
+    }
+  }
+
+  claim if succeeds {
+    every step in result.steps { step.to is none or result.wanted.get(step.path) == step.to }
+  }
+
   returning.require_both_in_place(studio, drive, parcel, folder)
   trees.refuse_if_in_use(drive.top, folder)
   found = trees.scan(drive.top, folder)
@@ -87,8 +119,14 @@ fn find_work(studio: Studio, drive: Drive, parcel: Parcel, loan: Loan, folder: S
 
 // Only what the steps bring is staged, so what changed just in the studio makes no review folder.
 fn needed_by(steps: [Step], found: Tree) -> Tree {
+  claim every step in steps {
+    step.to is none or result.get(step.path) == found.get(step.path)
+  }
+
   var paths = Set<Text>()
-  for step in steps {
+  for at, step in steps {
+    invariant every done in steps[..at] { done.to is none or paths.has(done.path) }
+
     if step.to is none { continue }
     paths.add(step.path)
     for above in branches.ancestors(step.path) { paths.add(above) }
@@ -109,6 +147,20 @@ fn preview(studio: Studio, drive: Drive, loan: Loan, delivery: Delivery, today: 
 }
 
 fn deliver(edit studio: Studio, drive: Drive, loan: Loan, delivery: Delivery, today: Date) {
+  // The ledger that's saved is the one that there was, so no loan ends, shrinks or changes its
+  // date.
+  claim before Studio.save(saved) { saved.state.ledger == old studio.state.ledger }
+
+  // Nothing lets a copy leave its drive, or changes what the drive has it for.
+  claim never uses Studio.commit
+  claim never uses Drive.clear
+  claim never uses Drive.set_role
+
+  claim before Studio.commit_check_in(_, committed, _) {
+    committed == delivery
+      and any Delivery.stage(staged, _, _, _, _, _) returned _ { staged == delivery }
+  }
+
   studio.begin_staging(delivery)
   access = studio.access_of(delivery.folder)
   delivery.stage(studio.top, drive.top, access, studio.state.modes, drive.keeps_modes())

@@ -136,6 +136,29 @@ pub fn Studio.baseline_for(
   folder: Str,
   found: Tree,
 ) -> Tree {
+  // A path counts as changed just if it has changed since it was last checked in, or else lent.
+  claim if succeeds {
+    every path: Text {
+      held = @check_ins_of(parcel.id).held_at(parcel, path)
+      if branches.is_within(path, folder) {
+        (result.get(path) == found.get(path)) == (held == found.get(path))
+      } else {
+        not result.has(path)
+      }
+    }
+  }
+
+  // Apart from an earlier conflict, that's also what the studio is expected to have.
+  claim if succeeds {
+    recorded = @check_ins_of(parcel.id)
+    every path: Text {
+      if branches.is_within(path, folder) {
+        result.get(path) == recorded.held_at(parcel, path)
+          or (recorded.conflicts.has(path) and result.get(path) == recorded.conflicts[path])
+      }
+    }
+  }
+
   recorded = @check_ins_of(parcel.id)
   if standing is not :current(_) { return recorded.baseline(parcel, folder) }
   recorded.without_undone(@top, folder, found).baseline(parcel, folder)
