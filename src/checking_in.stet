@@ -147,8 +147,7 @@ fn preview(studio: Studio, drive: Drive, loan: Loan, delivery: Delivery, today: 
 }
 
 fn deliver(edit studio: Studio, drive: Drive, loan: Loan, delivery: Delivery, today: Date) {
-  // The ledger that's saved is the one that there was, so no loan ends, shrinks or changes its
-  // date.
+  // The ledger is saved as it was, so no loan ends, shrinks or changes its date.
   claim before Studio.save(saved) { saved.state.ledger == old studio.state.ledger }
 
   // Nothing lets a copy leave its drive, or changes what the drive has it for.

@@ -1,6 +1,6 @@
 import file_details
 import io
-import server/scenarios { read_file, write_file }
+import server/scenarios { main_host, read_file, write_file }
 import ./main { in_studio }
 import ./scene { files_in, listing_of, mode_of, output_of, read_only_paths, refusal_of, succeed }
 
@@ -345,5 +345,22 @@ test "what the studio kept gets its own mode back, even if the drive comes to ma
     write_file("red/reel2/mix", "same")
     for command in ["check-in studio red", "return studio red"] { succeed(command) }
     expect mode_of("studio/reel2/mix") == 0o644
+  })
+}
+
+test "a name that only changed its case is checked in to a studio that ignores case"
+    with scenarios {
+  in_studio(() => {
+    main_host().edit_disk(disk => { disk.ignores_case = true })
+    succeed("lend studio red reel1/1m1")
+    for (name, new_name) in [("score", "Score"), ("takes", "Takes")] {
+      io.rename("red/reel1/1m1/{name}", "red/aside")
+      io.rename("red/aside", "red/reel1/1m1/{new_name}")
+    }
+
+    succeed("check-in studio red")
+    expect listing_of("studio/reel1/1m1") == ["444 Score=theme", "555 Takes/", "444 Takes/a=take a"]
+    expect output_of("return studio red") == ["returned reel1/1m1 from red"]
+    expect read_only_paths() == []
   })
 }

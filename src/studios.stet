@@ -127,8 +127,7 @@ pub fn Studio.check_ins_of(self, loan: Uuid) -> CheckIns {
 // since an interrupted pass may have left a second copy, and either may turn up first.
 pub fn Studio.forget_check_ins(edit self, loan: Uuid) { @state.check_ins.swap_remove(loan) }
 
-// What `found`, which is all that `parcel` now holds in `folder`, is compared with to find new
-// work.
+// The tree to compare with `found`, which is all that `parcel` now holds in `folder`.
 pub fn Studio.baseline_for(
   self,
   parcel: Parcel,
@@ -198,11 +197,8 @@ pub fn Studio.settle(edit self) -> Outcome? {
       @state.receipts.retain(receipt => receipt.drive != delivery.drive)
     }
 
-    if @state.check_in.take() is some(check_in) {
-      @close_folders()
-      @record(check_in, delivery, applied)
-    }
-
+    // On a disk that ignores case, `close_folders` may take a new folder for the one it replaced.
+    if @state.check_in.take() is some(check_in) { @record(check_in, delivery, applied) }
     outcome = applied
   } else if (copy @state.staging) is some(staging) {
     if @top.exists(staging) {
