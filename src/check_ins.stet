@@ -26,6 +26,7 @@ pub type CheckIns {
   // The changes that didn't come home, with what the studio had there before it changed too.
   pub readonly conflicts: Map<Text, Content?> = Map(),
 }
+  claim every path, _ in @conflicts { @changes.has(path) }
 
 pub CheckIns is Json
 

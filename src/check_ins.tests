@@ -28,3 +28,9 @@ test "the baseline has what was checked in, with each folder before its contents
   expect saved.baseline(cue(), "cue").into_list()
     == [("cue", :folder), ("cue/mix", :folder), ("cue/mix/left", file(4)), ("cue/score", file(3))]
 }
+
+test "a saved conflict that isn't among the changes isn't read" {
+  expect json.try_decode<CheckIns>(`{"changes":{"cue/part":null},"conflicts":{"cue/part":null}}`)
+    is not none
+  expect json.try_decode<CheckIns>(`{"changes":{},"conflicts":{"cue/part":null}}`) is none
+}
