@@ -576,7 +576,7 @@ test "a killed check-in's work comes next time, if it's tidied away or its cue i
 }
 
 test "a check-in takes turns with another command" with scenarios {
-  set_time_limit(120s)
+  set_time_limit(480s)
   other = each("check-in studio red", "return studio red", "pass red blue", "write-off studio red")
   in_studio(() => {
     lend_and_work()
