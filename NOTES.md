@@ -1,8 +1,7 @@
 # Notes
 
 ## Open questions
-- **Should a check-in take in a cue that came home early, and was then made again on the drive?** Its loan is taken to have ended, so it's left alone as "no longer on loan", and naming it is refused. The other choice is to place it for review, as a return does.
-- **May a check-in finish what another command began?** Like a lend or a return, it first hears of passes and finishes an interrupted run, even with `--dry-run`. So a loan that was passed to a written-off drive ends then, and a copy that an interrupted return had brought home is removed. These are taken to be the write-off's and the return's doing.
+- **What should happen to a new folder whose path the studio has already?** It's refused and stays on the drive, even if the two are the same. So is `cues` itself, once its last loan has left the drive and something else keeps it there. The other choice is to place it for review.
 
 ## Rules that must always hold
 1. No folder is out for editing on two drives at once, including through a parent folder.
@@ -14,6 +13,7 @@
 7. Renaming a cue or changing its modes never lets it go out on a second drive.
 8. A check-in never ends a loan, frees a folder for another drive, or changes my files on the drive.
 9. If nobody changes the originals, the return leaves them with the same contents as if I'd never checked in, and nothing for review.
+10. A folder that's in none of a drive's copies comes home only if I name it, and leaves the drive only once all of it is safe in the studio.
 
 ## Other rules
 - An overdue loan stays out, and returns as usual. It's overdue from the day after its date, in local time. If the time zone can't be found, `return`, `check-in` and `status` use UTC and warn once, even if no loan has a date.
@@ -49,6 +49,15 @@
 - Later check-ins and the return bring and list only what changed on the drive since that path was last checked in, on whichever drive.
 - A conflict is listed and placed for review once, until the path changes on the drive again. That change comes home if the studio has gone back to what it had, or has taken the drive's version. What changed only in the studio makes no review folder until the return, which places whatever differs.
 - An original that's unchanged but open for writing is kept as in a conflict, and the next check-in or the return tries it again.
+- A cue that came home early, and was then made again on the drive, is left alone as "no longer on loan". Naming it is refused.
+- Like a lend or a return, it first hears of passes and finishes an interrupted command, even with `--dry-run`. So a loan that was passed to a written-off drive ends then, and what an interrupted return had brought home is removed from the drive.
 - A write-off leaves the studio with what was checked in.
 - `--dry-run` prints the same lines, with "would check in" and no review folder. It brings nothing home and records no check-in.
 - The studio's `status` gives the local date on which a loan was last checked in whole, even with no changes. Checking in its parts doesn't count.
+
+### New folders
+- A new folder is one on a drive that neither lies in nor holds any of its copies, including reference and written-off ones. A lent cue that was renamed on the drive counts as one, and its loan goes on.
+- A return that names one brings it home whole, in its turn. Its modes, owner and group are an addition's, taken from the studio's folder that it goes into. A check-in that names one is refused before any work comes home.
+- It's refused if the studio lacks its parent or has anything at its path, if it would lie in or hold something that's out, even under a new name, or if it overlaps another studio or drive. It may go into a cue that came home early.
+- If the studio gains that path just as the folder arrives, or before an interrupted return is finished, its files are added one by one, and those that clash are placed for review.
+- If it's edited on the drive after an interrupted return had taken effect, what's left of it stays there, and can come home under another name. If its staged work goes missing, the drive keeps all of it.
