@@ -163,6 +163,15 @@ pub fn Drive.parcel_with(self, folder: Str) -> Parcel? {
   )
 }
 
+// Whether `folder` is on the drive, and neither lies in nor holds any of its copies.
+pub fn Drive.has_new_folder(self, folder: Str) -> Bool {
+  not @overlaps_copy(folder) and trees.is_folder_as_spelled(@top, folder)
+}
+
+fn Drive.overlaps_copy(self, folder: Str) -> Bool {
+  @state.parcels.any(parcel => overlap(parcel.folder, folder))
+}
+
 // Makes a hidden copy of a folder, and returns what it holds. The copy has its whole path within
 // the batch, so that a name that this drive can't store fails now, before anything is given away.
 pub fn Drive.stage(
@@ -258,17 +267,23 @@ pub fn Drive.keeps_modes(self) -> Bool {
   (trees.details_of(@top, "{records_folder}/{state_file}").mode & 0o111) == 0
 }
 
-// Removes all or part of a parcel, now that `delivered` is safe elsewhere. Returns false, and
-// removes nothing, if `folder` has any newer work.
-pub fn Drive.clear(edit self, id: Uuid, folder: Str, delivered: Tree) -> Bool {
+// Removes all or part of a parcel, or with no `id` a new folder, now that `delivered` is safe
+// elsewhere. Returns false, and removes nothing, if `folder` has any newer work.
+pub fn Drive.clear(edit self, id: Uuid?, folder: Str, delivered: Tree) -> Bool {
   claim before trees.remove_if_unchanged(_, removed, expected) {
     removed == folder and identical(expected, delivered)
   }
 
-  index = @state.parcels.find_where(parcel => parcel.id == id) else return true
+  // A receipt can outlast a new folder, and a copy can then be passed to the same place.
+  index = @state.parcels.find_where(parcel => parcel.id == id)
+  has_left = if id is none { @overlaps_copy(folder) } else { index is none }
+  if has_left { return true }
   if not trees.remove_if_unchanged(@top, folder, delivered) { return false }
-  if @state.parcels[index].folder == folder {
-    _ = @state.parcels.remove(index)
+  if index is some(at) and @state.parcels[at].folder != folder {
+    @state.parcels[at].lent.retain((path, _) => not branches.is_within(path, folder))
+    @state.parcels[at].gone.push_unique(folder)
+  } else {
+    if index is some(at) { _ = @state.parcels.remove(at) }
     for above in branches.ancestors(folder) {
       // An empty folder that can't be removed is no reason to hold up the return.
       _ = @top.remove_folder_if_empty(
@@ -278,9 +293,6 @@ pub fn Drive.clear(edit self, id: Uuid, folder: Str, delivered: Tree) -> Bool {
         false
       }
     }
-  } else {
-    @state.parcels[index].lent.retain((path, _) => not branches.is_within(path, folder))
-    @state.parcels[index].gone.push_unique(folder)
   }
 
   trees.sync_ancestors(@top, folder)

@@ -10,6 +10,7 @@ import ./drives { Drive }
 import ./ledger { DriveName }
 import ./lending
 import ./meeting
+import ./new_folders
 import ./output { say }
 import ./passing
 import ./refusal { Refusal }
@@ -23,7 +24,7 @@ import ./writing_off
 // These are the only ways that a copy leaves a drive, and each has claims about when it may.
 claim never uses trees.remove_if_unchanged except [Drive.clear]
 claim never uses Drive.clear except [meeting.clear_returned, Drive.clear_given]
-claim never uses Studio.commit except [returning.bring_folder]
+claim never uses Studio.commit except [returning.bring_folder, new_folders.bring_home]
 claim never uses Studio.commit_check_in except [checking_in.deliver]
 claim never uses Drive.give_up except [passing.hand_over]
 claim never uses Drive.forget except [passing.resume, meeting.settle_arrivals]

@@ -131,8 +131,8 @@ pub fn clear_returned(edit studio: Studio, edit drive: Drive) {
     ends_loan = drive.parcel_with(receipt.folder)?.role == :returning
     if not drive.clear(receipt.parcel, receipt.folder, receipt.tree) {
       say("{receipt.folder} changed on {drive.name()} after it came home, and needs another return")
-    } else if ends_loan {
-      studio.forget_check_ins(receipt.parcel)
+    } else if ends_loan and receipt.parcel is some(loan) {
+      studio.forget_check_ins(loan)
     }
   }
 

@@ -10,18 +10,27 @@ import ./due_dates
 import ./ledger { Ledger }
 import ./meeting
 import ./merge { Standing, Step }
+import ./new_folders
 import ./output { say }
 import ./refusal { Refusal }
 import ./studios { Receipt, Studio }
 import ./trees
 
-// Brings home what's within the `named` folders, or everything if there are none.
+// Brings home the `named` folders that are new, and the copies within the others. With no names, it
+// brings every copy.
 pub fn bring_home(edit studio: Studio, edit drive: Drive, named: [Branch]) {
   today = due_dates.local_date()
-  folders = chosen_folders(named, studio, drive)
+  made_away = named.filter(folder => drive.has_new_folder(folder))
+  folders = chosen_folders(named, studio, drive, made_away)
   if named.is_empty() and folders.is_empty() { say("{drive.name()} carries nothing") }
   for folder in folders {
-    bring_folder(edit studio, edit drive, folder, today) catch failure {
+    {
+      if made_away.any(name => name == folder) {
+        new_folders.bring_home(edit studio, edit drive, folder)
+      } else {
+        bring_folder(edit studio, edit drive, folder, today)
+      }
+    } catch failure {
       studio.recover()
       fail failure
     }
@@ -30,9 +39,24 @@ pub fn bring_home(edit studio: Studio, edit drive: Drive, named: [Branch]) {
   report_strays(folders, drive)
 }
 
-pub fn chosen_folders(named: [Branch], studio: Studio, drive: Drive) -> List<Text> {
+// The names in `made_away` stand for themselves.
+pub fn chosen_folders(
+  named: [Branch],
+  studio: Studio,
+  drive: Drive,
+  made_away: [Branch] = [],
+) -> List<Text> {
   if named.is_empty() { return drive.carried().map(parcel => parcel.folder) }
-  named.flat_map(folder => folders_meant_by(folder, studio, drive))
+  var folders = List<Text>()
+  for folder in named {
+    if made_away.has(folder) {
+      folders.push(folder)
+    } else {
+      folders.append(folders_meant_by(folder, studio, drive))
+    }
+  }
+
+  folders
 }
 
 pub fn report_strays(folders: [Text], drive: Drive) {
@@ -223,7 +247,11 @@ pub fn require_both_in_place(studio: Studio, drive: Drive, parcel: Parcel, folde
     fail Refusal("{original} is missing from the studio. {advice}")
   }
 
-  fail Refusal("{folder} can't come home by itself. Return {branches.parent(folder)}")
+  fail needs_its_parent(folder)
+}
+
+pub fn needs_its_parent(folder: Str) -> Refusal {
+  Refusal("{folder} can't come home by itself. Return {branches.parent(folder)}")
 }
 
 // What has to be copied from the drive, with the folders that it's in.

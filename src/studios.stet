@@ -34,8 +34,9 @@ pub type State {
   opened: Map<Text, Mode> = Map(),  // read-only folders that had to be made writable
 }
 
-// Says that the studio has all it needs of `tree`, so the drive's copy can be removed.
-pub data Receipt { drive: Text, parcel: Uuid, folder: Text, tree: Tree }
+// Says that the studio has all it needs of `tree`, so the drive's copy can be removed. A folder
+// that was made on the road is in no parcel.
+pub data Receipt { drive: Text, parcel: Uuid?, folder: Text, tree: Tree }
 
 State is Json { is_saved = true }
 

@@ -1,0 +1,50 @@
+// Brings home a folder that was made on a drive, outside all of its copies. It's delivered as an
+// addition to a cue is. Nothing is recorded on the drive, so a return that stops before the studio
+// has committed to it leaves a folder that no later command takes unless it's named again.
+import ./branches
+import ./delivery { Delivery, staging_for }
+import ./drives { Drive }
+import ./meeting
+import ./merge { Step }
+import ./output { say }
+import ./refusal { Refusal }
+import ./returning
+import ./studios { Receipt, Studio }
+import ./trees
+
+pub fn bring_home(edit studio: Studio, edit drive: Drive, folder: Str) {
+  require_place_for(folder, studio)
+  trees.refuse_if_in_use(drive.top, folder)
+  tree = trees.scan(drive.top, folder)
+  if tree.get(folder) != :folder { fail drive.top.error(folder, :changed) }
+
+  steps = tree.map((path, content) => Step { path, from: none, to: content })
+  staging = staging_for(studio.top, folder)
+  delivery = Delivery { folder, staging, drive: drive.name(), steps, wanted: tree }
+  studio.begin_staging(delivery)
+  access = studio.access_of(folder)
+  delivery.stage(studio.top, drive.top, access, studio.state.modes, drive.keeps_modes())
+  studio.make_way_for(delivery)
+
+  // Copying can take a while, and someone may have made the same cue at home meanwhile.
+  require_place_for(folder, studio)
+  studio.commit(delivery, Receipt { drive: drive.name(), parcel: none, folder, tree })
+
+  outcome = studio.settle() else panic("a delivery was just saved")
+  if not outcome.is_whole { fail Refusal(studios.missing_work) }
+  say("returned {folder} from {drive.name()}, as a new folder")
+  returning.report_steps(delivery.steps, outcome.refused, outcome.review)
+  meeting.clear_returned(edit studio, edit drive)
+}
+
+fn require_place_for(folder: Str, studio: Studio) {
+  if not trees.is_folder(studio.top, branches.parent(folder)) {
+    fail returning.needs_its_parent(folder)
+  }
+
+  if trees.find(studio.top, folder) is not none {
+    fail Refusal(
+      "the studio already has {folder}. Rename the drive's, or name a new folder inside it"
+    )
+  }
+}
