@@ -3,11 +3,12 @@
 import io
 import time { Date }
 import uuid
-import ./branches { Branch, records_folder }
+import ./branches { Branch }
 import ./drives { Drive, Parcel, Role }
 import ./ledger { AlreadyOut, Ledger, Loan }
 import ./modes { Modes }
 import ./output { say }
+import ./records
 import ./refusal { Refusal }
 import ./studios { Studio }
 import ./trees
@@ -183,15 +184,12 @@ fn close_originals(edit studio: Studio, folders: [Branch]) {
   }
 }
 
-// A studio may have been made above an older one, whose ledger it knows nothing about.
 fn require_own_folder(top: io.Folder, folder: Str) {
   if not trees.is_folder_as_spelled(top, folder) {
     fail Refusal("{folder} isn't a folder in the studio")
   }
 
-  is_shared = branches.ancestors(folder).any(above => top.exists("{above}/{records_folder}"))
-    or trees.survey(top, folder).any(((path, _)) => path.ends_with("/{records_folder}"))
-  if is_shared { fail Refusal("{folder} overlaps another studio or drive") }
+  records.refuse_shared(top, folder)
 }
 
 // Work comes home by renames from beside the folder, and a rename can't cross disks.

@@ -1,12 +1,13 @@
 // Brings home a folder that was made on a drive, outside all of its copies. It's delivered as an
 // addition to a cue is. Nothing is recorded on the drive, so a return that stops before the studio
 // has committed to it leaves a folder that no later command takes unless it's named again.
-import ./branches
+import ./branches { is_within }
 import ./delivery { Delivery, staging_for }
 import ./drives { Drive }
 import ./meeting
 import ./merge { Step }
 import ./output { say }
+import ./records
 import ./refusal { Refusal }
 import ./returning
 import ./studios { Receipt, Studio }
@@ -14,6 +15,7 @@ import ./trees
 
 pub fn bring_home(edit studio: Studio, edit drive: Drive, folder: Str) {
   require_place_for(folder, studio)
+  require_apart_from_copies(folder, drive)
   trees.refuse_if_in_use(drive.top, folder)
   tree = trees.scan(drive.top, folder)
   if tree.get(folder) != :folder { fail drive.top.error(folder, :changed) }
@@ -42,9 +44,32 @@ fn require_place_for(folder: Str, studio: Studio) {
     fail returning.needs_its_parent(folder)
   }
 
+  for loan in studio.state.ledger.loans {
+    if loan.covers(folder) or is_within(loan.folder, folder) {
+      fail Refusal("{folder} can't come home while {loan.folder} is out on {loan.drive()}")
+    }
+  }
+
+  studio.state.modes.refuse_renamed(studio.top, folder, found: [])
   if trees.find(studio.top, folder) is not none {
     fail Refusal(
       "the studio already has {folder}. Rename the drive's, or name a new folder inside it"
     )
   }
+
+  records.refuse_shared(studio.top, folder)
+}
+
+fn require_apart_from_copies(folder: Str, drive: Drive) {
+  // On a drive that ignores case, a copy is still in its place under another spelling.
+  for parcel in drive.carried() {
+    if trees.lies_in(drive.top, folder, parcel.folder)
+        or trees.lies_in(drive.top, parcel.folder, folder) {
+      fail Refusal(
+        "{folder} overlaps the copy of {parcel.folder}, since {drive.name()} ignores case"
+      )
+    }
+  }
+
+  records.refuse_shared(drive.top, folder)
 }

@@ -149,3 +149,80 @@ test "a new folder stays on the drive if it's in use, can't be copied or doesn't
     expect io.list_names("studio") == [".takeaway", "reel1", "reel2", "sounds"]
   })
 }
+
+test "a new folder waits while it would lie in or hold something that's out" with scenarios {
+  (lent, folder, moved) = each(
+    ("reel1", "reel1/1m3", ""),
+    ("reel1/1m2", "reel1/1m2", "reel1/1m2"),
+    ("reel1/1m2", "reel1", "reel1"),
+  )
+  in_studio(() => {
+    succeed("lend studio blue {lent}")
+    if moved != "" {
+      io.rename(path_of("studio/{moved}"), path_of("studio/{moved}-old"))
+    }
+
+    write_file("red/{folder}/score", "new")
+    expect refusal_to_take(folder) == "{folder} can't come home while {lent} is out on blue"
+    succeed("write-off studio blue")
+    succeed("return studio red {folder}")
+    expect read_file("studio/{folder}/score") == "new"
+  })
+}
+
+test "a new folder doesn't go into a cue that's out under another name" with scenarios {
+  in_studio(() => {
+    succeed("lend studio blue reel2")
+    io.rename("studio/reel2", "studio/last")
+    write_file("red/last/2m2/score", "credits")
+    expect refusal_to_take("last/2m2") == "last is already out under its old name, reel2"
+  })
+}
+
+test "a new folder can go into a cue that came home early, and is left alone by its reel"
+    with scenarios {
+  in_studio(() => {
+    for command in ["lend studio blue reel1", "return studio blue reel1/1m2"] { succeed(command) }
+    closed = read_only_paths()
+    write_file("red/reel1/1m2/mix/left", "mix")
+    succeed("return studio red reel1/1m2/mix")
+    expect read_only_paths() == closed
+    expect output_of("return studio blue") == ["returned reel1 from blue"]
+    expect files_in("studio/reel1/1m2") == ["mix/left=mix", "score=chase"]
+  })
+}
+
+test "a new folder that overlaps another studio or drive is refused" with scenarios {
+  records = each("red/reel2/new/old", "red/reel2/new", "red/reel2", "studio/reel2")
+  in_studio(() => {
+    write_file("{records}/.takeaway/studio.json", "")
+    write_file("red/reel2/new/score", "new")
+    expect refusal_to_take("reel2/new") == "reel2/new overlaps another studio or drive"
+  })
+}
+
+test "a copy isn't taken for new when its name changes case, on a drive that ignores that"
+    with scenarios {
+  folder = each("Reel1", "Reel1/1m1")
+  in_studio(() => {
+    main_host().edit_disk(disk => { disk.ignores_case = true })
+    succeed("lend studio red --ref reel1/1m1")
+    io.remove_tree(if folder == "Reel1" { "studio/reel1" } else { "studio/reel1/1m1" })
+    io.rename("red/reel1", "red/aside")
+    io.rename("red/aside", "red/Reel1")
+    expect refusal_of("return studio red {folder}")
+      == "{folder} overlaps the copy of reel1/1m1, since red ignores case"
+  })
+}
+
+test "a lent cue that's renamed on the drive comes home as new, and its loan goes on"
+    with scenarios {
+  in_studio(() => {
+    succeed("lend studio red reel1/1m2")
+    closed = read_only_paths()
+    io.rename("red/reel1/1m2", "red/reel1/chase")
+    succeed("return studio red reel1/chase")
+    expect read_file("studio/reel1/chase/score") == "chase" and read_only_paths() == closed
+    expect refusal_of("lend studio blue reel1/1m2").contains("is out on red")
+  })
+}

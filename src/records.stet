@@ -4,6 +4,7 @@ import io
 import json { Json }
 import ./branches { records_folder }
 import ./refusal { Refusal }
+import ./trees
 
 pub fn exist(top: io.Folder, name: Str) -> Bool { top.exists("{records_folder}/{name}") }
 
@@ -24,4 +25,11 @@ pub fn save<T: Json>(top: io.Folder, name: Str, state: T) {
 pub fn refuse_nesting(place: Path) {
   found = file_details.find_upward("{place}/..", [".takeaway"]) else return
   fail Refusal("{place} is inside {io.real_path(found.folder)}, which is a studio or a drive")
+}
+
+// A studio or a drive may have been made above an older one, whose records it knows nothing about.
+pub fn refuse_shared(top: io.Folder, folder: Str) {
+  is_shared = branches.ancestors(folder).any(above => top.exists("{above}/{records_folder}"))
+    or trees.survey(top, folder).any(((path, _)) => path.ends_with("/{records_folder}"))
+  if is_shared { fail Refusal("{folder} overlaps another studio or drive") }
 }

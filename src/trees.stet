@@ -50,6 +50,15 @@ pub fn is_folder_as_spelled(top: io.Folder, path: Str) -> Bool {
   true
 }
 
+// Whether `path` is `folder` or lies below it, however the two are spelled.
+pub fn lies_in(top: io.Folder, path: Str, folder: Str) -> Bool {
+  outer = find(top, folder) else return false
+  ([path] + branches.ancestors(path)).any(
+    above => find(top, above) is some(details)
+      and (details.device, details.inode) == (outer.device, outer.inode)
+  )
+}
+
 // Returns `path` if it's a folder, and otherwise the nearest folder above it, which may be the top.
 pub fn nearest_folder(top: io.Folder, path: Str) -> Text {
   var nearest = path
