@@ -66,6 +66,10 @@ pub fn check_in(edit studio: Studio, drive: Drive, named: [Branch], is_dry_run: 
 
 // For a folder that was named. One that's above a copy, or isn't on the drive, passes.
 fn refuse_unless_on_loan(folder: Str, ledger: Ledger, drive: Drive) {
+  if drive.has_new_folder(folder) {
+    fail Refusal("{folder} isn't in any lent folder. Return it by name")
+  }
+
   parcel = drive.parcel_with(folder) else return
   match meeting.standing_of(parcel, ledger) {
     :reference => fail Refusal("the reference copy of {parcel.folder} can't be checked in")

@@ -364,3 +364,15 @@ test "a name that only changed its case is checked in to a studio that ignores c
     expect read_only_paths() == []
   })
 }
+
+test "naming a new folder is refused before any work comes home" with scenarios {
+  (folder, option) = (each("reel1/1m3", "demos"), each("", "--dry-run"))
+  in_studio(() => {
+    succeed("lend studio red reel1/1m1")
+    for cue in ["reel1/1m1", folder] { write_file("red/{cue}/score", "away") }
+    before = (listing_of("studio"), listing_of("red"))
+    expect refusal_of("check-in studio red reel1/1m1 {folder} {option}")
+      == "{folder} isn't in any lent folder. Return it by name"
+    expect (listing_of("studio"), listing_of("red")) == before
+  })
+}

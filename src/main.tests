@@ -112,3 +112,37 @@ test "two cues are looked at, checked in by parts, and then returned" with scena
     ]
   })
 }
+
+test "cues that were written on the road come home by name, and are lent again" with scenarios {
+  in_studio(() => {
+    write_file("studio/cues/1m1/score", "theme")
+    succeed("lend studio red cues/1m1")
+    write_file("red/cues/1m1/score", "theme, slower")
+    write_file("red/cues/1m3/score", "sting")
+    write_file("red/cues/1m3/takes/t1", "first")
+    write_file("red/cues/1m4/score", "sketch")
+    write_file("red/demos/waltz/score", "waltz")
+
+    expect refusal_of("check-in studio red cues/1m1 cues/1m3").contains("Return it by name")
+    expect output_of("return studio red cues/1m3") == [
+      "returned cues/1m3 from red, as a new folder",
+      "  added cues/1m3",
+      "  added cues/1m3/score",
+      "  added cues/1m3/takes",
+      "  added cues/1m3/takes/t1",
+      "cues/1m4 isn't in any lent folder, and stays on red",
+    ]
+    expect refusal_of("return studio red demos/waltz").contains("can't come home by itself")
+    expect output_of("return studio red demos cues/1m1") == [
+      "returned demos from red, as a new folder",
+      "  added demos",
+      "  added demos/waltz",
+      "  added demos/waltz/score",
+      "returned cues/1m1 from red",
+      "  edited cues/1m1/score",
+      "cues/1m4 isn't in any lent folder, and stays on red",
+    ]
+    expect output_of("lend studio red cues/1m3 demos")
+      == ["lent cues/1m3 to red", "lent demos to red"]
+  })
+}
