@@ -130,7 +130,13 @@ pub fn clear_returned(edit studio: Studio, edit drive: Drive) {
     if is_on_loan(receipt.folder, drive, studio.state.ledger) { continue }
     ends_loan = drive.parcel_with(receipt.folder)?.role == :returning
     if not drive.clear(receipt.parcel, receipt.folder, receipt.tree) {
-      say("{receipt.folder} changed on {drive.name()} after it came home, and needs another return")
+      remedy: Str = if receipt.parcel is none {
+        "a new name and a return"
+      } else {
+        "another return"
+      }
+
+      say("{receipt.folder} changed on {drive.name()} after it came home, and needs {remedy}")
     } else if ends_loan and receipt.parcel is some(loan) {
       studio.forget_check_ins(loan)
     }

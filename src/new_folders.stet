@@ -28,12 +28,15 @@ pub fn bring_home(edit studio: Studio, edit drive: Drive, folder: Str) {
   delivery.stage(studio.top, drive.top, access, studio.state.modes, drive.keeps_modes())
   studio.make_way_for(delivery)
 
+  // Its parent may have been made a moment ago, to give it somewhere to go.
+  trees.sync_ancestors(studio.top, folder)
+
   // Copying can take a while, and someone may have made the same cue at home meanwhile.
   require_place_for(folder, studio)
   studio.commit(delivery, Receipt { drive: drive.name(), parcel: none, folder, tree })
 
   outcome = studio.settle() else panic("a delivery was just saved")
-  if not outcome.is_whole { fail Refusal(studios.missing_work) }
+  if not outcome.is_whole { fail Refusal(studios.missing_new_work) }
   say("returned {folder} from {drive.name()}, as a new folder")
   returning.report_steps(delivery.steps, outcome.refused, outcome.review)
   meeting.clear_returned(edit studio, edit drive)

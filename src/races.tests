@@ -194,3 +194,51 @@ fn open_score_among_removals() -> io.File? {
   if io.exists("red/reel2/2m1/take9") or not io.exists("red/reel2/2m1/take0") { return none }
   io.open_to_write("red/reel2/2m1/score")
 }
+
+type Surprise = new_file | same_cue_at_home | tidy_staging | rename_reel
+
+test "whatever happens during a new folder's return, no work is lost" with scenarios {
+  set_time_limit(120s)
+  surprise = each(Surprise.all)
+  in_studio(() => {
+    var operation = 0
+    loop {
+      operation += 1
+      for place in ["studio", "red"] { io.remove_tree("./{place}/extras") }
+      io.make_folders("studio/extras")
+      write_file("red/extras/1m3/score", "sting")
+      (_, happened) = sim.pause_at_file_operation(
+        operation,
+        1m,
+        () => run_command("return studio red extras/1m3"),
+        _ => {
+          has_arrived = io.exists("studio/extras/1m3")
+          match surprise {
+            :new_file => write_file("red/extras/1m3/idea", "late")
+            :same_cue_at_home => if not has_arrived {
+              write_file("studio/extras/1m3/score", "late")
+            }
+            :tidy_staging => io.remove_tree("studio/extras/.takeaway-incoming")
+            :rename_reel => io.rename("studio/extras", "studio/last")
+          }
+
+          surprise is :new_file or (surprise is :same_cue_at_home and not has_arrived)
+        },
+      )
+
+      has_late_work = happened else {
+        expect operation > 100
+        return
+      }
+
+      expect run_command("return studio red").exit_code == 0
+      if surprise is :rename_reel { io.rename("studio/last", "studio/extras") }
+      io.remove_tree("studio/extras/.takeaway-incoming")
+      expect holds("studio", "sting") or holds("red", "sting")
+      expect (holds("studio", "late") or holds("red", "late")) == has_late_work
+      for name in io.list_names("studio") {
+        if name.contains(".review-") { io.remove_tree("studio/{name}") }
+      }
+    }
+  })
+}

@@ -20,6 +20,9 @@ const state_file = "studio.json"
 pub const missing_work =
   "some work went missing on its way home. The drive's next return places its copy for review"
 
+pub const missing_new_work =
+  "some work went missing on its way home. The drive still has the new folder, so name it again"
+
 pub type State {
   pub id: Uuid,
   pub ledger: Ledger,
@@ -73,10 +76,13 @@ pub fn Studio.open(path: Path) -> Studio {
 }
 
 fn Studio.finish_interrupted(edit self) {
-  (command, if_missing): (Str, Str) = if @state.check_in is none {
-    ("return", missing_work)
-  } else {
+  // A return's delivery is saved with its receipt, which is then the latest.
+  (command, if_missing): (Str, Str) = if @state.check_in is not none {
     ("check-in", check_ins.missing_work)
+  } else if @state.receipts.last() is some(receipt) and receipt.parcel is none {
+    ("return", missing_new_work)
+  } else {
+    ("return", missing_work)
   }
 
   outcome = @settle() else return
