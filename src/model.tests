@@ -37,6 +37,7 @@ type Event =
   | lend(Drive, Folder, Due?)
   | refer(Drive, Folder, Due?)
   | write(File)
+  | write_outside(Drive, File)  // if it's in none of that drive's copies
   | delete(File)
   | delete_folder(Folder)
   | write_at_home(File)
@@ -75,6 +76,7 @@ data Model {
   old_modes: Map<Text, (Int, Bool)> = Map(),  // of what's out, and whether it was a folder
   deleted_modes: Map<Text, Int> = Map(),      // of what's out, but was deleted by a check-in
   copies: List<Carried> = [],
+  outside: Map<(Drive, Text), Text> = Map(),  // the files on drives that are in no copy
   written_off: List<Drive> = [],
 }
 
@@ -115,8 +117,32 @@ fn Model.is_out(self, path: Str) -> Bool { @copies.any(held => held.may_edit(pat
 
 fn Model.is_folder(self, path: Str) -> Bool { path == "" or @studio.get(path) == :folder }
 
+fn Model.has_copy_at(self, drive: Drive, folder: Str) -> Bool {
+  @copies.any(held => held.drive() == drive and held.touches(folder))
+}
+
+// What a drive holds outside its copies, with the folders that lead to it.
+fn Model.outside_items(self, drive: Drive) -> Items {
+  var items: Items = Map()
+  for (place, path), text in @outside {
+    if place != drive { continue }
+    items[path] = :file(text)
+    var above = parent_of(path)
+    while above != "" {
+      items[above] = :folder
+      above = parent_of(above)
+    }
+  }
+
+  items
+}
+
 fn Model.has_room(self, drive: Drive, folder: Str) -> Bool {
-  not @copies.any(held => held.drive() == drive and held.touches(folder))
+  not @has_copy_at(drive, folder) and not @outside_items(drive).has(folder)
+}
+
+fn Model.is_new(self, drive: Drive, folder: Str) -> Bool {
+  not @has_copy_at(drive, folder) and @outside_items(drive).get(folder) == :folder
 }
 
 fn Model.restore_modes(edit self) {
@@ -209,6 +235,10 @@ fn Model.write_off(edit self, drive: Drive, named: Folder?) {
 fn Model.bring_home(edit self, drive: Drive, named: Folder?) {
   @meet(drive)
   command = "return studio {drive.name}"
+  if named is some(part) and @is_new(drive, part.path) {
+    return expect_exit(command, named, @take_new(drive, part.path))
+  }
+
   here = @copies.filter(held => held.drive() == drive)
   whole = here.filter(held => held.is_named(named))
   if named is some(part) and whole.is_empty() {
@@ -225,9 +255,25 @@ fn Model.bring_home(edit self, drive: Drive, named: Folder?) {
   }
 }
 
+// Returns false if the folder can't come home.
+fn Model.take_new(edit self, drive: Drive, folder: Str) -> Bool {
+  is_free = @is_folder(parent_of(folder))
+    and not @studio.has(folder)
+    and not @is_out(folder)
+    and not @copies.any(held => held.purpose is :editing and is_under(held.folder, folder))
+  if not is_free { return false }
+
+  mode = @mode_near(folder)
+  for path, item in part_of(@outside_items(drive), folder) { @add(path, item, mode) }
+  @outside.retain(((place, path), _) => place != drive or not is_under(path, folder))
+  true
+}
+
 fn Model.check_in(edit self, drive: Drive, named: Folder?) {
   @meet(drive)
   command = "check-in studio {drive.name}"
+  if named is some(part) and @is_new(drive, part.path) { return expect_exit(command, named, false) }
+
   var chosen = List<(Int, Text)>()
   for at, held in @copies {
     if held.drive() != drive { continue }
@@ -345,9 +391,13 @@ fn Model.widest_mode(self, held: Carried, path: Str) -> Int {
   widest
 }
 
-fn Model.modes_on_arrival(self, held: Carried, folder: Str) -> Map<Text, Int> {
+fn Model.mode_near(self, folder: Str) -> Int {
   nearest = @nearest_folder(folder)
-  mode = @old_modes.get(nearest)?.0 else @modes.get(nearest) else mode_of("studio")
+  @old_modes.get(nearest)?.0 else @modes.get(nearest) else mode_of("studio")
+}
+
+fn Model.modes_on_arrival(self, held: Carried, folder: Str) -> Map<Text, Int> {
+  mode = @mode_near(folder)
   Map.of(held.items.keys(), path => (path, mode & @widest_mode(held, path)))
 }
 
@@ -437,6 +487,14 @@ fn Model.work_on(edit self, path: Str, text: Str?) {
   }
 }
 
+fn Model.work_outside(edit self, drive: Drive, path: Str, text: Str) {
+  items = @outside_items(drive)
+  is_blocked = items.get(path) == :folder or items.get(parent_of(path)) is some(:file(_))
+  if is_blocked or @has_copy_at(drive, path) { return }
+  @outside[(drive, path)] = text
+  write_file("{drive.name}/{path}", text)
+}
+
 fn Model.work_at_home(edit self, path: Str, text: Str?) {
   if @is_folder(path) or not @is_folder(parent_of(path)) { return }
   if text is some(version) {
@@ -453,6 +511,7 @@ fn Model.play(edit self, event: Event, text: Str) {
     :lend(drive, folder, due) => @copy_out(drive, folder, :editing, due)
     :refer(drive, folder, due) => @copy_out(drive, folder, :reference, due)
     :write(file) => @work_on(file.path, text)
+    :write_outside(drive, file) => @work_outside(drive, file.path, text)
     :delete(file) => @work_on(file.path, none)
     :delete_folder(folder) => @work_on(folder.path, none)
     :write_at_home(file) => @work_at_home(file.path, text)
@@ -488,7 +547,7 @@ fn Model.expect_same_as_disks(self) {
   }
 
   for drive in Drive.all {
-    var carried: Items = Map()
+    var carried = @outside_items(drive)
     for held in @copies.filter(held => held.drive() == drive) {
       for path, item in held.items { carried[path] = item }
       var above = parent_of(held.folder)
@@ -587,6 +646,29 @@ test "so does a long and busy history" (seed: u64) with scenarios {
   var rng = random.new(seed)
   compare((edit model) => {
     for number in 0..70 { model.play(model.likely_event(edit rng), "version {number}") }
+  })
+}
+
+// Folders are made beside the copies and then named, among all the other events.
+fn Model.composing_event(self, edit rng: Rng) -> Event {
+  (drive, folder, file) =
+    (pick(edit rng, Drive.all), pick(edit rng, Folder.all), pick(edit rng, File.all))
+  match rng.below(10) {
+    0..=1 => :write_outside(drive, file)
+    2..=4 => :bring_home(drive, folder)
+    5 => :check_in(drive, folder)
+    6 => :delete_folder(folder)
+    else => @likely_event(edit rng)
+  }
+}
+
+test "so does a history with folders that are made on the road" (seed: u64) with scenarios {
+  set_time_limit(120s)
+  var rng = random.new(seed)
+  compare((edit model) => {
+    for number in 0..70 {
+      model.play(model.composing_event(edit rng), "version {number}")
+    }
   })
 }
 
