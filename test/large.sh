@@ -1,6 +1,6 @@
 #!/bin/sh
-# Checks in and returns a cue of 5,000 files and a long recording, killing the program again and
-# again on the way.
+# Checks in and returns a cue of 5,000 files and a long recording, and then a new folder, killing
+# the program again and again on the way.
 set -e
 
 run_despite_kills() {
@@ -37,3 +37,11 @@ diff -r expected studio/cue
 [ "$(ls studio)" = cue ]
 [ -z "$(ls red)" ]
 [ -z "$(find studio ! -perm -200)" ]
+
+mkdir -p red/extra/takes
+seq 3000 | split -l 1 -a 4 - red/extra/takes/
+cp -a red/extra expected_extra
+run_despite_kills return studio red extra
+diff -r expected_extra studio/extra
+[ "$(ls -A studio | grep -cv '^.takeaway$')" = 2 ]
+[ -z "$(ls red)" ]

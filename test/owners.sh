@@ -37,6 +37,18 @@ grep -qF "cue/part is someone else's" err
 takeaway return studio red
 same "$(cat studio/cue/part studio/cue.review-red/part)" "$(printf 'home\naway')"
 
+# A new folder can't go into someone else's. If root brings it home, it's theirs.
+mkdir red/library red/library/brass
+echo horn > red/library/brass/horn
+code=0
+takeaway return studio red library/brass || code=$?
+same "$code $(ls -A studio/library) $(cat red/library/brass/horn)" "1 strings horn"
+same "$(takeaway return studio red)" "red carries nothing"
+chgrp 20 studio/library
+"$PROGRAM" return studio red library/brass
+same "$(cd studio/library && stat --printf '%u:%g:%a ' . brass brass/horn)" \
+  "500:20:555 500:20:755 500:20:644 "
+
 # A check-in or a return that can't be carried out changes nothing, and holds up no other command.
 for obstacle in closed_parent closed_subfolder unreadable_original damaged_record; do
   echo "with a $obstacle"

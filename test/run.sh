@@ -92,3 +92,22 @@ for number in 1 2 3 4 5 6 7 8; do mkdir -p "studio/$number/takes"; done
 
 same "$("$PROGRAM" return studio red)" "returned $cue from red"
 same "$(stat --printf '%a ' "studio/$cue/stems" "studio/$cue/score")" "2770 664 "
+
+# A cue that was written on the road comes home by name, with its new parent's modes.
+chmod 2770 studio/cues
+mkdir -p red/cues/1m3/takes
+echo sting > red/cues/1m3/score
+echo fees > "red/cues/1m3/takes/$not_utf8"
+ln -s ../../sounds/harp red/cues/1m3/harp
+chmod -R go+rX red/cues/1m3
+chmod 600 "red/cues/1m3/takes/$not_utf8"
+chmod a-w red/cues/1m3
+cp -a red/cues/1m3 sting
+refused "Return it by name" check-in studio red cues/1m3
+"$PROGRAM" return studio red cues/1m3
+diff -r --no-dereference sting studio/cues/1m3
+chmod u+w sting
+same "$(cd studio/cues/1m3 && stat --printf '%a ' . score takes takes/*)" "2770 660 2770 600 "
+same "$(ls red)" ""
+"$PROGRAM" lend studio red cues/1m3
+"$PROGRAM" return studio red
