@@ -274,6 +274,11 @@ pub fn Drive.clear(edit self, id: Uuid?, folder: Str, delivered: Tree) -> Bool {
     removed == folder and identical(expected, delivered)
   }
 
+  // No part of a copy is ever removed as a new folder.
+  claim before trees.remove_if_unchanged(_, removed, _) {
+    id is not none or every parcel in old @state.parcels { not overlap(parcel.folder, removed) }
+  }
+
   // A receipt can outlast a new folder, and a copy can then be passed to the same place.
   index = @state.parcels.find_where(parcel => parcel.id == id)
   has_left = if id is none { @overlaps_copy(folder) } else { index is none }

@@ -25,6 +25,7 @@ import ./writing_off
 claim never uses trees.remove_if_unchanged except [Drive.clear]
 claim never uses Drive.clear except [meeting.clear_returned, Drive.clear_given]
 claim never uses Studio.commit except [returning.bring_folder, new_folders.bring_home]
+claim never uses new_folders.bring_home except [returning.bring_home]
 claim never uses Studio.commit_check_in except [checking_in.deliver]
 claim never uses Drive.give_up except [passing.hand_over]
 claim never uses Drive.forget except [passing.resume, meeting.settle_arrivals]

@@ -4,6 +4,7 @@
 import ./branches { is_within }
 import ./delivery { Delivery, staging_for }
 import ./drives { Drive }
+import ./ledger { Ledger }
 import ./meeting
 import ./merge { Step }
 import ./output { say }
@@ -14,6 +15,41 @@ import ./studios { Receipt, Studio }
 import ./trees
 
 pub fn bring_home(edit studio: Studio, edit drive: Drive, folder: Str) {
+  // The receipt lists just what the folder was seen to hold, and all of that has been staged.
+  claim before Studio.commit(_, delivery, receipt) {
+    (receipt.parcel is none and receipt.folder == folder and delivery.folder == folder)
+      and last trees.scan(old drive.top, folder) returned scanned
+      and identical((scanned, scanned), (receipt.tree, delivery.wanted))
+      and delivery.wanted.get(folder) == :folder
+      and any Delivery.stage(staged, top, _, _, _, _) returned _ {
+        staged == delivery and identical(top, old studio.top)
+      }
+  }
+
+  // All of it is to be added at its own path, and nothing is to be replaced or deleted.
+  claim before Studio.commit(_, delivery, receipt) {
+    every step in delivery.steps { step.from is none and step.to == receipt.tree.get(step.path) }
+      and every path, _ in receipt.tree {
+        any step in delivery.steps { step.path == path }
+      }
+  }
+
+  // It goes where nothing is on loan, and no loan changes for it.
+  claim before Studio.commit(committing, _, _) {
+    committing.state.ledger == old studio.state.ledger
+      and is_clear_of_loans(folder, committing.state.ledger)
+  }
+
+  // The drive's folder is touched last, once the work has been committed to and then delivered.
+  claim before meeting.clear_returned(_, _) {
+    Studio.commit returned _
+      and after Studio.commit returned _ { Studio.settle returned _ }
+      and last Studio.settle returned some(settled)
+      and settled.is_whole
+  }
+
+  claim never uses Drive.clear except [meeting.clear_returned]
+
   require_place_for(folder, studio)
   require_apart_from_copies(folder, drive)
   trees.refuse_if_in_use(drive.top, folder)
@@ -42,7 +78,13 @@ pub fn bring_home(edit studio: Studio, edit drive: Drive, folder: Str) {
   meeting.clear_returned(edit studio, edit drive)
 }
 
+spec fn is_clear_of_loans(folder: Str, ledger: Ledger) -> Bool {
+  not ledger.is_out(folder) and every loan in ledger.loans { not is_within(loan.folder, folder) }
+}
+
 fn require_place_for(folder: Str, studio: Studio) {
+  claim if succeeds { is_clear_of_loans(folder, studio.state.ledger) }
+
   if not trees.is_folder(studio.top, branches.parent(folder)) {
     fail returning.needs_its_parent(folder)
   }

@@ -19,6 +19,11 @@ import ./trees
 // Brings home the `named` folders that are new, and the copies within the others. With no names, it
 // brings every copy.
 pub fn bring_home(edit studio: Studio, edit drive: Drive, named: [Branch]) {
+  // No folder comes home as a new one unless it was named.
+  claim before new_folders.bring_home(_, _, folder) {
+    any name in named { name == folder }
+  }
+
   today = due_dates.local_date()
   made_away = named.filter(folder => drive.has_new_folder(folder))
   folders = chosen_folders(named, studio, drive, made_away)
