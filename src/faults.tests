@@ -5,7 +5,7 @@ import uuid
 import server/scenarios { check_concurrent, power_loss, read_file, run_command, write_file }
 import ./drives { Drive, Parcel }
 import ./main { in_studio }
-import ./scene { files_in, listing_of, mode_of, output_of, read_only_paths, succeed }
+import ./scene { files_in, kill_after, listing_of, mode_of, output_of, read_only_paths, succeed }
 
 const cue_as_lent: List<Text> = ["score=theme", "takes/a=take a"]
 const cue_with_work: List<Text> = ["mix/left=mix", "score=new theme"]
@@ -421,6 +421,26 @@ test "a loan comes home from a drive whose stale copy of it was being returned" 
     if run_command("status blue").stdout != "blue carries 0 folders\n" { return }
     for command in ["pass green blue", "return studio blue"] { finish(command) }
     expect not is_out() and files_in("studio/reel1/1m1") == cue_with_work
+  })
+}
+
+test "a cue that's being passed back isn't taken for the stale copy that was returned"
+    with scenarios {
+  in_studio(() => {
+    succeed("lend studio red reel1/1m1")
+    kill_after(2, "pass red blue")  // Red has given the cue up, but blue's copy is hidden.
+    write_file("red/reel1/1m1/late", "late")
+    succeed("pass red blue")
+    kill_after(6, "return studio red")  // The stale copy has gone, but its receipt hasn't.
+    expect not io.exists("red/reel1/1m1")
+      and read_file("studio/reel1/1m1.review-red/late") == "late"
+    expect read_file("studio/.takeaway/studio.json")?.contains(`"receipts":[]`) == false
+
+    write_file("blue/reel1/1m1/score", "PRECIOUS")
+    kill_after(2, "pass blue red")
+    expect not io.exists("red/reel1/1m1")
+    for command in ["check-in studio red", "pass blue red"] { succeed(command) }
+    expect read_file("red/reel1/1m1/score") == "PRECIOUS" and editors() == ["red"]
   })
 }
 

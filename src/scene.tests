@@ -1,7 +1,7 @@
 // Helpers for the tests that run commands on a simulated machine.
 import file_details
 import io
-import server/scenarios { run_command }
+import server/scenarios { main_host, run_command, start_command }
 
 pub fn output_of(arguments: Str) -> List<Text> {
   outcome = run_command(arguments)
@@ -15,6 +15,26 @@ pub fn refusal_of(arguments: Str) -> Text {
   outcome = run_command(arguments)
   expect (outcome.exit_code, outcome.stdout) == (1, "")
   outcome.stderr.trim_prefix("takeaway: ").trim_end()
+}
+
+// Kills a command just after it has changed any records `saves` times, if it gets that far. Unlike
+// a simulated fault, this can be done many times in one test.
+pub fn kill_after(saves: Int, arguments: Str) {
+  var seen = all_records(), count = 0
+  process = start_command(arguments)
+  while process.wait_for_exit(1ms) is none {
+    now = all_records()
+    if now != seen { count += 1 }
+    if count == saves { break }
+    seen = now
+  }
+
+  process.signal(:kill)
+  _ = process.wait_for_exit(1s)
+}
+
+fn all_records() -> Map<Text, List<u8>> {
+  main_host().edit_disk(disk => disk.files.filter((path, _) => path.ends_with(".json")))
 }
 
 pub fn mode_of(path: Path) -> Int {
