@@ -279,6 +279,10 @@ pub fn Drive.clear(edit self, id: Uuid?, folder: Str, delivered: Tree) -> Bool {
     id is not none or every parcel in old @state.parcels { not overlap(parcel.folder, removed) }
   }
 
+  // A hidden copy may be the only one, and is swept away if its record goes. So the records only
+  // change for a copy that's in its place, where its files have been looked at.
+  claim every parcel in old @state.parcels { parcel.batch is none or @state.parcels.has(parcel) }
+
   // A receipt can outlast a new folder, and a copy can then be passed to the same place.
   index = @state.parcels.find_where(parcel => parcel.id == id)
   has_left = if id is none { @overlaps_copy(folder) } else { index is none }
