@@ -1,7 +1,7 @@
 # Notes
 
 ## Open questions
-- **What should happen to a new folder whose path the studio has already?** It's refused and stays on the drive, even if the two are the same. So is `cues` itself, once its last loan has left the drive and something else keeps it there. The other choice is to place it for review.
+None.
 
 ## Rules that must always hold
 1. No folder is out for editing on two drives at once, including through a parent folder.
@@ -9,7 +9,7 @@
 3. My edits, additions and deletions come home, but never over something that changed in the studio.
 4. Changes to reference copies never overwrite the studio's files.
 5. Work from a written-off drive goes beside the current cue for review. It never lands inside the folder that was lent, whatever part I name.
-6. No work leaves a drive until it's safe somewhere else, even if the drive is pulled or the power fails.
+6. No work leaves a drive until it's safe somewhere else, even if the drive is pulled or the power fails, however many times.
 7. Renaming a cue or changing its modes never lets it go out on a second drive.
 8. A check-in never ends a loan, frees a folder for another drive, or changes my files on the drive.
 9. If nobody changes the originals, the return leaves them with the same contents as if I'd never checked in, and nothing for review.
@@ -59,5 +59,6 @@
 - A new folder is one on a drive that neither lies in nor holds any of its copies, including reference and written-off ones. A lent cue that was renamed on the drive counts as one, and its loan goes on.
 - A return that names one brings it home whole, in its turn. Its modes, owner and group are an addition's, taken from the studio's folder that it goes into. A check-in that names one is refused before any work comes home.
 - It's refused if the studio lacks its parent or has anything at its path, if it would lie in or hold something that's out, even under a new name, or if it overlaps another studio or drive. It may go into a cue that came home early.
+- One whose path the studio has already stays on the drive, even if the two are the same. So does `cues` itself, once its last loan has left the drive and something else keeps it there.
 - If the studio gains that path just as the folder arrives, or before an interrupted return is finished, its files are added one by one, and those that clash are placed for review.
 - If it's edited on the drive after an interrupted return had taken effect, what's left of it stays there, and can come home under another name. If its staged work goes missing, the drive keeps all of it.

@@ -283,8 +283,9 @@ pub fn Drive.clear(edit self, id: Uuid?, folder: Str, delivered: Tree) -> Bool {
   // change for a copy that's in its place, where its files have been looked at.
   claim every parcel in old @state.parcels { parcel.batch is none or @state.parcels.has(parcel) }
 
-  // A receipt can outlast a new folder, and a copy can then be passed to the same place.
-  index = @state.parcels.find_where(parcel => parcel.id == id)
+  // A receipt can outlast its folder. A copy can then be passed to the same place, and it has the
+  // same id if it's of the same loan.
+  index = @state.parcels.find_where(parcel => parcel.id == id and parcel.batch is none)
   has_left = if id is none { @overlaps_copy(folder) } else { index is none }
   if has_left { return true }
   if not trees.remove_if_unchanged(@top, folder, delivered) { return false }
