@@ -2,6 +2,7 @@
 import file_details
 import io
 import server/scenarios { main_host, run_command, start_command }
+import ./trees
 
 pub fn output_of(arguments: Str) -> List<Text> {
   outcome = run_command(arguments)
@@ -35,6 +36,12 @@ pub fn kill_after(saves: Int, arguments: Str) {
 
 fn all_records() -> Map<Text, List<u8>> {
   main_host().edit_disk(disk => disk.files.filter((path, _) => path.ends_with(".json")))
+}
+
+// Copies a whole drive with its records, as `cp -a` would.
+pub fn back_up(drive: Str, backup: Str) {
+  here = io.Folder.open_to_edit(".")
+  _ = trees.copy_tree(here, drive, here, backup, false)
 }
 
 pub fn mode_of(path: Path) -> Int {
