@@ -1,7 +1,8 @@
 // A backup of a drive is used after the drive itself has been checked in.
-import server/scenarios { write_file }
+import random
+import server/scenarios { run_command, write_file }
 import ./main { in_studio }
-import ./scene { back_up, files_in, listing_of, refusal_of, succeed }
+import ./scene { back_up, files_in, kill_after, listing_of, refusal_of, succeed }
 
 test "a backup that missed a check-in is refused, and goes for review once it's written off"
     with scenarios {
@@ -27,5 +28,81 @@ test "a backup that missed a check-in is refused, and goes for review once it's 
 
     expect files_in("studio/reel1/1m1") == ["score=new theme", "takes/a=take a", "takes/b=take b"]
     expect files_in("studio/reel1/1m1.review-{name}") == ["score=theme", "takes/a=take a"]
+  })
+}
+
+// What the studio's cue held when the backup was made, and how often the loan had been passed.
+data Backup { place: Text, at_home: List<Text>, passes: Int }
+
+// Every take is new, so the cue at home never goes back to what it held before.
+test "no backup undoes a check-in, and only one that missed a check-in is refused" (seed: u64)
+    with scenarios {
+  set_time_limit(120s)
+  var rng = random.new(seed)
+  in_studio(() => {
+    succeed("lend studio red reel1")
+    var drive = "red", other = "blue", passes = 0, backups = List<Backup>()
+    for number in 0..16 {
+      cue = "reel1/1m{1 + rng.below(2)}"
+      name: Text = if rng.below(2) == 0 { "score" } else { "take{number}" }
+      match rng.below(10) {
+        0..=2 => write_file("{drive}/{cue}/{name}", "{number}")
+        3..=4 => succeed("check-in studio {drive} {if rng.below(2) == 0 { cue } else { "" }}")
+        5..=6 => kill_after(1 + rng.below(6), "check-in studio {drive}")
+        7 => {
+          succeed("pass {drive} {other}")
+          swap(edit drive, edit other)
+          passes += 1
+        }
+        else => {
+          expect run_command("status studio").exit_code == 0
+          back_up(drive, "backup{number}")
+          backups.push(Backup {
+            place: "backup{number}",
+            at_home: files_in("studio/reel1"),
+            passes,
+          })
+        }
+      }
+    }
+
+    succeed("check-in --dry-run studio {drive}")
+    at_home = files_in("studio/reel1")
+    for backup in backups {
+      if backup.passes < passes {
+        succeed("return studio {backup.place}")  // The loan has moved on, so this is for review.
+      } else if backup.at_home == at_home {
+        succeed("check-in --dry-run studio {backup.place}")
+      } else {
+        for command in ["check-in", "return"] {
+          expect refusal_of("{command} studio {backup.place}").contains("older than its last")
+        }
+      }
+
+      expect files_in("studio/reel1") == at_home
+    }
+
+    on_drive = files_in("./{drive}/reel1")
+    succeed("return studio {drive}")
+    expect files_in("studio/reel1") == on_drive
+  })
+}
+
+test "a backup can't take the place of the copy that a killed pass left hidden" with scenarios {
+  is_checked_in = each(true, false)
+  in_studio(() => {
+    for command in ["label studio green green", "lend studio red reel2"] { succeed(command) }
+    back_up("red", "backup")
+    write_file("red/reel2/2m1/score", "checked in")
+    succeed(if is_checked_in { "check-in studio red" } else { "pass red green" })
+    giver: Str = if is_checked_in { "red" } else { "green" }
+    write_file("{giver}/reel2/2m1/score", "newest")
+    kill_after(2, "pass {giver} blue")
+    succeed("status {giver}")
+    expect files_in("./{giver}") == ["own="] and files_in("blue") == ["own="]
+
+    expect refusal_of("pass backup blue") == "blue already carries reel2. Return that first"
+    for command in ["pass {giver} blue", "return studio blue"] { succeed(command) }
+    expect files_in("studio/reel2") == ["2m1/score=newest"]
   })
 }
