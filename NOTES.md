@@ -14,6 +14,7 @@ None.
 8. A check-in never ends a loan, frees a folder for another drive, or changes my files on the drive.
 9. If nobody changes the originals, the return leaves them with the same contents as if I'd never checked in, and nothing for review.
 10. A folder that's in none of a drive's copies comes home only if I name it, and leaves the drive only once all of it is safe in the studio.
+11. An older backup of a drive never destroys my work, if it can be recognized. The copy that was checked in is never taken for one.
 
 ## Other rules
 - An overdue loan stays out, and returns as usual. It's overdue from the day after its date, in local time. If the time zone can't be found, `return`, `check-in` and `status` use UTC and warn once, even if no loan has a date.
@@ -37,6 +38,7 @@ None.
 - Names that begin with `.takeaway` are the program's. One that's made in a cue can block a lend or a return until it's renamed.
 - If a drive's copy is edited after an interrupted return or pass had already taken effect, it stays there, and its next return places it for review.
 - A lent folder that's missing from the drive or the studio isn't taken for deleted. The return is refused until it's put back or written off. A reference or written-off copy that's missing is reported, and then forgotten.
+- A pass from a backup that's known to be older is refused if the receiver has the hidden copy of an interrupted pass.
 - A pass also copies the giver's reference copies that the receiver lacks. The studio learns of it at its next lend, check-in or return with either drive.
 - A written-off drive can be used again once it turns up. A name stays with its drive, even a lost one.
 - Symbolic links are copied as links and never followed, so a drive that can't store them can't take that folder. A file with several hard links is read-only until all of its names are home, and an edit comes home to just one name.
@@ -51,6 +53,8 @@ None.
 - An original that's unchanged but open for writing is kept as in a conflict, and the next check-in or the return tries it again.
 - A cue that came home early, and was then made again on the drive, is left alone as "no longer on loan". Naming it is refused.
 - Like a lend or a return, it first hears of passes and finishes an interrupted command, even with `--dry-run`. So a loan that was passed to a written-off drive ends then, and what an interrupted return had brought home is removed from the drive.
+- A copy that missed a check-in which changed its loan can't be returned or checked in, in whole or in part, even with `--dry-run`. A conflict counts as a change. If its loan has ended or is known to have moved on, it goes for review like any such copy.
+- If the drive's records can't be saved, a check-in goes ahead, and warns if it finds any changes.
 - A write-off leaves the studio with what was checked in.
 - `--dry-run` prints the same lines, with "would check in" and no review folder. It brings nothing home and records no check-in.
 - The studio's `status` gives the local date on which a loan was last checked in whole, even with no changes. Checking in its parts doesn't count.

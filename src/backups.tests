@@ -1,8 +1,10 @@
 // A backup of a drive is used after the drive itself has been checked in.
+import file_details
+import io
 import random
 import server/scenarios { run_command, write_file }
 import ./main { in_studio }
-import ./scene { back_up, files_in, kill_after, listing_of, refusal_of, succeed }
+import ./scene { back_up, files_in, kill_after, listing_of, output_of, refusal_of, succeed }
 
 test "a backup that missed a check-in is refused, and goes for review once it's written off"
     with scenarios {
@@ -104,5 +106,60 @@ test "a backup can't take the place of the copy that a killed pass left hidden" 
     expect refusal_of("pass backup blue") == "blue already carries reel2. Return that first"
     for command in ["pass {giver} blue", "return studio blue"] { succeed(command) }
     expect files_in("studio/reel2") == ["2m1/score=newest"]
+  })
+}
+
+test "a backup that missed only a check-in with no changes to its loan comes home" with scenarios {
+  in_studio(() => {
+    succeed("lend studio red reel1 reel2")
+    back_up("red", "backup")
+    write_file("red/reel1/1m1/score", "new theme")
+    write_file("backup/reel2/2m1/score", "new finale")
+    succeed("check-in studio red --dry-run")
+    succeed("check-in studio backup reel1")
+    for command in ["check-in studio red", "return studio backup reel2"] { succeed(command) }
+    expect files_in("studio/reel2") == ["2m1/score=new finale"]
+  })
+}
+
+test "a drive whose check-in was killed is the older copy once its backup has been checked in"
+    with scenarios {
+  in_studio(() => {
+    succeed("lend studio red reel2")
+    back_up("red", "backup")
+    for place in ["red", "backup"] { write_file("{place}/reel2/2m1/score", place) }
+    kill_after(1, "check-in studio red")
+    succeed("check-in studio backup")
+    expect refusal_of("return studio red").contains("older than its last check-in")
+  })
+}
+
+test "a check-in works on a drive whose records can't be changed, whatever they have to catch up on"
+    with scenarios {
+  (saves, earlier) = each(
+    (9, "status red"),
+    (9, "pass red blue reel1"),
+    (2, "pass red blue reel1"),
+    (9, "write-off studio red reel1"),
+    (2, "lend studio red reel1 --due 2099-04-01"),
+    (2, "return studio red reel2"),
+    (3, "return studio red reel1"),
+  )
+  in_studio(() => {
+    succeed("lend studio red reel1 reel2")
+    back_up("red", "backup")
+    write_file("red/reel2/2m1/score", "first")
+    succeed("check-in studio red")
+    io.remove("red/reel2/2m1/score")
+    kill_after(saves, earlier)
+
+    file_details.chmod("red/.takeaway", 0o555)
+    outcome = run_command("check-in studio red reel2")
+    expect outcome.exit_code == 0 and outcome.stderr.contains("won't be recognized")
+    expect files_in("studio/reel2") == []
+
+    file_details.chmod("red/.takeaway", 0o755)
+    expect refusal_of("return studio backup reel2").contains("older than its last check-in")
+    expect output_of("return studio red reel2") == ["returned reel2 from red"]
   })
 }

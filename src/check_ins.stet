@@ -1,5 +1,5 @@
-// What has been checked in of one loan. Only the studio keeps this, under the loan's id, so it's
-// right wherever the copy is passed and whenever a drive is pulled.
+// What has been checked in of one loan. The studio keeps this, under the loan's id, so it's right
+// wherever the copy is passed and whenever a drive is pulled.
 import io
 import json { Json }
 import time { Date }
@@ -13,12 +13,18 @@ import ./trees
 pub const missing_work = "some work went missing on its way home. Check it in again"
 
 // A check-in that's under way. It's recorded once its delivery has been made.
-pub data CheckIn { loan: Uuid, lent_folder: Text, date: Date }
+pub data CheckIn {
+  loan: Uuid,
+  lent_folder: Text,
+  date: Date,
+  stamp: Uuid? = none,  // if the drive could save it
+}
 
 pub CheckIn is Json
 
 pub type CheckIns {
   pub last_whole: Date? = none,  // when all of the loan was last checked in at once
+  pub stamp: Uuid? = none,       // of the last check-in that changed anything and had one
 
   // What the drive held at each path that has changed. It's none for a deletion.
   pub readonly changes: Map<Text, Content?> = Map(),
@@ -31,6 +37,11 @@ pub type CheckIns {
 pub CheckIns is Json
 
 pub fn CheckIns.new() -> CheckIns { CheckIns {} }
+
+// Such a copy's work can't be measured, since all that it missed would seem to have been undone.
+pub fn CheckIns.were_missed_by(self, parcel: Parcel) -> Bool {
+  @stamp is some(stamp) and not parcel.has_stamp(stamp)
+}
 
 // What the copy held at `path` when that was last checked in, or else when it was lent.
 pub fn CheckIns.held_at(self, parcel: Parcel, path: Str) -> Content? {

@@ -1,6 +1,8 @@
-// The command `check-in`. It delivers work as a return does, but it only reads the drive, and the
-// save that commits to a delivery leaves the loan as it is.
+// The command `check-in`. It delivers work as a return does, but it only stamps the drive's
+// records, and the save that commits to a delivery leaves the loan as it is.
+import io
 import time { Date }
+import uuid { Uuid }
 import ./branches { Branch, is_within }
 import ./check_ins { CheckIn }
 import ./contents { Tree }
@@ -18,22 +20,29 @@ import ./studios { Studio }
 import ./trees
 
 // Checks in the loans within the `named` folders, or all of them if there are none.
-pub fn check_in(edit studio: Studio, drive: Drive, named: [Branch], is_dry_run: Bool) {
-  // Only `deliver` and the recovery from its failure write anything, and a dry run calls neither.
-  claim never uses files except [files.read, deliver, Studio.recover]
-  claim if is_dry_run { deliver never called and Studio.recover never called }
+pub fn check_in(edit studio: Studio, edit drive: Drive, named: [Branch], is_dry_run: Bool) {
+  // Only these write anything, and a dry run calls none of them.
+  claim never uses files except [files.read, Drive.stamp, deliver, Studio.recover]
+  claim if is_dry_run {
+    Drive.stamp never called and deliver never called and Studio.recover never called
+  }
+
+  // The studio only asks for a stamp that the drive has saved, wherever the command is stopped.
+  claim before deliver(_, _, _, _, _, stamp) {
+    stamp is none or any Drive.stamp(_, saved) returned _ { saved == stamp }
+  }
 
   // No work is taken from a reference copy, or from one whose loan has ended.
   claim before find_work(of, _, parcel, loan, _) {
     meeting.standing_of(parcel, of.state.ledger) == :current(loan)
   }
 
-  claim before deliver(_, _, _, delivery, _) { find_work returned delivery }
+  claim before deliver(_, _, _, delivery, _, _) { find_work returned delivery }
 
   today = due_dates.local_date()
   for folder in named { refuse_unless_on_loan(folder, studio.state.ledger, drive) }
 
-  var checked_in = List<Text>()
+  var checked_in = List<Text>(), stamp: Uuid? = none, has_found_work = false
   for folder in returning.chosen_folders(named, studio, drive) {
     parcel = drive.parcel_with(folder) else panic("only folders on the drive are chosen")
     standing = meeting.standing_of(parcel, studio.state.ledger)
@@ -43,7 +52,13 @@ pub fn check_in(edit studio: Studio, drive: Drive, named: [Branch], is_dry_run: 
     if is_dry_run {
       preview(studio, drive, loan, delivery, today)
     } else {
-      deliver(edit studio, drive, loan, delivery, today) catch failure {
+      // One stamp does for all the loans, since the drive's records may be large.
+      if not has_found_work and not delivery.steps.is_empty() {
+        stamp = try_to_stamp(edit drive)
+        has_found_work = true
+      }
+
+      deliver(edit studio, drive, loan, delivery, today, stamp) catch failure {
         studio.recover()
         fail failure
       }
@@ -62,6 +77,16 @@ pub fn check_in(edit studio: Studio, drive: Drive, named: [Branch], is_dry_run: 
       .any(parcel => meeting.standing_of(parcel, studio.state.ledger) is :current(_)) {
     say("{drive.name()} has nothing to check in")
   }
+}
+
+fn try_to_stamp(edit drive: Drive) -> Uuid? {
+  stamp = uuid.v4(Random.bytes(16))
+  drive.stamp(stamp) catch io.Error(error) {
+    Log.line("takeaway: a backup that misses this check-in won't be recognized: {error}")
+    return none
+  }
+
+  stamp
 }
 
 // For a folder that was named. One that's above a copy, or isn't on the drive, passes.
@@ -108,6 +133,7 @@ fn find_work(studio: Studio, drive: Drive, parcel: Parcel, loan: Loan, folder: S
     every step in result.steps { step.to is none or result.wanted.get(step.path) == step.to }
   }
 
+  returning.require_up_to_date(studio, drive, parcel)
   returning.require_both_in_place(studio, drive, parcel, folder)
   trees.refuse_if_in_use(drive.top, folder)
   found = trees.scan(drive.top, folder)
@@ -150,7 +176,14 @@ fn preview(studio: Studio, drive: Drive, loan: Loan, delivery: Delivery, today: 
   returning.report_steps(delivery.steps, refused, review: none)
 }
 
-fn deliver(edit studio: Studio, drive: Drive, loan: Loan, delivery: Delivery, today: Date) {
+fn deliver(
+  edit studio: Studio,
+  drive: Drive,
+  loan: Loan,
+  delivery: Delivery,
+  today: Date,
+  stamp: Uuid?,
+) {
   // The ledger is saved as it was, so no loan ends, shrinks or changes its date.
   claim before Studio.save(saved) { saved.state.ledger == old studio.state.ledger }
 
@@ -159,8 +192,8 @@ fn deliver(edit studio: Studio, drive: Drive, loan: Loan, delivery: Delivery, to
   claim never uses Drive.clear
   claim never uses Drive.set_role
 
-  claim before Studio.commit_check_in(_, committed, _) {
-    committed == delivery
+  claim before Studio.commit_check_in(_, committed, check_in) {
+    (committed == delivery and check_in.stamp == stamp)
       and any Delivery.stage(staged, _, _, _, _, _) returned _ { staged == delivery }
   }
 
@@ -168,7 +201,12 @@ fn deliver(edit studio: Studio, drive: Drive, loan: Loan, delivery: Delivery, to
   access = studio.access_of(delivery.folder)
   delivery.stage(studio.top, drive.top, access, studio.state.modes, drive.keeps_modes())
   studio.make_way_for(delivery)
-  studio.commit_check_in(delivery, CheckIn { loan: loan.id, lent_folder: loan.folder, date: today })
+  studio.commit_check_in(delivery, CheckIn {
+    loan: loan.id,
+    lent_folder: loan.folder,
+    date: today,
+    stamp,
+  })
 
   outcome = studio.settle() else panic("a delivery was just saved")
   if not outcome.is_whole { fail Refusal(check_ins.missing_work) }

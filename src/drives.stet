@@ -38,7 +38,12 @@ pub data Parcel {
 
   // A new copy stays hidden in this batch until its giver has durably recorded giving it.
   batch: Uuid?,
+
+  // A mark from each check-in that brought work from its drive. A backup lacks the later ones.
+  stamps: List<Uuid>? = none,
 }
+
+pub fn Parcel.has_stamp(self, stamp: Uuid) -> Bool { @stamps is some(stamps) and stamps.has(stamp) }
 
 // A loan that this drive has passed on. It's kept until the studio has heard of it.
 pub data Handover {
@@ -57,6 +62,8 @@ pub type Drive { pub readonly top: io.Folder, state: State, lock: io.Lock }
 
 pub fn is_drive(top: io.Folder) -> Bool { records.exist(top, state_file) }
 
+pub fn is_unwritable(error: io.Error) -> Bool { error.reason is :denied | :read_only | :full }
+
 // Opens a drive, and finishes what it can of an interrupted run.
 pub fn Drive.open(path: Path) -> Drive {
   top = io.Folder.open_to_edit(path)
@@ -67,7 +74,10 @@ pub fn Drive.open(path: Path) -> Drive {
   lock = top.lock()
   state = records.load<State>(top, state_file)
   var drive = Drive { top, state, lock }
-  drive.settle()
+  drive.settle() catch io.Error(error) {
+    if not is_unwritable(error) { fail error }
+  }
+
   drive
 }
 
@@ -332,6 +342,32 @@ pub fn Drive.set_role(edit self, ids: [Uuid], role: Role) {
   }
 
   @save()
+}
+
+// Marks the copies for editing, so that they can be told from any backup that was made before now.
+// It leaves the spare file alone, since getting work off a full drive matters more.
+pub fn Drive.stamp(edit self, stamp: Uuid) {
+  // The copies keep their other stamps, and nothing else about them changes.
+  claim @state.parcels.size == old @state.parcels.size
+  claim every i in 0..@state.parcels.size {
+    was = (old @state.parcels)[i]
+    now = @state.parcels[i]
+    now == Parcel { ..was, stamps: now.stamps }
+      and (was.role is not :editing or now.has_stamp(stamp))
+      and every earlier: Uuid { now.has_stamp(earlier) or not was.has_stamp(earlier) }
+  }
+
+  claim if succeeds {
+    any records.save<State>(_, _, saved) returned _ { identical(saved, @state) }
+  }
+
+  claim never uses files except [records.save]
+
+  for edit parcel in @state.parcels {
+    if parcel.role is :editing { parcel.stamps = (parcel.stamps else []) + [stamp] }
+  }
+
+  records.save(@top, state_file, @state)
 }
 
 // A date moves in the ledger first, so after an interruption the drive's may be out of date.

@@ -92,10 +92,10 @@ fn require_apart(first: cli.File, second: cli.File) {
   }
 }
 
-fn open_both(home: cli.File, mount: cli.File) -> (Studio, Drive) {
+fn open_both(home: cli.File, mount: cli.File, must_write: Bool = true) -> (Studio, Drive) {
   require_apart(home, mount)
   var studio = Studio.open(home.path()), drive = Drive.open(mount.path())
-  meeting.catch_up(edit studio, edit drive)
+  meeting.catch_up(edit studio, edit drive, must_write)
   (studio, drive)
 }
 
@@ -132,8 +132,8 @@ fn run(command: Command) {
     }
     :check_in(home, mount, typed, options) => {
       folders = parse_folders(typed)
-      var (studio, drive) = open_both(home, mount)
-      checking_in.check_in(edit studio, drive, folders, options.dry_run)
+      var (studio, drive) = open_both(home, mount, must_write: false)
+      checking_in.check_in(edit studio, edit drive, folders, options.dry_run)
     }
     :pass(from, to, typed) => {
       folders = parse_folders(typed)

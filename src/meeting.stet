@@ -1,29 +1,47 @@
 // What a studio and a drive settle between them whenever a command has both.
+import io
 import ./contents { Tree }
-import ./drives { Drive, Parcel, Role }
+import ./drives { Drive, Parcel }
 import ./ledger { Ledger, continues }
 import ./merge { Standing }
 import ./output { say }
 import ./refusal { Refusal }
 import ./studios { Studio }
 
-pub fn catch_up(edit studio: Studio, edit drive: Drive) {
+// Without `must_write`, a drive that can't be written is left to catch up next time.
+pub fn catch_up(edit studio: Studio, edit drive: Drive, must_write: Bool) {
   label = drive.label()
   if label.studio != studio.state.id or studio.state.ledger.drives.get(label.name) != label.id {
     fail Refusal("{drive.top.name} isn't one of this studio's drives")
   }
 
   hear_news(edit studio, drive)
+  update_drive(edit studio, edit drive) catch io.Error(error) {
+    if must_write or not drives.is_unwritable(error) { fail error }
+  }
+}
+
+fn update_drive(edit studio: Studio, edit drive: Drive) {
+  // This comes first, since a check-in goes by it even if it can't be saved.
+  for parcel in drive.carried() {
+    if parcel.role is :returning and has_loan(parcel, studio.state.ledger) {
+      drive.set_role([parcel.id], :editing)
+    }
+  }
+
   drive.forget_handovers()
   settle_arrivals(studio.state.ledger, edit drive)
   clear_returned(edit studio, edit drive)
   drive.copy_due_dates(studio.state.ledger)
   for parcel in drive.carried() {
-    if parcel.role is not :editing | :returning { continue }
-    standing = standing_of(Parcel { ..parcel, role: :editing }, studio.state.ledger)
-    role: Role = if standing is :lapsed { :lapsed } else { :editing }
-    if role != parcel.role { drive.set_role([parcel.id], role) }
+    if parcel.role is :editing | :returning and not has_loan(parcel, studio.state.ledger) {
+      drive.set_role([parcel.id], :lapsed)
+    }
   }
+}
+
+fn has_loan(parcel: Parcel, ledger: Ledger) -> Bool {
+  standing_of(Parcel { ..parcel, role: :editing }, ledger) is :current(_)
 }
 
 pub fn standing_of(parcel: Parcel, ledger: Ledger) -> Standing {

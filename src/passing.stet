@@ -49,24 +49,35 @@ pub fn pass(edit giver: Drive, edit receiver: Drive, named: [Branch]) {
 // Finishes or undoes a pass between these drives that was interrupted.
 fn resume(giver: Drive, edit receiver: Drive) {
   // A hidden copy is only shown if the giver gave it up, and only dropped if the giver still has
-  // it.
+  // it, and isn't a backup that's known to be older.
   claim before Drive.accept(_, parcel) {
     any given in giver.handovers() { given.id == parcel.id and given.route == parcel.route }
   }
 
   claim before Drive.forget(_, id) {
-    any kept in giver.carried() { kept.id == id and kept.role is :editing }
+    any kept in giver.carried() {
+      kept.id == id
+        and kept.role is :editing
+        and any hidden in (old receiver).arriving() { hidden.id == id and supersedes(kept, hidden) }
+    }
   }
 
   for parcel in receiver.arriving() {
     if giver.handovers().any(given => (given.id, given.route) == (parcel.id, parcel.route)) {
       receiver.accept(parcel)
-    } else if loans_on(giver).any(kept => kept.id == parcel.id) {
+    } else if loans_on(giver).any(kept => kept.id == parcel.id and supersedes(kept, parcel)) {
       receiver.forget(parcel.id)
     }
   }
 
   receiver.sweep()
+}
+
+// Whether `kept` has been wherever `hidden` had, and through all of its check-ins.
+fn supersedes(kept: Parcel, hidden: Parcel) -> Bool {
+  came_by = hidden.route[..hidden.route.size - 1]
+  kept.route.first_items(came_by.size) == came_by
+    and (hidden.stamps else []).all(stamp => kept.has_stamp(stamp))
 }
 
 fn loans_on(drive: Drive) -> List<Parcel> {

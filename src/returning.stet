@@ -187,7 +187,10 @@ fn bring_folder(edit studio: Studio, edit drive: Drive, folder: Str, today: Date
 
   parcel = drive.parcel_with(folder) else panic("only folders on the drive are chosen")
   standing = meeting.standing_of(parcel, studio.state.ledger)
-  if standing is :current(_) { require_both_in_place(studio, drive, parcel, folder) }
+  if standing is :current(_) {
+    require_up_to_date(studio, drive, parcel)
+    require_both_in_place(studio, drive, parcel, folder)
+  }
 
   trees.refuse_if_in_use(drive.top, folder)
   returned = trees.scan(drive.top, folder)
@@ -231,6 +234,16 @@ fn bring_folder(edit studio: Studio, edit drive: Drive, folder: Str, today: Date
   }
 
   meeting.clear_returned(edit studio, edit drive)
+}
+
+pub fn require_up_to_date(studio: Studio, drive: Drive, parcel: Parcel) {
+  claim fails == studio.check_ins_of(parcel.id).were_missed_by(parcel)
+
+  if not studio.check_ins_of(parcel.id).were_missed_by(parcel) { return }
+  advice = "If the newer copy is lost, write it off with `takeaway write-off`, and return this one"
+  fail Refusal(
+    "{parcel.folder} on {drive.name()} is older than its last check-in. {advice} for review"
+  )
 }
 
 // A folder that's missing was more likely moved than deleted, so neither side takes it as a change.

@@ -142,6 +142,8 @@ pub fn Studio.baseline_for(
   folder: Str,
   found: Tree,
 ) -> Tree {
+  proved require standing is not :current(_) or not @check_ins_of(parcel.id).were_missed_by(parcel)
+
   // A path counts as changed just if it has changed since it was last checked in, or else lent.
   claim if succeeds {
     every path: Text {
@@ -246,7 +248,10 @@ fn Studio.record(edit self, check_in: CheckIn, delivery: Delivery, outcome: Outc
   for step in delivery.steps {
     has_arrived = arrived.has(step.path)
     is_conflict = outcome.is_whole and not in_use.any(path => branches.overlap(path, step.path))
-    if has_arrived or is_conflict { recorded.record(step, has_arrived) }
+    if has_arrived or is_conflict {
+      recorded.record(step, has_arrived)
+      if check_in.stamp is some(stamp) { recorded.stamp = stamp }
+    }
 
     // A deletion may be followed by an addition, of something that the studio had already.
     if has_arrived and delivery.wanted.get(step.path) is none | some(:link(_)) {
