@@ -49,6 +49,32 @@ chgrp 20 studio/library
 same "$(cd studio/library && stat --printf '%u:%g:%a ' . brass brass/horn)" \
   "500:20:555 500:20:755 500:20:644 "
 
+# New work in a team's cue is the team's, though their group isn't the composer's main one.
+for ending in return write-off; do (
+  mkdir "team_$ending"
+  cd "team_$ending"
+  umask 007
+  drop="$drop --groups 20"
+  mkdir -p studio/cues/1m1 red blue
+  chgrp 20 studio/cues/1m1
+  chmod 2770 studio/cues/1m1
+  takeaway init studio
+  for drive in red blue; do takeaway label studio "$drive" "$drive"; done
+  takeaway lend studio red cues/1m1
+  same "$(stat -c %g:%a red/cues/1m1)" 20:2770
+  echo take > red/cues/1m1/take
+
+  # Linux drops the bit from a folder that has inherited a group that the composer isn't in.
+  chgrp 30 blue/.takeaway
+  chmod g+s blue/.takeaway
+  takeaway pass red blue
+  same "$(stat -c %g:%a blue/cues/1m1)" 20:2770
+  mkdir blue/cues/1m1/stems
+  if [ "$ending" = write-off ]; then takeaway check-in studio blue; fi
+  takeaway "$ending" studio blue
+  same "$(cd studio/cues/1m1 && stat --printf '%g:%a ' take stems)" "20:660 20:2770 "
+) done
+
 # A check-in or a return that can't be carried out changes nothing, and holds up no other command.
 for obstacle in closed_parent closed_subfolder unreadable_original damaged_record; do
   echo "with a $obstacle"
