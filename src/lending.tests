@@ -138,6 +138,27 @@ test "whoever may use a file at home may use it on every drive that it reaches" 
   })
 }
 
+test "a folder keeps every bit of its mode on each drive, but no program runs as its owner there" (
+  bits: modes.Mode,
+) with scenarios {
+  mode = bits | 0o700
+  in_studio(() => {
+    for path in ["reel2", "reel2/2m1/score", "sounds"] {
+      file_details.set_metadata(io.Folder.open_to_edit("studio"), path, mode)
+    }
+
+    for (command, drive) in [
+      ("lend studio red reel2 --ref sounds", "red"),
+      ("pass red blue", "blue"),
+    ] {
+      succeed(command)
+      expect mode_of("./{drive}/reel2") == mode and mode_of("./{drive}/sounds") == mode
+      expect mode_of("./{drive}/reel2/2m1") == 0o755
+      expect mode_of("./{drive}/reel2/2m1/score") == mode & 0o777
+    }
+  })
+}
+
 test "a cue that's renamed and made writable doesn't go out again" with scenarios {
   in_studio(() => {
     succeed("lend studio red reel1/1m2")
