@@ -27,7 +27,7 @@ None.
 - A folder that's out can still be taken as a reference. A drive keeps the reference copy that it has, so return that to get a fresh one.
 - If an original changed in the studio while it was out, it stays, and the drive's version is placed for review beside the folder being returned.
 - Changes are found by content. A change of only a time or a mode on the drive doesn't come home.
-- A drive's copy has the original's mode, owner and group, where the drive and the system allow. Its owner can always edit it, and a reference copy's files are read-only.
+- A drive's copy has the original's mode, owner and group, where the drive and the system allow. That includes a folder's setgid and sticky bits, but not a file's. Its owner can always edit it, and a reference copy's files are read-only.
 - An edited file keeps the original's mode, and its owner and group where the system allows. A new one takes those of the folder being returned, and is executable only if it was on the drive.
 - A file or folder that's added or placed for review gives its group no access if that group can't read it on a drive that keeps modes, or can't read the studio's original at its path. The group is the one that it gets at home, and the same goes for others. An original that's out also counts with the mode that it was lent with, even after a check-in has deleted it, and one that can't be looked at counts as private. What only some other group could read is closed to the cue's group.
 - A returned or passed folder is removed from its drive. That's so even if it or its parent was made read-only there. Anything else on a drive is left alone.

@@ -138,19 +138,21 @@ pub fn copy_tree(
 
   var tree: Tree = Map()
   for (path, details) in survey(from, folder) {
-    usual = (old_modes.get(path) else details.mode) & 0o777
+    usual = old_modes.get(path) else details.mode
     mode = if details.kind is :folder {
-      usual | 0o700
+      (usual & 0o7777) | 0o700  // Its setgid bit decides which group new work gets.
     } else if is_read_only {
       (usual & 0o555) | 0o400
     } else {
-      usual | 0o600
+      (usual & 0o777) | 0o600
     }
 
     at = relocated(path, folder, destination)
     tree[path] = copy_entry(from, path, to, at, mode)
-    if details.kind is not :link { if_allowed(() => file_details.set_metadata(to, at, mode)) }
+
+    // The group comes first, since only one of its members can set a folder's setgid bit.
     give_away(to, at, details.user, details.group)
+    if details.kind is not :link { if_allowed(() => file_details.set_metadata(to, at, mode)) }
   }
 
   to.sync_tree(destination)
