@@ -75,6 +75,35 @@ for ending in return write-off; do (
   same "$(cd studio/cues/1m1 && stat --printf '%g:%a ' take stems)" "20:660 20:2770 "
 ) done
 
+# An engineer's folder can't be removed from the drive, but holds up nothing else on it.
+(
+  mkdir stuck
+  cd stuck
+  mkdir -p studio/cues/1m1 studio/cues/1m2 red
+  takeaway init studio
+  takeaway label studio red red
+  takeaway lend studio red cues/1m1 cues/1m2
+  mkdir red/cues/1m1/stems
+  echo horns > red/cues/1m1/stems/horns
+  chown -R 500 red/cues/1m1/stems
+  echo chase > red/cues/1m2/score
+
+  code=0
+  takeaway return studio red > out || code=$?
+  same "$code $(cat studio/cues/1m1/stems/horns studio/cues/1m2/score | xargs)" "1 horns chase"
+  notice="cues/1m1 is home, but couldn't be removed from red: red/cues/1m1/stems/horns"
+  grep -qF "$notice" out
+  takeaway status red | grep -qF "$notice"
+  takeaway lend studio red cues/1m2
+  takeaway check-in studio red
+  same "$(takeaway return studio red)" "returned cues/1m2 from red"
+  if takeaway lend studio red cues/1m1; then exit 1; fi
+
+  rm -r red/cues/1m1
+  same "$(takeaway status red)" "red carries 0 folders"
+  takeaway lend studio red cues/1m1
+)
+
 # A check-in or a return that can't be carried out changes nothing, and holds up no other command.
 for obstacle in closed_parent closed_subfolder unreadable_original damaged_record; do
   echo "with a $obstacle"
