@@ -15,6 +15,7 @@ None.
 9. If nobody changes the originals, the return leaves them with the same contents as if I'd never checked in, and nothing for review.
 10. A folder that's in none of a drive's copies comes home only if I name it, and leaves the drive only once all of it is safe in the studio.
 11. An older backup of a drive never destroys my work, if it can be recognized. The copy that was checked in is never taken for one.
+12. A folder that's stuck on a drive, arriving or leaving, never keeps its other folders from coming home.
 
 ## Other rules
 - An overdue loan stays out, and returns as usual. It's overdue from the day after its date, in local time. If the time zone can't be found, `return`, `check-in` and `status` use UTC and warn once, even if no loan has a date.
@@ -32,6 +33,7 @@ None.
 - A file or folder that's added or placed for review gives its group no access if that group can't read it on a drive that keeps modes, or can't read the studio's original at its path. The group is the one that it gets at home, and the same goes for others. An original that's out also counts with the mode that it was lent with, even after a check-in has deleted it, and one that can't be looked at counts as private. What only some other group could read is closed to the cue's group.
 - A returned or passed folder is removed from its drive. That's so even if it or its parent was made read-only there. Anything else on a drive is left alone.
 - A lend happens wholly or not at all, though an interrupted one may leave its reference copies. A return goes folder by folder, and stops at the first that fails.
+- A lend or a pass is refused if the drive's folder that a copy would go into can't be written. If something gets in a copy's way later, it stays hidden until that has gone, and each command with the studio says what it is. A pass that's run again for that copy fails.
 - A return or a check-in stages its work in `.takeaway-incoming` beside the folder, whose parent is writable by its owner meanwhile. After an interruption, the next command on the studio tidies up and puts the modes right. If the staged work has gone by then, the drive keeps its copy, and its next return places that for review. What a check-in lost that way comes with the next check-in or the return.
 - A return has to be able to write to the drive. If it's interrupted, the drive may be unable to pass that cue on until it has met the studio again.
 - A drive keeps `.takeaway/spare`, of twice its records' size plus 256 KB, and gives that up to save its records when it's full.

@@ -132,7 +132,11 @@ fn Drive.keep_spare(self) {
 fn Drive.settle(edit self) {
   for parcel in @arriving() {
     // A reference copy needs nobody's permission, and one that has left its batch was accepted.
-    if parcel.role is :reference or not @is_staged(parcel) { @accept(parcel) }
+    // If it's stuck, the drive's next meeting with the studio says why.
+    has_left_batch = not (@is_staged(parcel) catch io.Error(_) { true })
+    if parcel.role is :reference or has_left_batch {
+      @accept(parcel) catch Refusal(_) {}
+    }
   }
 
   @sweep()
@@ -155,7 +159,15 @@ pub fn Drive.require_room_for(self, folder: Str) {
     fail Refusal("{@name()} already carries {parcel.folder}. Return that first")
   }
 
+  @require_free(folder)
+}
+
+fn Drive.require_free(self, folder: Str) {
   if @obstacle_to(folder) is some(path) { fail Refusal("{@top.name_of(path)} is in the way") }
+  above = trees.nearest_folder(@top, folder)
+  if not trees.may_add_to(@top, above) {
+    fail Refusal("{@top.name_of(above)} is in the way, since it can't be written")
+  }
 }
 
 fn Drive.obstacle_to(self, folder: Str) -> Text? {
@@ -235,16 +247,17 @@ pub fn Drive.announce(edit self, parcels: [Parcel]) {
   @keep_spare()
 }
 
-// Moves an announced copy to where people can work on it.
+// Moves an announced copy to where people can work on it. After a Refusal it's still arriving.
 pub fn Drive.accept(edit self, parcel: Parcel) {
-  if parcel.batch is some(batch) and @is_staged(parcel) {
-    above = branches.parent(parcel.folder)
-    if not above.is_empty() { @top.make_folders(above, durable: false) }
-    trees.sync_ancestors(@top, parcel.folder)
-    @top.rename_new(staged_path(batch, parcel.folder), parcel.folder)
+  @put_in_place(parcel) catch failure {
+    reason = match failure {
+      Refusal(refusal) => refusal.message
+      io.Error(error) => error.unquoted()
+    }
+
+    fail Refusal("{parcel.folder} can't be put in its place on {@name()}: {reason}")
   }
 
-  trees.sync_ancestors(@top, parcel.folder)
   for edit carried in @state.parcels {
     if carried.id == parcel.id { carried.batch = none }
   }
@@ -252,23 +265,39 @@ pub fn Drive.accept(edit self, parcel: Parcel) {
   @save()
 }
 
+fn Drive.put_in_place(self, parcel: Parcel) {
+  if parcel.batch is some(batch) and @is_staged(parcel) {
+    @require_free(parcel.folder)
+    above = branches.parent(parcel.folder)
+    if not above.is_empty() { @top.make_folders(above, durable: false) }
+    trees.sync_ancestors(@top, parcel.folder)
+    @top.rename_new(staged_path(batch, parcel.folder), parcel.folder)
+  }
+
+  trees.sync_ancestors(@top, parcel.folder)
+}
+
 pub fn Drive.forget(edit self, id: Uuid) {
   @state.parcels.retain(parcel => parcel.id != id)
   @save()
 }
 
-// Removes the batches that no parcel is waiting in.
+// Removes the batches that no parcel is waiting in. They only take up room, so any that can't be
+// removed are left for next time.
 pub fn Drive.sweep(self) {
+  claim succeeds
   claim before io.Folder.remove_tree(_, path, _) {
     every parcel in @state.parcels {
       if parcel.batch is some(batch) { path != "{incoming_folder}/{batch}" }
     }
   }
 
-  if not @top.exists(incoming_folder) { return }
-  for name in @top.list_names(incoming_folder) {
+  names = @top.list_names(incoming_folder) catch _ { return }
+  for name in names {
     is_needed = @state.parcels.any(parcel => parcel.batch is some(batch) and "{batch}" == name)
-    if not is_needed { @top.remove_tree("{incoming_folder}/{name}") }
+    if not is_needed {
+      @top.remove_tree("{incoming_folder}/{name}") catch _ {}
+    }
   }
 }
 

@@ -1,7 +1,7 @@
 // These tests run the real main on a simulated machine.
-import server/scenarios { main_host, run_command, write_file }
 import system { OpenFile }
 import unix { FileControl, FileInfo }
+import server/scenarios { main_host, run_command, write_file }
 import ./scene { files_in, output_of, refusal_of, succeed }
 
 // Runs `steps` in a studio with two reels and some shared sounds, beside the drives red and blue.

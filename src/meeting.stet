@@ -115,7 +115,7 @@ fn settle_arrivals(ledger: Ledger, edit drive: Drive) {
     } else {
       // The loan may be on another drive by now, so this one mustn't seem to have it for a moment.
       if standing_of(parcel, ledger) is :lapsed { drive.set_role([parcel.id], :lapsed) }
-      drive.accept(parcel)
+      drive.accept(parcel) catch Refusal(refusal) { say(refusal.message) }
     }
   }
 

@@ -17,8 +17,8 @@ pub fn pass(edit giver: Drive, edit receiver: Drive, named: [Branch]) {
   }
 
   if giver.name() == receiver.name() { fail Refusal("both drives are labeled {giver.name()}") }
-  resume(giver, edit receiver)
-  resume(receiver, edit giver)
+  resume(giver, edit receiver, folder => is_chosen(folder, named))
+  resume(receiver, edit giver, _ => false)
 
   loans = chosen_loans(giver, receiver, named)
   if loans.is_empty() { return say("{giver.name()} has nothing left to pass") }
@@ -46,8 +46,9 @@ pub fn pass(edit giver: Drive, edit receiver: Drive, named: [Branch]) {
   }
 }
 
-// Finishes or undoes a pass between these drives that was interrupted.
-fn resume(giver: Drive, edit receiver: Drive) {
+// Finishes or undoes a pass between these drives that was interrupted. A copy that's stuck only
+// stops the command if it `was_asked_for`.
+fn resume(giver: Drive, edit receiver: Drive, was_asked_for: fn(Str) -> Bool) {
   // A hidden copy is only shown if the giver gave it up, and only dropped if the giver still has
   // it, and isn't a backup that's known to be older.
   claim before Drive.accept(_, parcel) {
@@ -64,7 +65,10 @@ fn resume(giver: Drive, edit receiver: Drive) {
 
   for parcel in receiver.arriving() {
     if giver.handovers().any(given => (given.id, given.route) == (parcel.id, parcel.route)) {
-      receiver.accept(parcel)
+      receiver.accept(parcel) catch Refusal(refusal) {
+        if was_asked_for(parcel.folder) { fail refusal }
+        say(refusal.message)
+      }
     } else if loans_on(giver).any(kept => kept.id == parcel.id and supersedes(kept, parcel)) {
       receiver.forget(parcel.id)
     }
@@ -93,7 +97,11 @@ fn chosen_loans(giver: Drive, receiver: Drive, named: [Branch]) -> List<Parcel> 
     }
   }
 
-  loans.filter(parcel => named.is_empty() or named.any(folder => is_within(parcel.folder, folder)))
+  loans.filter(parcel => is_chosen(parcel.folder, named))
+}
+
+fn is_chosen(folder: Str, named: [Branch]) -> Bool {
+  named.is_empty() or named.any(name => is_within(folder, name))
 }
 
 // Nothing says which sounds a cue uses, so the receiver gets all that it lacks.

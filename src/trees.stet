@@ -69,6 +69,12 @@ pub fn nearest_folder(top: io.Folder, path: Str) -> Text {
   nearest
 }
 
+// Whether this user may make a name in `folder`, as far as the system can say.
+pub fn may_add_to(top: io.Folder, folder: Str) -> Bool {
+  if not folder.is_empty() { return may_add_to(top.subfolder(folder), "") }
+  FileControl.check_write_access_in(top.handle, [], false) is not :failed(:denied | :read_only)
+}
+
 pub fn content_at(top: io.Folder, path: Str) -> Content? {
   details = file_details.metadata_in(top, path) catch io.Error { reason: :link, .. } {
     return :other
