@@ -32,7 +32,7 @@ None.
 - An edited file keeps the original's mode, and its owner and group where the system allows. A new one takes those of the folder being returned, and is executable only if it was on the drive.
 - A file or folder that's added or placed for review gives its group no access if that group can't read it on a drive that keeps modes, or can't read the studio's original at its path. The group is the one that it gets at home, and the same goes for others. An original that's out also counts with the mode that it was lent with, even after a check-in has deleted it, and one that can't be looked at counts as private. What only some other group could read is closed to the cue's group.
 - A returned or passed folder is removed from its drive. That's so even if it or its parent was made read-only there. Anything else on a drive is left alone.
-- A lend happens wholly or not at all, though an interrupted one may leave its reference copies. A return goes folder by folder, and stops at the first that fails.
+- A lend happens wholly or not at all, though an interrupted one may leave its reference copies. A return goes folder by folder, and stops at the first that can't come home.
 - A lend or a pass is refused if the drive's folder that a copy would go into can't be written. If something gets in a copy's way later, it stays hidden until that has gone, and each command with the studio says what it is. A pass that's run again for that copy fails.
 - A return or a check-in stages its work in `.takeaway-incoming` beside the folder, whose parent is writable by its owner meanwhile. After an interruption, the next command on the studio tidies up and puts the modes right. If the staged work has gone by then, the drive keeps its copy, and its next return places that for review. What a check-in lost that way comes with the next check-in or the return.
 - A return has to be able to write to the drive. If it's interrupted, the drive may be unable to pass that cue on until it has met the studio again.
@@ -45,6 +45,13 @@ None.
 - A written-off drive can be used again once it turns up. A name stays with its drive, even a lost one.
 - Symbolic links are copied as links and never followed, so a drive that can't store them can't take that folder. A file with several hard links is read-only until all of its names are home, and an edit comes home to just one name.
 - A folder can't be lent if it holds a pipe, a socket, a device, a mount point or a file that's open for writing. Linux only tells a file's owner or root about the last. The top of the studio can't be lent, and nor can a folder on a disk that ignores modes. Studios and drives can't be nested.
+
+### Folders that can't be removed
+- If a folder is home or was passed on, but can't be removed from its drive, the return or the pass says what's in the way, goes on to its other folders and exits with 1. That also goes for a part of a loan, a reference or written-off copy and a new folder, and for a file that's open for writing or a failing disk.
+- Later commands with the drive exit as usual, and each tries again to remove what's left. The drive's `status` mentions it, but doesn't count it as carried. So does a return or a check-in that names it, and a return that has nothing else to bring.
+- A reel is checked in, passed and returned without what's left of a cue that came home early.
+- Nothing can be lent or passed to a place that overlaps what's left, until that has gone. Deleting or moving it is enough.
+- Once what's left is edited or added to, it's treated as after an interrupted return, and the next command says so.
 
 ### Check-ins
 - A check-in brings work home by a return's rules, with its refusals and its report. The loan, its due date and the drive's copy stay as they are.

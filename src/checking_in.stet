@@ -66,9 +66,8 @@ pub fn check_in(edit studio: Studio, edit drive: Drive, named: [Branch], is_dry_
 
     checked_in.push(folder)
     for early in loan.home {
-      if is_within(early, folder) and trees.is_folder(drive.top, early) {
-        say(no_longer_on_loan(early))
-      }
+      if not is_within(early, folder) or drive.is_left_over(early) { continue }
+      if trees.is_folder(drive.top, early) { say(no_longer_on_loan(early)) }
     }
   }
 
@@ -114,9 +113,10 @@ fn no_longer_on_loan(folder: Str) -> Text { "{folder} is no longer on loan. Retu
 fn find_work(studio: Studio, drive: Drive, parcel: Parcel, loan: Loan, folder: Str) -> Delivery {
   // The steps are a return's plan for what the drive was seen to hold.
   claim if succeeds {
-    any trees.scan(top, scanned) returned found {
+    any trees.scan(top, scanned, skipped) returned found {
       identical(top, drive.top)
         and scanned == folder
+        and skipped == drive.leftover_folders()
         and any Studio.baseline_for(of, carried, _, part, held) returned baseline {
           identical((of, carried, held), (studio, parcel, found))
             and part == folder
@@ -135,8 +135,8 @@ fn find_work(studio: Studio, drive: Drive, parcel: Parcel, loan: Loan, folder: S
 
   returning.require_up_to_date(studio, drive, parcel)
   returning.require_both_in_place(studio, drive, parcel, folder)
-  trees.refuse_if_in_use(drive.top, folder)
-  found = trees.scan(drive.top, folder)
+  trees.refuse_if_in_use(drive.top, folder, drive.leftover_folders())
+  found = trees.scan(drive.top, folder, drive.leftover_folders())
   baseline = studio.baseline_for(parcel, :current(loan), folder, found)
   steps = merge.plan(:current(loan), baseline, found)
 

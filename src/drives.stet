@@ -4,9 +4,10 @@ import io
 import json { Json }
 import time { Date }
 import uuid { Uuid }
-import ./branches { Branch, overlap, records_folder }
+import ./branches { Branch, is_within, overlap, records_folder }
 import ./contents { Tree }
 import ./ledger { DriveName, Ledger, Route }
+import ./leftovers { Leftover, change_notice, is_safe, remove_folder, with_leftovers }
 import ./output { say }
 import ./records
 import ./refusal { Refusal }
@@ -53,12 +54,26 @@ pub data Handover {
   delivered: Tree?,  // what the receiver got, until this drive's copy has been dealt with
 }
 
-data State { label: Label, parcels: List<Parcel> = [], handovers: List<Handover> = [] }
+pub fn Handover.receiver(self) -> Str { @route[@route.size - 1] }
+
+data State {
+  label: Label,
+  parcels: List<Parcel> = [],
+  handovers: List<Handover> = [],
+  leftovers: List<Leftover>? = none,  // never empty, so that earlier versions can read the rest
+}
 
 State is Json { is_saved = true }
 
 // Other runs wait until this is dropped.
-pub type Drive { pub readonly top: io.Folder, state: State, lock: io.Lock }
+pub type Drive {
+  pub readonly top: io.Folder,
+  state: State,
+  lock: io.Lock,
+
+  // The folders that this command was the first to fail to remove, and who they were passed to.
+  just_left: Map<Text, Text?> = Map(),
+}
 
 pub fn is_drive(top: io.Folder) -> Bool { records.exist(top, state_file) }
 
@@ -100,8 +115,10 @@ pub fn Drive.label(self) -> Label { @state.label }
 
 pub fn Drive.name(self) -> DriveName { @state.label.name }
 
-// The parcels that are in their places.
-pub fn Drive.carried(self) -> List<Parcel> { @state.parcels.filter(parcel => parcel.batch is none) }
+// The parcels that are in their places, and aren't just leftovers.
+pub fn Drive.carried(self) -> List<Parcel> {
+  @state.parcels.filter(parcel => parcel.batch is none and not @is_left_over(parcel.folder))
+}
 
 // The parcels that are still hidden, because the command that brought them was interrupted.
 pub fn Drive.arriving(self) -> List<Parcel> {
@@ -140,6 +157,7 @@ fn Drive.settle(edit self) {
   }
 
   @sweep()
+  @clear_leftovers()
   @clear_given()
 }
 
@@ -155,6 +173,10 @@ pub fn Drive.recover(edit self) {
 
 // Fails unless a copy of `folder` can be put in its place without disturbing anything.
 pub fn Drive.require_room_for(self, folder: Str) {
+  if @leftovers().first_where(leftover => overlap(leftover.folder, folder)) is some(leftover) {
+    fail Refusal("what's left of {leftover.folder} on {@name()} is in the way. Delete it first")
+  }
+
   if @state.parcels.first_where(parcel => overlap(parcel.folder, folder)) is some(parcel) {
     fail Refusal("{@name()} already carries {parcel.folder}. Return that first")
   }
@@ -180,14 +202,15 @@ fn Drive.obstacle_to(self, folder: Str) -> Text? {
 
 // The carried parcel that `folder` is within.
 pub fn Drive.parcel_with(self, folder: Str) -> Parcel? {
-  @state.parcels.first_where(
-    parcel => parcel.batch is none and branches.is_within(folder, parcel.folder)
-  )
+  if @is_left_over(folder) { return none }
+  @state.parcels.first_where(parcel => parcel.batch is none and is_within(folder, parcel.folder))
 }
 
-// Whether `folder` is on the drive, and neither lies in nor holds any of its copies.
+// Whether `folder` is on the drive, and neither lies in nor holds any of its copies or leftovers.
 pub fn Drive.has_new_folder(self, folder: Str) -> Bool {
-  not @overlaps_copy(folder) and trees.is_folder_as_spelled(@top, folder)
+  not @overlaps_copy(folder)
+    and not @leftovers().any(leftover => overlap(leftover.folder, folder))
+    and trees.is_folder_as_spelled(@top, folder)
 }
 
 fn Drive.overlaps_copy(self, folder: Str) -> Bool {
@@ -203,6 +226,7 @@ pub fn Drive.stage(
   folder: Str,
   role: Role,
   old_modes: Map<Text, Int> = Map(),
+  skipped: [Text] = [],
 ) -> Tree {
   claim if succeeds {
     any trees.copy_tree(_, source, to, _, _) returned tree {
@@ -223,6 +247,7 @@ pub fn Drive.stage(
     staged,
     is_read_only: role is :reference,
     old_modes: old_modes,
+    skipped: skipped,
   )
   trees.sync_ancestors(@top, staged)
   tree
@@ -307,10 +332,18 @@ pub fn Drive.keeps_modes(self) -> Bool {
 }
 
 // Removes all or part of a parcel, or with no `id` a new folder, now that `delivered` is safe
-// elsewhere. Returns false, and removes nothing, if `folder` has any newer work.
-pub fn Drive.clear(edit self, id: Uuid?, folder: Str, delivered: Tree) -> Bool {
+// elsewhere. What can't be removed becomes a leftover. Returns false if `folder` has newer work,
+// which stays.
+pub fn Drive.clear(edit self, id: Uuid?, folder: Str, delivered: Tree, passed_to: Str?) -> Bool {
   claim before trees.remove_if_unchanged(_, removed, expected) {
-    removed == folder and identical(expected, delivered)
+    removed == folder and is_safe(expected, delivered, (old self).leftovers())
+  }
+
+  // A leftover is tried again later, so it lists no more than could be removed now.
+  claim every leftover in @leftovers() {
+    (old self).leftovers().has(leftover)
+      or ((leftover.parcel == id and leftover.folder == folder)
+        and is_safe(leftover.delivered, delivered, (old self).leftovers()))
   }
 
   // No part of a copy is ever removed as a new folder.
@@ -322,32 +355,100 @@ pub fn Drive.clear(edit self, id: Uuid?, folder: Str, delivered: Tree) -> Bool {
   // change for a copy that's in its place, where its files have been looked at.
   claim every parcel in old @state.parcels { parcel.batch is none or @state.parcels.has(parcel) }
 
+  // Whatever is in the folder's way, this only fails if the records can't be kept.
+  claim if fails { Drive.save called }
+
   // A receipt can outlast its folder. A copy can then be passed to the same place, and it has the
   // same id if it's of the same loan.
   index = @state.parcels.find_where(parcel => parcel.id == id and parcel.batch is none)
   has_left = if id is none { @overlaps_copy(folder) } else { index is none }
   if has_left { return true }
-  if not trees.remove_if_unchanged(@top, folder, delivered) { return false }
-  if index is some(at) and @state.parcels[at].folder != folder {
-    @state.parcels[at].lent.retain((path, _) => not branches.is_within(path, folder))
-    @state.parcels[at].gone.push_unique(folder)
-  } else {
-    if index is some(at) { _ = @state.parcels.remove(at) }
-    for above in branches.ancestors(folder) {
-      // An empty folder that can't be removed is no reason to hold up the return.
-      _ = @top.remove_folder_if_empty(
-        above,
-        durable: false,
-      ) catch io.Error { reason: :denied, .. } {
-        false
-      }
+
+  is_part = index is some(at) and @state.parcels[at].folder != folder
+  was_stuck = @leftovers().any(leftover => leftover.folder == folder)
+  expected = with_leftovers(delivered, folder, @leftovers())
+  removal = remove_folder(@top, folder, expected, is_part)
+  if removal is :changed | :changed_meanwhile {
+    say(change_notice(folder, @name(), is_new: id is none, is_passed: passed_to is not none))
+    if removal is :changed_meanwhile { @just_left[folder] = passed_to }
+    @set_leftovers(@leftovers().filter(leftover => leftover.folder != folder))
+    if was_stuck { @save() }
+    return false
+  }
+
+  var leftovers = @leftovers().filter(leftover => not is_within(leftover.folder, folder))
+  if removal is :stuck(obstacle) {
+    leftover = Leftover { parcel: id, folder, delivered: expected, passed_to, obstacle }
+    if not was_stuck {
+      say(leftover.notice(@name()))
+      @just_left[folder] = passed_to
+    }
+
+    leftovers.push(leftover)
+  }
+
+  @set_leftovers(leftovers)
+  if was_stuck and removal is :stuck(_) { return true }
+  if index is some(at) {
+    if is_part {
+      @state.parcels[at].lent.retain((path, _) => not is_within(path, folder))
+      @state.parcels[at].gone.push_unique(folder)
+    } else if removal is :removed {
+      _ = @state.parcels.remove(at)
+    } else if @state.parcels[at].role is not :reference {
+      @state.parcels[at].role = :lapsed  // If what's left is edited, it's returned for review.
     }
   }
 
-  trees.sync_ancestors(@top, folder)
   @save()
   @keep_spare()
   true
+}
+
+pub fn Drive.leftovers(self) -> [Leftover] { @state.leftovers else [] }
+
+fn Drive.set_leftovers(edit self, leftovers: [Leftover]) {
+  @state.leftovers = if leftovers.is_empty() { none } else { leftovers }
+}
+
+pub fn Drive.leftover_folders(self) -> List<Text> { @leftovers().map(leftover => leftover.folder) }
+
+pub fn Drive.is_left_over(self, path: Str) -> Bool {
+  @leftovers().any(leftover => is_within(path, leftover.folder))
+}
+
+// Notices the leftovers that have been deleted or edited, and removes any that can be by now.
+fn Drive.clear_leftovers(edit self) {
+  claim before Drive.clear(_, id, folder, tree, _) {
+    any leftover in (old self).leftovers() {
+      leftover.parcel == id and leftover.folder == folder and identical(leftover.delivered, tree)
+    }
+  }
+
+  for leftover in copy @leftovers() {
+    _ = @clear(leftover.parcel, leftover.folder, leftover.delivered, leftover.passed_to)
+  }
+}
+
+// Mentions those that overlap `folder`, or else all, unless this command has already. Returns false
+// if there are none.
+pub fn Drive.mention_leftovers(self, folder: Str? = none) -> Bool {
+  found = @leftovers().filter(leftover => overlap(leftover.folder, folder else leftover.folder))
+  for leftover in found {
+    if not @just_left.has(leftover.folder) { say(leftover.notice(@name())) }
+  }
+
+  not found.is_empty()
+}
+
+// Fails if this command couldn't remove one of the `named` folders, or with no names any, that went
+// home or was `passed_to` a drive. Call it last, so that the other folders aren't held up.
+pub fn Drive.require_cleared(self, named: [Branch], passed_to: Str? = none) {
+  for folder, receiver in @just_left {
+    if receiver == passed_to and (named.is_empty() or named.any(name => overlap(name, folder))) {
+      fail Refusal("not everything could be removed from {@name()}")
+    }
+  }
 }
 
 pub fn Drive.handovers(self) -> [Handover] { @state.handovers }
@@ -414,7 +515,7 @@ pub fn Drive.copy_due_dates(edit self, ledger: Ledger) {
 
 // Removes the copies that were passed on.
 pub fn Drive.clear_given(edit self) {
-  claim before Drive.clear(_, id, folder, tree) {
+  claim before Drive.clear(_, id, folder, tree, _) {
     any handover in old @state.handovers {
       handover.id == id
         and handover.folder == folder
@@ -425,11 +526,8 @@ pub fn Drive.clear_given(edit self) {
 
   for index, handover in copy @state.handovers {
     delivered = handover.delivered else continue
-    if not @clear(handover.id, handover.folder, delivered) {
-      say("{handover.folder} changed on {@name()} after it was passed on. Return it for review")
-    }
-
     @state.handovers[index].delivered = none
+    _ = @clear(handover.id, handover.folder, delivered, handover.receiver())
     @save()
   }
 }

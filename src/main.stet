@@ -23,7 +23,13 @@ import ./writing_off
 
 // These are the only ways that a copy leaves a drive, and each has claims about when it may.
 claim never uses trees.remove_if_unchanged except [Drive.clear]
-claim never uses Drive.clear except [meeting.clear_returned, Drive.clear_given]
+
+claim never uses Drive.clear except [
+  meeting.clear_returned,
+  Drive.clear_given,
+  Drive.clear_leftovers,
+]
+
 claim never uses Studio.commit except [returning.bring_folder, new_folders.bring_home]
 claim never uses new_folders.bring_home except [returning.bring_home]
 claim never uses Studio.commit_check_in except [checking_in.deliver]

@@ -47,11 +47,8 @@ type Composer {}
 
 Composer is FileControl {
   fn remove_in(self, folder: OpenFile, name: [u8]) -> FileControl.remove_in {
-    if FileInfo.stat_of(folder) is :ok(details) and details.user == engineer {
-      return :failed(:denied)
-    }
-
-    FileControl.remove_in(folder, name)
+    :ok(details) = FileInfo.stat_of(folder) else return :failed(:other)
+    if details.user == engineer { :failed(:denied) } else { FileControl.remove_in(folder, name) }
   }
 
   fn chown_in(self, at: OpenFile, name: [u8], user: Int?, group: Int?) -> FileControl.chown_in {

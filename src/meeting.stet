@@ -124,7 +124,7 @@ fn settle_arrivals(ledger: Ledger, edit drive: Drive) {
 
 // Removes from the drive what the studio has receipts for.
 pub fn clear_returned(edit studio: Studio, edit drive: Drive) {
-  claim before Drive.clear(_, id, folder, tree) {
+  claim before Drive.clear(_, id, folder, tree, _) {
     any receipt in old studio.state.receipts {
       receipt.drive == (old drive).name()
         and receipt.parcel == id
@@ -134,7 +134,7 @@ pub fn clear_returned(edit studio: Studio, edit drive: Drive) {
   }
 
   // Whatever a receipt says, a folder that's on loan to this drive stays on it.
-  claim before Drive.clear(holder, _, folder, _) {
+  claim before Drive.clear(holder, _, folder, _, _) {
     if holder.parcel_with(folder) is some(parcel)
         and standing_of(parcel, old studio.state.ledger) is :current(loan) {
       not loan.covers(folder)
@@ -146,18 +146,12 @@ pub fn clear_returned(edit studio: Studio, edit drive: Drive) {
   for receipt in receipts {
     // The receipt for a stale copy can outlast it, and the loan itself can then be passed here.
     if is_on_loan(receipt.folder, drive, studio.state.ledger) { continue }
-    ends_loan = drive.parcel_with(receipt.folder)?.role == :returning
-    if not drive.clear(receipt.parcel, receipt.folder, receipt.tree) {
-      remedy: Str = if receipt.parcel is none {
-        "a new name and a return"
-      } else {
-        "another return"
-      }
 
-      say("{receipt.folder} changed on {drive.name()} after it came home, and needs {remedy}")
-    } else if ends_loan and receipt.parcel is some(loan) {
-      studio.forget_check_ins(loan)
-    }
+    // A run was killed after it had left this to the drive, which has just tried it again.
+    if drive.is_left_over(receipt.folder) { continue }
+    ends_loan = drive.parcel_with(receipt.folder)?.role == :returning
+    is_unchanged = drive.clear(receipt.parcel, receipt.folder, receipt.tree, passed_to: none)
+    if is_unchanged and ends_loan and receipt.parcel is some(loan) { studio.forget_check_ins(loan) }
   }
 
   studio.forget_receipts(drive.name())

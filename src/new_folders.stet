@@ -18,7 +18,7 @@ pub fn bring_home(edit studio: Studio, edit drive: Drive, folder: Str) {
   // The receipt lists just what the folder was seen to hold, and all of that has been staged.
   claim before Studio.commit(_, delivery, receipt) {
     (receipt.parcel is none and receipt.folder == folder and delivery.folder == folder)
-      and last trees.scan(old drive.top, folder) returned scanned
+      and last trees.scan(old drive.top, folder, []) returned scanned
       and identical((scanned, scanned), (receipt.tree, delivery.wanted))
       and delivery.wanted.get(folder) == :folder
       and any Delivery.stage(staged, top, _, _, _, _) returned _ {

@@ -21,14 +21,23 @@ pub fn pass(edit giver: Drive, edit receiver: Drive, named: [Branch]) {
   resume(receiver, edit giver, _ => false)
 
   loans = chosen_loans(giver, receiver, named)
-  if loans.is_empty() { return say("{giver.name()} has nothing left to pass") }
+  if loans.is_empty() {
+    say("{giver.name()} has nothing left to pass")
+  } else {
+    pass_loans(edit giver, edit receiver, loans)
+  }
+
+  giver.require_cleared(named, passed_to: receiver.name())
+}
+
+fn pass_loans(edit giver: Drive, edit receiver: Drive, loans: [Parcel]) {
   for parcel in loans {
     receiver.require_room_for(parcel.folder)
     if not trees.is_folder(giver.top, parcel.folder) {
       fail Refusal("{parcel.folder} is missing from {giver.name()}")
     }
 
-    trees.refuse_if_in_use(giver.top, parcel.folder)
+    trees.refuse_if_in_use(giver.top, parcel.folder, giver.leftover_folders())
   }
 
   references = references_to_share(giver, receiver)
@@ -147,7 +156,13 @@ fn hand_over(edit giver: Drive, edit receiver: Drive, parcels: [Parcel]) {
   batch = uuid.v4(Random.bytes(16))
   var copies = List<Parcel>(), handovers = List<Handover>()
   for parcel in parcels {
-    delivered = receiver.stage(batch, giver.top, parcel.folder, parcel.role)
+    delivered = receiver.stage(
+      batch,
+      giver.top,
+      parcel.folder,
+      parcel.role,
+      skipped: giver.leftover_folders(),
+    )
     route = parcel.route + [receiver.name()]
     copies.push(Parcel { ..parcel, route, batch })
     if parcel.role is :editing {

@@ -27,7 +27,10 @@ pub fn bring_home(edit studio: Studio, edit drive: Drive, named: [Branch]) {
   today = due_dates.local_date()
   made_away = named.filter(folder => drive.has_new_folder(folder))
   folders = chosen_folders(named, studio, drive, made_away)
-  if named.is_empty() and folders.is_empty() { say("{drive.name()} carries nothing") }
+  if named.is_empty() and folders.is_empty() and not drive.mention_leftovers() {
+    say("{drive.name()} carries nothing")
+  }
+
   for folder in folders {
     {
       if made_away.any(name => name == folder) {
@@ -42,6 +45,7 @@ pub fn bring_home(edit studio: Studio, edit drive: Drive, named: [Branch]) {
   }
 
   report_strays(folders, drive)
+  drive.require_cleared(named)
 }
 
 // The names in `made_away` stand for themselves.
@@ -73,7 +77,7 @@ pub fn report_strays(folders: [Text], drive: Drive) {
 // What was made next to the lent folders, which someone might wrongly think has come home too.
 fn strays_beside(returned: [Text], drive: Drive) -> List<Text> {
   parents = Set.of(returned.flat_map(folder => branches.ancestors(folder).map(above => copy above)))
-  carried = drive.carried().map(parcel => parcel.folder)
+  carried = drive.leftover_folders() + drive.carried().map(parcel => "{parcel.folder}")
   var strays = List<Text>()
   for parent in parents {
     if not trees.is_folder(drive.top, parent) { continue }
@@ -94,7 +98,9 @@ fn folders_meant_by(named: Str, studio: Studio, drive: Drive) -> List<Text> {
   for parcel in drive.carried() {
     if is_within(parcel.folder, named) {
       folders.push(parcel.folder)
-    } else if is_within(named, parcel.folder) and trees.is_folder_as_spelled(drive.top, named) {
+    } else if is_within(named, parcel.folder)
+        and not drive.is_left_over(named)
+        and trees.is_folder_as_spelled(drive.top, named) {
       if parcel.role is :reference {
         fail Refusal("the reference copy of {parcel.folder} can only be returned whole")
       }
@@ -103,7 +109,7 @@ fn folders_meant_by(named: Str, studio: Studio, drive: Drive) -> List<Text> {
     }
   }
 
-  if folders.is_empty() {
+  if folders.is_empty() and not drive.mention_leftovers(named) {
     if studio.state.ledger.is_out(named) or not trees.is_folder(studio.top, named) {
       fail Refusal("{named} isn't on {drive.name()}")
     }
@@ -139,7 +145,7 @@ fn bring_folder(edit studio: Studio, edit drive: Drive, folder: Str, today: Date
 
   // The steps that are committed to are the plan for what the drive was just seen to hold.
   claim before Studio.commit(_, delivery, receipt) {
-    last trees.scan(old drive.top, folder) returned scanned
+    last trees.scan(old drive.top, folder, (old drive).leftover_folders()) returned scanned
       and identical(scanned, receipt.tree)
       and any merge.plan(_, _, returned) returned steps {
         identical(returned, scanned) and steps == delivery.steps
@@ -192,8 +198,8 @@ fn bring_folder(edit studio: Studio, edit drive: Drive, folder: Str, today: Date
     require_both_in_place(studio, drive, parcel, folder)
   }
 
-  trees.refuse_if_in_use(drive.top, folder)
-  returned = trees.scan(drive.top, folder)
+  trees.refuse_if_in_use(drive.top, folder, drive.leftover_folders())
+  returned = trees.scan(drive.top, folder, drive.leftover_folders())
   lent = studio.baseline_for(parcel, standing, folder, returned)
   cue: Str = if standing is :current(_) { folder } else { parcel.folder }
   wanted =

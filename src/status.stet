@@ -52,9 +52,8 @@ fn show_drive(drive: Drive, today: Date) {
     say("{parcel.folder} hasn't finished arriving. Run the lend or pass again")
   }
 
-  for handover in drive.handovers() {
-    say("{handover.folder} was passed to {handover.route[handover.route.size - 1]}")
-  }
+  for handover in drive.handovers() { say("{handover.folder} was passed to {handover.receiver()}") }
+  _ = drive.mention_leftovers()
 }
 
 fn origin(route: Route) -> Text {

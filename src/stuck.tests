@@ -22,6 +22,7 @@ fn on_red(path: Str) -> Path {
 fn add_engineers_folder(path: Str) {
   write_file("red/{path}/horns", "horns")
   file_details.chown(on_red(path), engineer, none)
+  io.sync(on_red(path))
 }
 
 fn expect_other_work_goes_on() {
@@ -86,10 +87,25 @@ test "so it does if that command is killed at any save" with scenarios {
   on_the_road(() => {
     leaving.prepare()
     kill_after(saves, leaving.command)
+    expect run_command("status studio").exit_code == 0  // This may mention a review folder.
     expect output_of("check-in studio red reel2").has("  edited reel2/2m1/score")
     _ = run_command(leaving.command)
+
+    // Once the studio has heard of a pass from its giver, it's the studio that finishes it.
+    succeed("check-in studio blue --dry-run")
     expect output_of("status red").has(leaving.notice()) and copies_of("horns") == 1
     succeed("return studio red reel2")
+  })
+}
+
+test "or if it meets a power cut or a failing disk" with scenarios {
+  leaving = each(Leaving.loan, Leaving.given)
+  on_the_road(() => {
+    leaving.prepare()
+    expect simulate(() => run_command(leaving.command).exit_code) != 0
+    _ = run_command(leaving.command)
+    expect output_of("status red").has(leaving.notice()) and copies_of("horns") == 1
+    expect_other_work_goes_on()
   })
 }
 

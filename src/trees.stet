@@ -9,12 +9,14 @@ import ./contents { Content, Tree }
 import ./refusal { Refusal }
 
 // Lists `folder` and all that's below it, sorted by path. It's empty if `folder` is missing.
-pub fn survey(top: io.Folder, folder: Str) -> List<(Text, Metadata)> {
+// Here and below, a `skipped` folder is left out with all that it holds.
+pub fn survey(top: io.Folder, folder: Str, skipped: [Text] = []) -> List<(Text, Metadata)> {
   if not top.exists(folder) { return [] }
 
   // `Folder.walk` passes over a name that it can't look up, which would then count as a deletion.
   var found = List<(Text, Metadata)>(), waiting: List<Text> = [folder]
   while waiting.pop() is some(path) {
+    if skipped.has(path) { continue }
     details = details_of(top, path)
     if details.kind is :folder {
       for name in top.list_names(path) { waiting.push("{path}/{name}") }
@@ -106,15 +108,18 @@ fn link_target(top: io.Folder, path: Str) -> Text {
   system.decode_file_name(file_details.link_target_in(top, path))
 }
 
-pub fn scan(top: io.Folder, folder: Str) -> Tree {
+pub fn scan(top: io.Folder, folder: Str, skipped: [Text] = []) -> Tree {
   var tree: Tree = Map()
-  for (path, details) in survey(top, folder) { tree[path] = read_content(top, path, details.kind) }
+  for (path, details) in survey(top, folder, skipped) {
+    tree[path] = read_content(top, path, details.kind)
+  }
+
   tree
 }
 
 // A program that has a file open can go on writing to it, whatever its mode is.
-pub fn refuse_if_in_use(top: io.Folder, folder: Str) {
-  for (path, details) in survey(top, folder) { refuse_if_open(top, path, details) }
+pub fn refuse_if_in_use(top: io.Folder, folder: Str, skipped: [Text] = []) {
+  for (path, details) in survey(top, folder, skipped) { refuse_if_open(top, path, details) }
 }
 
 fn refuse_if_open(top: io.Folder, path: Str, details: Metadata) {
@@ -137,13 +142,14 @@ pub fn copy_tree(
   destination: Str,
   is_read_only: Bool,
   old_modes: Map<Text, Int> = Map(),
+  skipped: [Text] = [],
 ) -> Tree {
   claim if succeeds {
     after copy_entry returned _ { io.Folder.sync_tree(to, destination) returned _ }
   }
 
   var tree: Tree = Map()
-  for (path, details) in survey(from, folder) {
+  for (path, details) in survey(from, folder, skipped) {
     usual = old_modes.get(path) else details.mode
     mode = if details.kind is :folder {
       (usual & 0o7777) | 0o700  // Its setgid bit decides which group new work gets.
@@ -253,6 +259,16 @@ pub fn remove_if_unchanged(top: io.Folder, folder: Str, expected: Tree) -> Bool 
   above = details_of(top, parent)
   is_parent_closed = is_closed_folder(above)
   if is_parent_closed { file_details.set_metadata(top, parent, above.mode | 0o200) }
+  remove_all(top, found) catch failure {
+    if is_parent_closed { file_details.set_metadata(top, parent, above.mode) }
+    fail failure
+  }
+
+  if is_parent_closed { file_details.set_metadata(top, parent, above.mode) }
+  true
+}
+
+fn remove_all(top: io.Folder, found: [(Text, Metadata)]) {
   for (path, details) in found {
     if is_closed_folder(details) { file_details.set_metadata(top, path, details.mode | 0o200) }
   }
@@ -263,9 +279,6 @@ pub fn remove_if_unchanged(top: io.Folder, folder: Str, expected: Tree) -> Bool 
     if now.kind is not :folder and not is_untouched(details, now) { fail top.error(path, :changed) }
     top.remove(path, durable: false)
   }
-
-  if is_parent_closed { file_details.set_metadata(top, parent, above.mode) }
-  true
 }
 
 fn is_untouched(before: Metadata, now: Metadata) -> Bool {
