@@ -1,7 +1,9 @@
+import file_details
 import io
-import server/scenarios { write_file }
+import server/scenarios { run_command, write_file }
 import ./main { in_studio }
-import ./scene { output_of, succeed }
+import ./scene { files_in, kill_after, output_of, succeed }
+import ./branches
 
 fn stays(path: Str) -> Text { "{path} isn't in any lent folder, and stays on red" }
 
@@ -37,5 +39,88 @@ test "new folders are pointed out, at the top of the drive and after its loans h
       "  added demos/waltz/score",
     ]
     expect output_of("return studio red") == ["red carries nothing"]
+  })
+}
+
+// The studio has some of these files' folders, and not others.
+table Made     | path: Str {
+  new_reel     | "reel3/3m1/score"
+  like_a_reel  | "reel1-old/score"
+  new_cue      | "reel1/1m3/score"
+  loose_file   | "reel1/notes"
+  same_cue     | "reel1/1m2/score"
+  new_in_cue   | "reel1/1m2/mix/left"
+  hidden_cue   | "reel2/.draft/score"
+  deep_and_old | "reel2/2m1/score"
+  in_sounds    | "sounds/brass/solo/horn"
+}
+
+type Lent = nothing | cue | cue_and_sounds
+
+// This goes by what the program will really bring home.
+test "a return with no names points out all the work that stays, by the names that bring it home" (
+  made: List<Made>,
+  lent: Lent,
+) with scenarios {
+  in_studio(() => {
+    if lent is not :nothing { succeed("lend studio red reel1/1m1") }
+    if lent is :cue_and_sounds { succeed("lend studio red sounds") }
+    for file in made { write_file("red/{file.path}", "new") }
+
+    lines = output_of("return studio red")
+    pointed_out = lines.filter_map(line => line.strip_suffix(stays("")).map(path => copy path))
+    expect lines.last_items(pointed_out.size) == pointed_out.sorted().map(path => stays(path))
+    expect lines.has("red carries nothing") == (lent is :nothing and made.is_empty())
+    for file in files_in("red").filter(file => file != "own=") {
+      expect pointed_out.count(path => branches.is_within(file.cut('=').0, path)) == 1
+    }
+
+    for path in pointed_out { _ = run_command("return studio red {path}") }
+    for entry in io.walk("red", below => below != ".takeaway") {
+      if entry.stat.kind is :folder and entry.name != ".takeaway" {
+        expect run_command("return studio red {entry.name}").exit_code == 1
+      }
+    }
+  })
+}
+
+test "a folder that the studio has too is pointed out whole, unless it's empty" with scenarios {
+  in_studio(() => {
+    succeed("lend studio red reel1/1m2")
+    for path in ["reel1/1m1/takes/a", "reel2/2m1/score"] { write_file("red/{path}", "again") }
+    io.make_folders("red/sounds")
+    expect output_of("return studio red")[1..] == [stays("reel1/1m1"), stays("reel2/2m1")]
+  })
+}
+
+test "a return by name points out only what's beside it, and a check-in nothing at the top"
+    with scenarios {
+  in_studio(() => {
+    succeed("lend studio red reel1/1m1 reel1/1m2 reel2 sounds")
+    for path in ["reel1/1m3/score", "song/score", "demos/score"] { write_file("red/{path}", "") }
+    file_details.make_symlink("song", "red/latest")
+    expect output_of("check-in studio red")[4..] == [stays("reel1/1m3")]
+    expect output_of("return studio red reel2")[1..] == [stays("demos"), stays("song")]
+    expect output_of("return studio red sounds reel1/1m1")[2..]
+      == [stays("demos"), stays("reel1/1m3"), stays("song")]
+    expect output_of("return studio red reel1/1m2")[1..] == [stays("reel1/1m3")]
+  })
+}
+
+test "a folder that can't be read is pointed out, and stops nothing" with scenarios {
+  in_studio(() => {
+    for path in ["reel1/1m3/score", "reel2/2m2/score"] { write_file("red/{path}", "new") }
+    file_details.chmod("red/reel1", each(0, 0o300, 0o600))
+    file_details.chmod("studio/reel2", 0)
+    expect output_of("return studio red") == [stays("reel1"), stays("reel2/2m2")]
+  })
+}
+
+test "a drive with a hidden copy isn't said to carry nothing" with scenarios {
+  in_studio(() => {
+    succeed("lend studio blue reel2")
+    kill_after(2, "pass blue red")
+    expect output_of("return studio red")
+      == ["reel2 was being passed to red. Run that pass again to finish it"]
   })
 }
