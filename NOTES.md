@@ -71,7 +71,10 @@ None.
 ### New folders
 - A new folder is one on a drive that neither lies in nor holds any of its copies, including reference and written-off ones. A lent cue that was renamed on the drive counts as one, and its loan goes on.
 - A return that names one brings it home whole, in its turn. Its modes, owner and group are an addition's, taken from the studio's folder that it goes into. A check-in that names one is refused before any work comes home.
-- It's refused if the studio lacks its parent or has anything at its path, if it would lie in or hold something that's out, even under a new name, or if it overlaps another studio or drive. It may go into a cue that came home early.
+- A return points out what stays on the drive at its end, once each and in order of path. With names, that's what lies beside what it returned, or beside the folders above that. The top of the drive counts only if it returned a folder that's right there, and never for a check-in. At the top, files, links, hidden names and `lost+found` are skipped.
+- With no names it points out everything, and each new folder by the outermost path that the studio lacks. Of folders that the studio has too, one that holds nothing new to return is pointed out whole if it holds files or lies beside what was returned. So is a folder that can't be read.
+- A drive "carries nothing" only if there's nothing to point out, nothing still arriving and nothing that couldn't be removed.
+- A new folder is refused if the studio lacks its parent or has anything at its path, if it would lie in or hold something that's out, even under a new name, or if it overlaps another studio or drive. It may go into a cue that came home early.
 - One whose path the studio has already stays on the drive, even if the two are the same. So does `cues` itself, once its last loan has left the drive and something else keeps it there.
 - If the studio gains that path just as the folder arrives, or before an interrupted return is finished, its files are added one by one, and those that clash are placed for review.
 - If it's edited on the drive after an interrupted return had taken effect, what's left of it stays there, and can come home under another name. If its staged work goes missing, the drive keeps all of it.

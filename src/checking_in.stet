@@ -16,6 +16,7 @@ import ./merge { Step }
 import ./output { say }
 import ./refusal { Refusal }
 import ./returning
+import ./strays
 import ./studios { Studio }
 import ./trees
 
@@ -71,7 +72,7 @@ pub fn check_in(edit studio: Studio, edit drive: Drive, named: [Branch], is_dry_
     }
   }
 
-  returning.report_strays(checked_in, drive)
+  strays.report(strays.beside(checked_in, drive, with_top: false), drive)
   if not drive.carried()
       .any(parcel => meeting.standing_of(parcel, studio.state.ledger) is :current(_)) {
     say("{drive.name()} has nothing to check in")

@@ -490,6 +490,7 @@ fn write_on_the_road(cue: Str) {
   write_file("red/{cue}/takes/a", "first")
 }
 
+const demos_stays = "demos isn't in any lent folder, and stays on red"
 const new_cue: List<Text> = ["score=sting", "takes/a=first"]
 
 test "interrupted or not, a new folder comes home whole before any of it leaves the drive"
@@ -513,7 +514,8 @@ test "a new folder whose return didn't take effect only comes home if it's named
   in_studio(() => {
     write_on_the_road("demos")
     interrupt("return studio red demos")
-    expect output_of("return studio red") == ["red carries nothing"]
+    expect output_of("return studio red")
+      == [if io.exists("red/demos") { demos_stays } else { "red carries nothing" }]
     expect io.exists("studio/demos") != io.exists("red/demos")
     expect files_in(if io.exists("red/demos") { "red/demos" } else { "studio/demos" }) == new_cue
     expect io.list_names("studio").all(name => not name.contains("-"))
@@ -561,10 +563,8 @@ test "a new folder that's edited after a killed return stays, and can come under
     write_on_the_road("demos")
     kill_once_committed("return studio red demos")
     write_file("red/demos/score", "newest")
-    expect output_of("return studio red") == [
-      "demos changed on red after it came home, and needs a new name and a return",
-      "red carries nothing",
-    ]
+    expect output_of("return studio red")
+      == ["demos changed on red after it came home, and needs a new name and a return", demos_stays]
     io.rename("red/demos", "red/later")
     finish("return studio red later")
     expect files_in("studio/demos") == new_cue

@@ -62,8 +62,11 @@ test "a new folder that isn't named stays on the drive" with scenarios {
     succeed("lend studio red reel1/1m1")
     for cue in ["reel1/1m3", "demos"] { write_file("red/{cue}/score", "new") }
     before = files_in("studio")
-    expect output_of("return studio red {each("", "reel1")}")
-      == ["returned reel1/1m1 from red", "reel1/1m3 isn't in any lent folder, and stays on red"]
+    named = each("", "reel1")
+    staying: List<Text> = if named == "" { ["demos", "reel1/1m3"] } else { ["reel1/1m3"] }
+    expect output_of("return studio red {named}")
+      == ["returned reel1/1m1 from red"]
+        + staying.map(path => "{path} isn't in any lent folder, and stays on red")
     expect refusal_of("return studio red reel1").starts_with("the studio already has reel1.")
     expect files_in("studio") == before
     expect files_in("red") == ["demos/score=new", "own=", "reel1/1m3/score=new"]
@@ -105,7 +108,10 @@ fn path_of(name: Str) -> Path {
 fn refusal_to_take(folder: Str) -> Text {
   before = (listing_of("studio"), listing_of("red"))
   refusal = refusal_of("return studio red {folder}")
-  expect output_of("return studio red") == ["red carries nothing"]
+  lines = output_of("return studio red")
+  staying =
+    lines.filter_map(line => line.strip_suffix(" isn't in any lent folder, and stays on red"))
+  expect staying.size == lines.size and staying.count(path => branches.overlap(path, folder)) == 1
   expect (listing_of("studio"), listing_of("red")) == before
   refusal
 }

@@ -13,6 +13,7 @@ import ./merge { Standing, Step }
 import ./new_folders
 import ./output { say }
 import ./refusal { Refusal }
+import ./strays
 import ./studios { Receipt, Studio }
 import ./trees
 
@@ -27,10 +28,6 @@ pub fn bring_home(edit studio: Studio, edit drive: Drive, named: [Branch]) {
   today = due_dates.local_date()
   made_away = named.filter(folder => drive.has_new_folder(folder))
   folders = chosen_folders(named, studio, drive, made_away)
-  if named.is_empty() and folders.is_empty() and not drive.mention_leftovers() {
-    say("{drive.name()} carries nothing")
-  }
-
   for folder in folders {
     {
       if made_away.any(name => name == folder) {
@@ -44,7 +41,19 @@ pub fn bring_home(edit studio: Studio, edit drive: Drive, named: [Branch]) {
     }
   }
 
-  report_strays(folders, drive)
+  staying = if named.is_empty() {
+    strays.everywhere(folders, drive, studio.top)
+  } else {
+    strays.beside(folders, drive, with_top: true)
+  }
+
+  if named.is_empty() and folders.is_empty() {
+    // Someone who reads this may wipe the drive.
+    has_any = drive.mention_leftovers() or not staying.is_empty() or not drive.arriving().is_empty()
+    if not has_any { say("{drive.name()} carries nothing") }
+  }
+
+  strays.report(staying.sorted(), drive)
   drive.require_cleared(named)
 }
 
@@ -66,30 +75,6 @@ pub fn chosen_folders(
   }
 
   folders
-}
-
-pub fn report_strays(folders: [Text], drive: Drive) {
-  for path in strays_beside(folders, drive) {
-    say("{path} isn't in any lent folder, and stays on {drive.name()}")
-  }
-}
-
-// What was made next to the lent folders, which someone might wrongly think has come home too.
-fn strays_beside(returned: [Text], drive: Drive) -> List<Text> {
-  parents = Set.of(returned.flat_map(folder => branches.ancestors(folder).map(above => copy above)))
-  carried = drive.leftover_folders() + drive.carried().map(parcel => "{parcel.folder}")
-  var strays = List<Text>()
-  for parent in parents {
-    if not trees.is_folder(drive.top, parent) { continue }
-    for name in drive.top.list_names(parent) {
-      path = branches.join(parent, name)
-      if not parents.has(path) and not carried.any(folder => branches.overlap(folder, path)) {
-        strays.push(path)
-      }
-    }
-  }
-
-  strays
 }
 
 // A name can stand for the parcels within it, or for a part of one parcel.

@@ -107,8 +107,10 @@ test "a copy that was renamed on its drive isn't said to have been taken off it"
     }
 
     io.Folder.open_to_edit("red").rename(folder, "final")
-    expect output_of("return studio red")
-      == ["{folder} is missing from red. If it was renamed or moved, its work is still there"]
+    expect output_of("return studio red") == [
+      "{folder} is missing from red. If it was renamed or moved, its work is still there",
+      "final isn't in any lent folder, and stays on red",
+    ]
   })
 }
 

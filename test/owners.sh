@@ -43,7 +43,7 @@ echo horn > red/library/brass/horn
 code=0
 takeaway return studio red library/brass || code=$?
 same "$code $(ls -A studio/library) $(cat red/library/brass/horn)" "1 strings horn"
-same "$(takeaway return studio red)" "red carries nothing"
+same "$(takeaway return studio red)" "library/brass isn't in any lent folder, and stays on red"
 chgrp 20 studio/library
 "$PROGRAM" return studio red library/brass
 same "$(cd studio/library && stat --printf '%u:%g:%a ' . brass brass/horn)" \
