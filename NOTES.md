@@ -1,7 +1,7 @@
 # Notes
 
 ## Open questions
-None.
+- **Should a backup be refused even once the studio knows that its loan has been passed to another drive?** It goes for review, as it did before, whether or not it missed a check-in. That loses nothing, and a refusal would have me write off a loan that's safe on the other drive.
 
 ## Rules that must always hold
 1. No folder is out for editing on two drives at once, including through a parent folder.
@@ -62,7 +62,7 @@ None.
 - An original that's unchanged but open for writing is kept as in a conflict, and the next check-in or the return tries it again.
 - A cue that came home early, and was then made again on the drive, is left alone as "no longer on loan". Naming it is refused.
 - Like a lend or a return, it first hears of passes and finishes an interrupted command, even with `--dry-run`. So a loan that was passed to a written-off drive ends then, and what an interrupted return had brought home is removed from the drive.
-- A copy that missed a check-in which changed its loan can't be returned or checked in, in whole or in part, even with `--dry-run`. A conflict counts as a change. If its loan has ended or is known to have moved on, it goes for review like any such copy.
+- A copy that missed a check-in which changed its loan can't be returned or checked in, in whole or in part, even with `--dry-run`. A conflict counts as a change. Once its loan has ended, it goes for review like any written-off copy.
 - If the drive's records can't be saved, a check-in goes ahead, and warns if it finds any changes.
 - A write-off leaves the studio with what was checked in.
 - `--dry-run` prints the same lines, with "would check in" and no review folder. It brings nothing home and records no check-in.

@@ -89,6 +89,8 @@ pub fn Drive.open(path: Path) -> Drive {
   lock = top.lock()
   state = records.load<State>(top, state_file)
   var drive = Drive { top, state, lock }
+
+  // A drive that can't be written can still be checked in.
   drive.settle() catch io.Error(error) {
     if not is_unwritable(error) { fail error }
   }
