@@ -118,9 +118,10 @@ fn find_work(studio: Studio, drive: Drive, parcel: Parcel, loan: Loan, folder: S
       identical(top, drive.top)
         and scanned == folder
         and skipped == drive.leftover_folders()
-        and any Studio.baseline_for(of, carried, _, part, held) returned baseline {
+        and any Studio.baseline_for(of, carried, taken_as, part, held) returned baseline {
           identical((of, carried, held), (studio, parcel, found))
             and part == folder
+            and taken_as == :current(loan)
             and any merge.plan(standing, from, to) returned steps {
               standing == :current(loan)
                 and identical((from, to), (baseline, found))

@@ -142,10 +142,11 @@ fn bring_folder(edit studio: Studio, edit drive: Drive, folder: Str, today: Date
     any Drive.parcel_with(_, within) returned some(parcel) {
       within == folder
         and standing == meeting.standing_of(parcel, old studio.state.ledger)
-        and any Studio.baseline_for(of, carried, _, part, found) returned baseline {
+        and any Studio.baseline_for(of, carried, taken_as, part, found) returned baseline {
           identical(of, old studio)
             and identical((carried, found, baseline), (parcel, returned, lent))
             and part == folder
+            and taken_as == standing
         }
     }
   }
