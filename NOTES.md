@@ -1,8 +1,5 @@
 # Notes
 
-## Open questions
-- **Should a backup be refused even once the studio knows that its loan has been passed to another drive?** It goes for review, as it did before, whether or not it missed a check-in. That loses nothing, and a refusal would have me write off a loan that's safe on the other drive.
-
 ## Rules that must always hold
 1. No folder is out for editing on two drives at once, including through a parent folder.
 2. While a cue is out, its originals are read-only. When it's home, they have their old modes again.
@@ -40,6 +37,7 @@
 - Names that begin with `.takeaway` are the program's. One that's made in a cue can block a lend or a return until it's renamed.
 - If a drive's copy is edited after an interrupted return or pass had already taken effect, it stays there, and its next return places it for review.
 - A lent folder that's missing from the drive or the studio isn't taken for deleted. The return is refused until it's put back or written off. A reference or written-off copy that's missing is reported, and then forgotten.
+- Once the studio knows that a loan has moved to another drive, a backup of the first drive goes for review, whether or not it missed a check-in.
 - A pass from a backup that's known to be older is refused if the receiver has the hidden copy of an interrupted pass.
 - A pass also copies the giver's reference copies that the receiver lacks. The studio learns of it at its next lend, check-in or return with either drive.
 - A written-off drive can be used again once it turns up. A name stays with its drive, even a lost one.
