@@ -2,7 +2,7 @@
 import system { OpenFile }
 import unix { FileControl, FileInfo }
 import server/scenarios { main_host, run_command, write_file }
-import ./scene { files_in, output_of, refusal_of, succeed }
+import ./scene { files_in, output_of, read_only_paths, refusal_of, succeed }
 
 // Runs `steps` in a studio with two reels and some shared sounds, beside the drives red and blue.
 // Each drive is a disk of its own, so nothing can be renamed or linked from one place to another.
@@ -173,5 +173,37 @@ test "cues that were written on the road come home by name, and are lent again" 
     ]
     expect output_of("lend studio red cues/1m3 demos")
       == ["lent cues/1m3 to red", "lent demos to red"]
+  })
+}
+
+test "a reel is passed on, and one of its cues comes home with a changed reference copy"
+    with scenarios {
+  in_studio(() => {
+    expect output_of("lend studio red reel1 --ref sounds --due 2099-04-01")
+      == ["lent reel1 to red", "copied sounds to red for reference"]
+    expect refusal_of("lend studio blue reel1/1m2").contains("reel1 is out on red")
+
+    write_file("red/reel1/1m1/score", "theme, slower")
+    expect output_of("pass red blue")
+      == ["passed reel1 from red to blue", "copied sounds to blue for reference"]
+
+    write_file("blue/reel1/1m1/take", "first")
+    write_file("blue/reel1/1m2/score", "chase, with brass")
+    write_file("blue/sounds/gong", "gong")
+    expect output_of("return studio blue reel1/1m1 sounds") == [
+      "returned reel1/1m1 from blue, due 2099-04-01",
+      "  edited reel1/1m1/score",
+      "  added reel1/1m1/take",
+      "took the reference copy of sounds off blue",
+      "  for review: sounds.review-blue",
+    ]
+    expect output_of("status studio")
+      == ["reel1 is on blue, by way of red, due 2099-04-01", "  reel1/1m1 is home already"]
+
+    expect files_in("studio/reel1")
+      == ["1m1/score=theme, slower", "1m1/take=first", "1m1/takes/a=take a", "1m2/score=chase"]
+    expect read_only_paths() == ["reel1", "reel1/1m2", "reel1/1m2/score"]
+    expect files_in("studio/sounds") == ["harp=harp", "horn=horn"]
+    expect files_in("studio/sounds.review-blue") == ["gong=gong"]
   })
 }
