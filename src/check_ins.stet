@@ -10,8 +10,6 @@ import ./drives { Parcel }
 import ./merge { Step }
 import ./trees
 
-pub const missing_work = "some work went missing on its way home. Check it in again"
-
 // A check-in that's under way. It's recorded once its delivery has been made.
 pub data CheckIn {
   loan: Uuid,

@@ -199,10 +199,7 @@ fn deliver(
       and any Delivery.stage(staged, _, _, _, _, _) returned _ { staged == delivery }
   }
 
-  studio.begin_staging(delivery)
-  access = studio.access_of(delivery.folder)
-  delivery.stage(studio.top, drive.top, access, studio.state.modes, drive.keeps_modes())
-  studio.make_way_for(delivery)
+  studio.stage(delivery, drive, delivery.folder)
   studio.commit_check_in(delivery, CheckIn {
     loan: loan.id,
     lent_folder: loan.folder,
@@ -210,8 +207,7 @@ fn deliver(
     stamp,
   })
 
-  outcome = studio.settle() else panic("a delivery was just saved")
-  if not outcome.is_whole { fail Refusal(check_ins.missing_work) }
+  outcome = studio.deliver()
   say("checked in {delivery.folder} from {delivery.drive}{due_dates.note(loan.due, today)}")
   returning.report_steps(delivery.steps, outcome.refused, outcome.review)
 }

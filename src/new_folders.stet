@@ -59,10 +59,7 @@ pub fn bring_home(edit studio: Studio, edit drive: Drive, folder: Str) {
   steps = tree.map((path, content) => Step { path, from: none, to: content })
   staging = staging_for(studio.top, folder)
   delivery = Delivery { folder, staging, drive: drive.name(), steps, wanted: tree }
-  studio.begin_staging(delivery)
-  access = studio.access_of(folder)
-  delivery.stage(studio.top, drive.top, access, studio.state.modes, drive.keeps_modes())
-  studio.make_way_for(delivery)
+  studio.stage(delivery, drive, folder)
 
   // Its parent may have been made a moment ago, to give it somewhere to go.
   trees.sync_ancestors(studio.top, folder)
@@ -71,8 +68,7 @@ pub fn bring_home(edit studio: Studio, edit drive: Drive, folder: Str) {
   require_place_for(folder, studio)
   studio.commit(delivery, Receipt { drive: drive.name(), parcel: none, folder, tree })
 
-  outcome = studio.settle() else panic("a delivery was just saved")
-  if not outcome.is_whole { fail Refusal(studios.missing_new_work) }
+  outcome = studio.deliver()
   say("returned {folder} from {drive.name()}, as a new folder")
   returning.report_steps(delivery.steps, outcome.refused, outcome.review)
   meeting.clear_returned(edit studio, edit drive)

@@ -194,10 +194,7 @@ fn bring_folder(edit studio: Studio, edit drive: Drive, folder: Str, today: Date
 
   staging = staging_for(studio.top, cue)
   delivery = Delivery { folder: cue, staging, drive: drive.name(), steps, wanted }
-  studio.begin_staging(delivery)
-  access = studio.access_of(folder)
-  delivery.stage(studio.top, drive.top, access, studio.state.modes, drive.keeps_modes())
-  studio.make_way_for(delivery)
+  studio.stage(delivery, drive, folder)
 
   if standing is :current(loan) {
     if folder == loan.folder {
@@ -215,8 +212,7 @@ fn bring_folder(edit studio: Studio, edit drive: Drive, folder: Str, today: Date
     tree: returned,
   })
 
-  outcome = studio.settle() else panic("a delivery was just saved")
-  if not outcome.is_whole { fail Refusal(studios.missing_work) }
+  outcome = studio.deliver()
   if returned.is_empty() {
     say(
       "{folder} is missing from {drive.name()}. If it was renamed or moved, its work is still there"

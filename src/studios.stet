@@ -7,7 +7,7 @@ import ./branches { records_folder }
 import ./check_ins { CheckIn, CheckIns }
 import ./contents { Tree }
 import ./delivery { Access, Delivery, Outcome }
-import ./drives { Parcel }
+import ./drives { Drive, Parcel }
 import ./ledger { Ledger }
 import ./merge { Standing }
 import ./modes { Mode, Modes }
@@ -17,11 +17,14 @@ import ./trees
 
 const state_file = "studio.json"
 
-pub const missing_work =
-  "some work went missing on its way home. The drive's next return places its copy for review"
+// Why work is on its way home, with the command to blame and what to do if some of it goes missing.
+table Errand | command: Str | remedy: Str {
+  carried    | "return"     | "The drive's next return places its copy for review"
+  new_folder | "return"     | "The drive still has the new folder, so name it again"
+  check_in   | "check-in"   | "Check it in again"
+}
 
-pub const missing_new_work =
-  "some work went missing on its way home. The drive still has the new folder, so name it again"
+fn Errand.missing_work(self) -> Text { "some work went missing on its way home. {@remedy}" }
 
 pub type State {
   pub id: Uuid,
@@ -75,21 +78,33 @@ pub fn Studio.open(path: Path) -> Studio {
   studio
 }
 
-fn Studio.finish_interrupted(edit self) {
+// What the saved delivery is for. Ask before `settle`, which forgets it.
+fn Studio.errand(self) -> Errand {
+  if @state.check_in is not none { return :check_in }
+
   // A return's delivery is saved with its receipt, which is then the latest.
-  (command, if_missing): (Str, Str) = if @state.check_in is not none {
-    ("check-in", check_ins.missing_work)
-  } else if @state.receipts.last() is some(receipt) and receipt.parcel is none {
-    ("return", missing_new_work)
-  } else {
-    ("return", missing_work)
+  is_new = @state.receipts.last() is some(receipt) and receipt.parcel is none
+  if is_new { :new_folder } else { :carried }
+}
+
+fn Studio.finish_interrupted(edit self) {
+  errand = @errand()
+  outcome = @settle() else return
+  if not outcome.is_whole {
+    Log.line("takeaway: {system.unquoted_line(errand.missing_work())}")
   }
 
-  outcome = @settle() else return
-  if not outcome.is_whole { Log.line("takeaway: {system.unquoted_line(if_missing)}") }
   if outcome.review is some(review) {
-    Log.line("takeaway: an interrupted {command} has left {review} for review")
+    Log.line("takeaway: an interrupted {errand.command} has left {review} for review")
   }
+}
+
+// Makes the delivery that has just been committed to, and fails unless all of its work arrived.
+pub fn Studio.deliver(edit self) -> Outcome {
+  errand = @errand()
+  outcome = @settle() else panic("a delivery was just saved")
+  if not outcome.is_whole { fail Refusal(errand.missing_work()) }
+  outcome
 }
 
 pub fn Studio.save(self) {
@@ -268,8 +283,17 @@ pub fn Studio.require_free(self, staging: Str) {
   if @top.exists(staging) { fail Refusal("{@top.name_of(staging)} is in the way") }
 }
 
+// Copies what `delivery` wants from the drive into the studio, ready to be committed to. What's new
+// takes its owner and modes from `folder`.
+pub fn Studio.stage(edit self, delivery: Delivery, drive: Drive, folder: Str) {
+  @begin_staging(delivery)
+  access = @access_of(folder)
+  delivery.stage(@top, drive.top, access, @state.modes, drive.keeps_modes())
+  @make_way_for(delivery)
+}
+
 // Reserves the staging folder's name, which `settle` clears unless the delivery is saved by then.
-pub fn Studio.begin_staging(edit self, delivery: Delivery) {
+fn Studio.begin_staging(edit self, delivery: Delivery) {
   staging = delivery.staging
   @require_free(staging)
   @state.staging = staging
@@ -278,7 +302,7 @@ pub fn Studio.begin_staging(edit self, delivery: Delivery) {
 }
 
 // Fails if something is in a delivery's way. After `commit`, that would hold up every command.
-pub fn Studio.make_way_for(edit self, delivery: Delivery) {
+fn Studio.make_way_for(edit self, delivery: Delivery) {
   for step in delivery.steps {
     // The other steps' paths were read in choosing what to stage.
     if step.to is none { _ = trees.content_at(@top, step.path) }
@@ -313,7 +337,7 @@ fn Studio.close_folders(edit self) {
 }
 
 // Who may use `folder` when it's home. If it has gone, the nearest folder above it stands in.
-pub fn Studio.access_of(self, folder: Str) -> Access {
+fn Studio.access_of(self, folder: Str) -> Access {
   nearest = trees.nearest_folder(@top, folder)
   details = trees.details_of(@top, nearest)
   mode = @state.modes.original_of(nearest) else details.mode
