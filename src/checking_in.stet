@@ -5,6 +5,7 @@ import time { Date }
 import uuid { Uuid }
 import ./branches { Branch, is_within }
 import ./check_ins { CheckIn }
+import ./choosing
 import ./contents { Tree }
 import ./delivery { Delivery, staging_for }
 import ./drives { Drive, Parcel }
@@ -13,43 +14,43 @@ import ./forecast
 import ./ledger { Ledger, Loan }
 import ./meeting
 import ./merge { Step }
-import ./output { say }
+import ./output { report_steps, say }
 import ./refusal { Refusal }
-import ./returning
 import ./strays
 import ./studios { Studio }
 import ./trees
+import ./work { Work }
 
 // Checks in the loans within the `named` folders, or all of them if there are none.
 pub fn check_in(edit studio: Studio, edit drive: Drive, named: [Branch], is_dry_run: Bool) {
   // Only these write anything, and a dry run calls none of them.
-  claim never uses files except [files.read, Drive.stamp, deliver, Studio.recover]
+  claim never uses files except [files.read, Drive.stamp, check_in_folder, Studio.recover]
   claim if is_dry_run {
-    Drive.stamp never called and deliver never called and Studio.recover never called
+    Drive.stamp never called and check_in_folder never called and Studio.recover never called
   }
 
   // The studio only asks for a stamp that the drive has saved, wherever the command is stopped.
-  claim before deliver(_, _, _, _, _, stamp) {
+  claim before check_in_folder(_, _, _, _, _, stamp) {
     stamp is none or any Drive.stamp(_, saved) returned _ { saved == stamp }
   }
 
   // No work is taken from a reference copy, or from one whose loan has ended.
-  claim before find_work(of, _, parcel, loan, _) {
+  claim before plan_delivery(of, _, parcel, loan, _) {
     meeting.standing_of(parcel, of.state.ledger) == :current(loan)
   }
 
-  claim before deliver(_, _, _, delivery, _, _) { find_work returned delivery }
+  claim before check_in_folder(_, _, _, delivery, _, _) { plan_delivery returned delivery }
 
   today = due_dates.local_date()
   for folder in named { refuse_unless_on_loan(folder, studio.state.ledger, drive) }
 
   var checked_in = List<Text>(), stamp: Uuid? = none, has_found_work = false
-  for folder in returning.chosen_folders(named, studio, drive) {
+  for folder in choosing.chosen_folders(named, studio, drive) {
     parcel = drive.parcel_with(folder) else panic("only folders on the drive are chosen")
     standing = meeting.standing_of(parcel, studio.state.ledger)
     if standing is :lapsed { say(no_longer_on_loan(folder)) }
     :current(loan) = standing else continue
-    delivery = find_work(studio, drive, parcel, loan, folder)
+    delivery = plan_delivery(studio, drive, parcel, loan, folder)
     if is_dry_run {
       preview(studio, drive, loan, delivery, today)
     } else {
@@ -59,7 +60,7 @@ pub fn check_in(edit studio: Studio, edit drive: Drive, named: [Branch], is_dry_
         has_found_work = true
       }
 
-      deliver(edit studio, drive, loan, delivery, today, stamp) catch failure {
+      check_in_folder(edit studio, drive, loan, delivery, today, stamp) catch failure {
         studio.recover()
         fail failure
       }
@@ -111,7 +112,13 @@ fn refuse_unless_on_loan(folder: Str, ledger: Ledger, drive: Drive) {
 fn no_longer_on_loan(folder: Str) -> Text { "{folder} is no longer on loan. Return it for review" }
 
 // Plans the delivery of what has changed in `folder` since it was lent or last checked in.
-fn find_work(studio: Studio, drive: Drive, parcel: Parcel, loan: Loan, folder: Str) -> Delivery {
+fn plan_delivery(
+  studio: Studio,
+  drive: Drive,
+  parcel: Parcel,
+  loan: Loan,
+  folder: Str,
+) -> Delivery {
   // The steps are a return's plan for what the drive was seen to hold.
   claim if succeeds {
     any trees.scan(top, scanned, skipped) returned found {
@@ -135,12 +142,7 @@ fn find_work(studio: Studio, drive: Drive, parcel: Parcel, loan: Loan, folder: S
     every step in result.steps { step.to is none or result.wanted.get(step.path) == step.to }
   }
 
-  returning.require_up_to_date(studio, drive, parcel)
-  returning.require_both_in_place(studio, drive, parcel, folder)
-  trees.refuse_if_in_use(drive.top, folder, drive.leftover_folders())
-  found = trees.scan(drive.top, folder, drive.leftover_folders())
-  baseline = studio.baseline_for(parcel, :current(loan), folder, found)
-  steps = merge.plan(:current(loan), baseline, found)
+  Work { found, steps, .. } = work.find(studio, drive, parcel, :current(loan), folder)
 
   // After the commit, an original that can't be read would hold up every command.
   for step in steps { _ = trees.content_at(studio.top, step.path) }
@@ -175,10 +177,10 @@ fn preview(studio: Studio, drive: Drive, loan: Loan, delivery: Delivery, today: 
 
   refused = forecast.refused_paths(studio.top, delivery.steps)
   say("would check in {delivery.folder} from {delivery.drive}{due_dates.note(loan.due, today)}")
-  returning.report_steps(delivery.steps, refused, review: none)
+  report_steps(delivery.steps, refused, review: none)
 }
 
-fn deliver(
+fn check_in_folder(
   edit studio: Studio,
   drive: Drive,
   loan: Loan,
@@ -209,5 +211,5 @@ fn deliver(
 
   outcome = studio.deliver()
   say("checked in {delivery.folder} from {delivery.drive}{due_dates.note(loan.due, today)}")
-  returning.report_steps(delivery.steps, outcome.refused, outcome.review)
+  report_steps(delivery.steps, outcome.refused, outcome.review)
 }

@@ -30,9 +30,9 @@ claim never uses Drive.clear except [
   Drive.clear_leftovers,
 ]
 
-claim never uses Studio.commit except [returning.bring_folder, new_folders.bring_home]
-claim never uses new_folders.bring_home except [returning.bring_home]
-claim never uses Studio.commit_check_in except [checking_in.deliver]
+claim never uses Studio.commit except [returning.return_copy, new_folders.return_new_folder]
+claim never uses new_folders.return_new_folder except [returning.bring_home]
+claim never uses Studio.commit_check_in except [checking_in.check_in_folder]
 claim never uses Drive.give_up except [passing.hand_over]
 claim never uses Drive.forget except [passing.resume, meeting.settle_arrivals]
 claim never uses io.Folder.remove_tree except [Drive.sweep, Studio.settle]

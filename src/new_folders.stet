@@ -7,14 +7,14 @@ import ./drives { Drive }
 import ./ledger { Ledger }
 import ./meeting
 import ./merge { Step }
-import ./output { say }
+import ./output { report_steps, say }
 import ./records
 import ./refusal { Refusal }
-import ./returning
 import ./studios { Receipt, Studio }
 import ./trees
+import ./work
 
-pub fn bring_home(edit studio: Studio, edit drive: Drive, folder: Str) {
+pub fn return_new_folder(edit studio: Studio, edit drive: Drive, folder: Str) {
   // The receipt lists just what the folder was seen to hold, and all of that has been staged.
   claim before Studio.commit(_, delivery, receipt) {
     (receipt.parcel is none and receipt.folder == folder and delivery.folder == folder)
@@ -70,7 +70,7 @@ pub fn bring_home(edit studio: Studio, edit drive: Drive, folder: Str) {
 
   outcome = studio.deliver()
   say("returned {folder} from {drive.name()}, as a new folder")
-  returning.report_steps(delivery.steps, outcome.refused, outcome.review)
+  report_steps(delivery.steps, outcome.refused, outcome.review)
   meeting.clear_returned(edit studio, edit drive)
 }
 
@@ -81,9 +81,7 @@ spec fn is_clear_of_loans(folder: Str, ledger: Ledger) -> Bool {
 fn require_place_for(folder: Str, studio: Studio) {
   claim if succeeds { is_clear_of_loans(folder, studio.state.ledger) }
 
-  if not trees.is_folder(studio.top, branches.parent(folder)) {
-    fail returning.needs_its_parent(folder)
-  }
+  if not trees.is_folder(studio.top, branches.parent(folder)) { fail work.needs_its_parent(folder) }
 
   for loan in studio.state.ledger.loans {
     if loan.covers(folder) or is_within(loan.folder, folder) {

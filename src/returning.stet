@@ -3,6 +3,7 @@
 import io
 import time { Date }
 import ./branches { Branch, is_within }
+import ./choosing
 import ./contents { Content, Tree }
 import ./delivery { Delivery, Outcome, staging_for }
 import ./drives { Drive, Parcel }
@@ -11,29 +12,29 @@ import ./ledger { Ledger }
 import ./meeting
 import ./merge { Standing, Step }
 import ./new_folders
-import ./output { say }
-import ./refusal { Refusal }
+import ./output { report_steps, say }
 import ./strays
 import ./studios { Receipt, Studio }
 import ./trees
+import ./work { Work }
 
 // Brings home the `named` folders that are new, and the copies within the others. With no names, it
 // brings every copy.
 pub fn bring_home(edit studio: Studio, edit drive: Drive, named: [Branch]) {
   // No folder comes home as a new one unless it was named.
-  claim before new_folders.bring_home(_, _, folder) {
+  claim before new_folders.return_new_folder(_, _, folder) {
     any name in named { name == folder }
   }
 
   today = due_dates.local_date()
-  made_away = named.filter(folder => drive.has_new_folder(folder))
-  folders = chosen_folders(named, studio, drive, made_away)
+  named_new = named.filter(folder => drive.has_new_folder(folder))
+  folders = choosing.chosen_folders(named, studio, drive, named_new)
   for folder in folders {
     {
-      if made_away.any(name => name == folder) {
-        new_folders.bring_home(edit studio, edit drive, folder)
+      if named_new.any(name => name == folder) {
+        new_folders.return_new_folder(edit studio, edit drive, folder)
       } else {
-        bring_folder(edit studio, edit drive, folder, today)
+        return_copy(edit studio, edit drive, folder, today)
       }
     } catch failure {
       studio.recover()
@@ -57,55 +58,7 @@ pub fn bring_home(edit studio: Studio, edit drive: Drive, named: [Branch]) {
   drive.require_cleared(named)
 }
 
-// The names in `made_away` stand for themselves.
-pub fn chosen_folders(
-  named: [Branch],
-  studio: Studio,
-  drive: Drive,
-  made_away: [Branch] = [],
-) -> List<Text> {
-  if named.is_empty() { return drive.carried().map(parcel => parcel.folder) }
-  var folders = List<Text>()
-  for folder in named {
-    if made_away.has(folder) {
-      folders.push(folder)
-    } else {
-      folders.append(folders_meant_by(folder, studio, drive))
-    }
-  }
-
-  folders
-}
-
-// A name can stand for the parcels within it, or for a part of one parcel.
-fn folders_meant_by(named: Str, studio: Studio, drive: Drive) -> List<Text> {
-  var folders = List<Text>()
-  for parcel in drive.carried() {
-    if is_within(parcel.folder, named) {
-      folders.push(parcel.folder)
-    } else if is_within(named, parcel.folder)
-        and not drive.is_left_over(named)
-        and trees.is_folder_as_spelled(drive.top, named) {
-      if parcel.role is :reference {
-        fail Refusal("the reference copy of {parcel.folder} can only be returned whole")
-      }
-
-      folders.push(named)
-    }
-  }
-
-  if folders.is_empty() and not drive.mention_leftovers(named) {
-    if studio.state.ledger.is_out(named) or not trees.is_folder(studio.top, named) {
-      fail Refusal("{named} isn't on {drive.name()}")
-    }
-
-    say("{drive.name()} has nothing left of {named}")
-  }
-
-  folders
-}
-
-fn bring_folder(edit studio: Studio, edit drive: Drive, folder: Str, today: Date) {
+fn return_copy(edit studio: Studio, edit drive: Drive, folder: Str, today: Date) {
   // A receipt lists only what was lent or checked in, what the studio was seen to have, and what's
   // been staged.
   claim before Studio.commit(_, delivery, receipt) {
@@ -179,18 +132,12 @@ fn bring_folder(edit studio: Studio, edit drive: Drive, folder: Str, today: Date
 
   parcel = drive.parcel_with(folder) else panic("only folders on the drive are chosen")
   standing = meeting.standing_of(parcel, studio.state.ledger)
-  if standing is :current(_) {
-    require_up_to_date(studio, drive, parcel)
-    require_both_in_place(studio, drive, parcel, folder)
-  }
+  Work { baseline, found, steps } = work.find(studio, drive, parcel, standing, folder)
 
-  trees.refuse_if_in_use(drive.top, folder, drive.leftover_folders())
-  returned = trees.scan(drive.top, folder, drive.leftover_folders())
-  lent = studio.baseline_for(parcel, standing, folder, returned)
+  // The copy is about to leave the drive, so this stages more than the steps need, for review.
   cue: Str = if standing is :current(_) { folder } else { parcel.folder }
   wanted =
-    with_folders_between(cue, folder, wanted_entries(studio, folder, standing, lent, returned))
-  steps = merge.plan(standing, lent, returned)
+    with_folders_between(cue, folder, wanted_entries(studio, folder, standing, baseline, found))
 
   staging = staging_for(studio.top, cue)
   delivery = Delivery { folder: cue, staging, drive: drive.name(), steps, wanted }
@@ -205,15 +152,10 @@ fn bring_folder(edit studio: Studio, edit drive: Drive, folder: Str, today: Date
     }
   }
 
-  studio.commit(delivery, Receipt {
-    drive: drive.name(),
-    parcel: parcel.id,
-    folder,
-    tree: returned,
-  })
+  studio.commit(delivery, Receipt { drive: drive.name(), parcel: parcel.id, folder, tree: found })
 
   outcome = studio.deliver()
-  if returned.is_empty() {
+  if found.is_empty() {
     say(
       "{folder} is missing from {drive.name()}. If it was renamed or moved, its work is still there"
     )
@@ -222,42 +164,6 @@ fn bring_folder(edit studio: Studio, edit drive: Drive, folder: Str, today: Date
   }
 
   meeting.clear_returned(edit studio, edit drive)
-}
-
-pub fn require_up_to_date(studio: Studio, drive: Drive, parcel: Parcel) {
-  claim fails == studio.check_ins_of(parcel.id).were_missed_by(parcel)
-
-  if not studio.check_ins_of(parcel.id).were_missed_by(parcel) { return }
-  advice = "If the newer copy is lost, write it off with `takeaway write-off`, and return this one"
-  fail Refusal(
-    "{parcel.folder} on {drive.name()} is older than its last check-in. {advice} for review"
-  )
-}
-
-// A folder that's missing was more likely moved than deleted, so neither side takes it as a change.
-pub fn require_both_in_place(studio: Studio, drive: Drive, parcel: Parcel, folder: Str) {
-  advice = "Put it back, or if it's lost, write it off"
-  if not trees.is_folder(drive.top, folder) {
-    fail Refusal("{folder} is missing from {drive.name()}. {advice}")
-  }
-
-  check_ins = studio.check_ins_of(parcel.id)
-  original = if check_ins.held_at(parcel, folder) is not none {
-    folder
-  } else {
-    branches.parent(folder)
-  }
-
-  if trees.is_folder(studio.top, original) { return }
-  if check_ins.held_at(parcel, original) == :folder {
-    fail Refusal("{original} is missing from the studio. {advice}")
-  }
-
-  fail needs_its_parent(folder)
-}
-
-pub fn needs_its_parent(folder: Str) -> Refusal {
-  Refusal("{folder} can't come home by itself. Return {branches.parent(folder)}")
 }
 
 // What has to be copied from the drive, with the folders that it's in.
@@ -343,20 +249,4 @@ fn report(folder: Str, standing: Standing, delivery: Delivery, outcome: Outcome,
   })
 
   report_steps(delivery.steps, outcome.refused, outcome.review)
-}
-
-pub fn report_steps(steps: [Step], refused: Set<Text>, review: Text?) {
-  for step in steps {
-    if refused.has(step.path) {
-      say("  kept {step.path}, which changed in the studio")
-    } else {
-      say("  {verb_for(step)} {step.path}")
-    }
-  }
-
-  if review is some(folder) { say("  for review: {folder}") }
-}
-
-fn verb_for(step: Step) -> Str {
-  if step.from is none { "added" } else if step.to is none { "deleted" } else { "edited" }
 }
