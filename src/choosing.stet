@@ -43,13 +43,18 @@ fn folders_meant_by(named: Str, studio: Studio, drive: Drive) -> List<Text> {
     }
   }
 
-  if folders.is_empty() and not drive.mention_leftovers(named) {
-    if studio.state.ledger.is_out(named) or not trees.is_folder(studio.top, named) {
-      fail Refusal("{named} isn't on {drive.name()}")
-    }
+  if folders.is_empty() { explain_absence(named, studio, drive) }
+  folders
+}
 
+// A name that stands for nothing is no mistake if its folder has left, as it has if a command is
+// run twice.
+fn explain_absence(named: Str, studio: Studio, drive: Drive) {
+  if drive.overlaps_leftover(named) {
+    drive.mention_leftovers(named)
+  } else if studio.state.ledger.is_out(named) or not trees.is_folder(studio.top, named) {
+    fail Refusal("{named} isn't on {drive.name()}")
+  } else {
     say("{drive.name()} has nothing left of {named}")
   }
-
-  folders
 }

@@ -1,5 +1,7 @@
 // A travel drive. Each copy on it has the path that it has in the studio, so a cue's relative
 // references to shared sounds still work.
+part leftovers, removal, removal_notices
+
 import io
 import json { Json }
 import time { Date }
@@ -7,7 +9,6 @@ import uuid { Uuid }
 import ./branches { Branch, is_within, overlap, records_folder }
 import ./contents { Tree }
 import ./ledger { DriveName, Ledger, Route }
-import ./leftovers { Leftover, change_notice, is_safe, remove_folder, with_leftovers }
 import ./output { say }
 import ./records
 import ./refusal { Refusal }
@@ -72,7 +73,7 @@ pub type Drive {
   lock: io.Lock,
 
   // The folders that this command was the first to fail to remove, and who they were passed to.
-  just_left: Map<Text, Text?> = Map(),
+  failed_removals: Map<Text, Text?> = Map(),
 }
 
 pub fn is_drive(top: io.Folder) -> Bool { records.exist(top, state_file) }
@@ -211,7 +212,7 @@ pub fn Drive.parcel_with(self, folder: Str) -> Parcel? {
 // Whether `folder` is on the drive, and neither lies in nor holds any of its copies or leftovers.
 pub fn Drive.has_new_folder(self, folder: Str) -> Bool {
   not @overlaps_copy(folder)
-    and not @leftovers().any(leftover => overlap(leftover.folder, folder))
+    and not @overlaps_leftover(folder)
     and trees.is_folder_as_spelled(@top, folder)
 }
 
@@ -333,126 +334,6 @@ pub fn Drive.keeps_modes(self) -> Bool {
   (trees.details_of(@top, "{records_folder}/{state_file}").mode & 0o111) == 0
 }
 
-// Removes all or part of a parcel, or with no `id` a new folder, now that `delivered` is safe
-// elsewhere. What can't be removed becomes a leftover. Returns false if `folder` has newer work,
-// which stays.
-pub fn Drive.clear(edit self, id: Uuid?, folder: Str, delivered: Tree, passed_to: Str?) -> Bool {
-  claim before trees.remove_if_unchanged(_, removed, expected) {
-    removed == folder and is_safe(expected, delivered, (old self).leftovers())
-  }
-
-  // A leftover is tried again later, so it lists no more than could be removed now.
-  claim every leftover in @leftovers() {
-    (old self).leftovers().has(leftover)
-      or ((leftover.parcel == id and leftover.folder == folder)
-        and is_safe(leftover.delivered, delivered, (old self).leftovers()))
-  }
-
-  // No part of a copy is ever removed as a new folder.
-  claim before trees.remove_if_unchanged(_, removed, _) {
-    id is not none or every parcel in old @state.parcels { not overlap(parcel.folder, removed) }
-  }
-
-  // A hidden copy may be the only one, and is swept away if its record goes. So the records only
-  // change for a copy that's in its place, where its files have been looked at.
-  claim every parcel in old @state.parcels { parcel.batch is none or @state.parcels.has(parcel) }
-
-  // Whatever is in the folder's way, this only fails if the records can't be kept.
-  claim if fails { Drive.save called }
-
-  // A receipt can outlast its folder. A copy can then be passed to the same place, and it has the
-  // same id if it's of the same loan.
-  index = @state.parcels.find_where(parcel => parcel.id == id and parcel.batch is none)
-  has_left = if id is none { @overlaps_copy(folder) } else { index is none }
-  if has_left { return true }
-
-  is_part = index is some(at) and @state.parcels[at].folder != folder
-  was_stuck = @leftovers().any(leftover => leftover.folder == folder)
-  expected = with_leftovers(delivered, folder, @leftovers())
-  removal = remove_folder(@top, folder, expected, is_part)
-  if removal is :changed | :changed_meanwhile {
-    say(change_notice(folder, @name(), is_new: id is none, is_passed: passed_to is not none))
-    if removal is :changed_meanwhile { @just_left[folder] = passed_to }
-    @set_leftovers(@leftovers().filter(leftover => leftover.folder != folder))
-    if was_stuck { @save() }
-    return false
-  }
-
-  var leftovers = @leftovers().filter(leftover => not is_within(leftover.folder, folder))
-  if removal is :stuck(obstacle) {
-    leftover = Leftover { parcel: id, folder, delivered: expected, passed_to, obstacle }
-    if not was_stuck {
-      say(leftover.notice(@name()))
-      @just_left[folder] = passed_to
-    }
-
-    leftovers.push(leftover)
-  }
-
-  @set_leftovers(leftovers)
-  if was_stuck and removal is :stuck(_) { return true }
-  if index is some(at) {
-    if is_part {
-      @state.parcels[at].lent.retain((path, _) => not is_within(path, folder))
-      @state.parcels[at].gone.push_unique(folder)
-    } else if removal is :removed {
-      _ = @state.parcels.remove(at)
-    } else if @state.parcels[at].role is not :reference {
-      @state.parcels[at].role = :lapsed  // If what's left is edited, it's returned for review.
-    }
-  }
-
-  @save()
-  @keep_spare()
-  true
-}
-
-pub fn Drive.leftovers(self) -> [Leftover] { @state.leftovers else [] }
-
-fn Drive.set_leftovers(edit self, leftovers: [Leftover]) {
-  @state.leftovers = if leftovers.is_empty() { none } else { leftovers }
-}
-
-pub fn Drive.leftover_folders(self) -> List<Text> { @leftovers().map(leftover => leftover.folder) }
-
-pub fn Drive.is_left_over(self, path: Str) -> Bool {
-  @leftovers().any(leftover => is_within(path, leftover.folder))
-}
-
-// Notices the leftovers that have been deleted or edited, and removes any that can be by now.
-fn Drive.clear_leftovers(edit self) {
-  claim before Drive.clear(_, id, folder, tree, _) {
-    any leftover in (old self).leftovers() {
-      leftover.parcel == id and leftover.folder == folder and identical(leftover.delivered, tree)
-    }
-  }
-
-  for leftover in copy @leftovers() {
-    _ = @clear(leftover.parcel, leftover.folder, leftover.delivered, leftover.passed_to)
-  }
-}
-
-// Mentions those that overlap `folder`, or else all, unless this command has already. Returns false
-// if there are none.
-pub fn Drive.mention_leftovers(self, folder: Str? = none) -> Bool {
-  found = @leftovers().filter(leftover => overlap(leftover.folder, folder else leftover.folder))
-  for leftover in found {
-    if not @just_left.has(leftover.folder) { say(leftover.notice(@name())) }
-  }
-
-  not found.is_empty()
-}
-
-// Fails if this command couldn't remove one of the `named` folders, or with no names any, that went
-// home or was `passed_to` a drive. Call it last, so that the other folders aren't held up.
-pub fn Drive.require_cleared(self, named: [Branch], passed_to: Str? = none) {
-  for folder, receiver in @just_left {
-    if receiver == passed_to and (named.is_empty() or named.any(name => overlap(name, folder))) {
-      fail Refusal("not everything could be removed from {@name()}")
-    }
-  }
-}
-
 pub fn Drive.handovers(self) -> [Handover] { @state.handovers }
 
 // Ends this drive's right to edit these loans, in one save.
@@ -513,25 +394,6 @@ pub fn Drive.copy_due_dates(edit self, ledger: Ledger) {
   }
 
   if has_changed { @save() }
-}
-
-// Removes the copies that were passed on.
-pub fn Drive.clear_given(edit self) {
-  claim before Drive.clear(_, id, folder, tree, _) {
-    any handover in old @state.handovers {
-      handover.id == id
-        and handover.folder == folder
-        and handover.delivered is some(delivered)
-        and identical(delivered, tree)
-    }
-  }
-
-  for index, handover in copy @state.handovers {
-    delivered = handover.delivered else continue
-    @state.handovers[index].delivered = none
-    _ = @clear(handover.id, handover.folder, delivered, handover.receiver())
-    @save()
-  }
 }
 
 pub fn Drive.forget_handovers(edit self) {

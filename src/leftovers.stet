@@ -1,36 +1,64 @@
 // Folders that are safe elsewhere, but couldn't be removed from their drive. The drive keeps its
 // own record of each, so that it can be set aside, and tried again by every command.
-import io
-import uuid { Uuid }
-import ./branches { is_within }
-import ./contents { Tree }
-import ./refusal { Refusal }
-import ./trees
+part of drives
 
-pub data Leftover {
-  parcel: Uuid?,  // none for a new folder
+data Leftover {
+  parcel: Uuid?,  // an Origin, as it's saved
   folder: Text,
   delivered: Tree,
   passed_to: Text?,  // none if it went home
   obstacle: Text,
 }
 
-pub fn Leftover.notice(self, drive: Str) -> Text {
-  place: Text = if @passed_to is some(receiver) { "was passed to {receiver}" } else { "is home" }
-  "{@folder} {place}, but couldn't be removed from {drive}: {@obstacle}"
+fn Drive.leftovers(self) -> [Leftover] { @state.leftovers else [] }
+
+fn Drive.set_leftovers(edit self, take leftovers: List<Leftover>) {
+  @state.leftovers = if leftovers.is_empty() { none } else { leftovers }
 }
 
-pub fn change_notice(folder: Str, drive: Str, is_new: Bool, is_passed: Bool) -> Text {
-  if is_passed {
-    return "{folder} changed on {drive} after it was passed on. Return it for review"
+pub fn Drive.leftover_folders(self) -> List<Text> { @leftovers().map(leftover => leftover.folder) }
+
+pub fn Drive.is_left_over(self, path: Str) -> Bool {
+  @leftovers().any(leftover => is_within(path, leftover.folder))
+}
+
+pub fn Drive.has_leftovers(self) -> Bool { not @leftovers().is_empty() }
+
+pub fn Drive.overlaps_leftover(self, folder: Str) -> Bool {
+  @leftovers().any(leftover => overlap(leftover.folder, folder))
+}
+
+// Whether an earlier try at removing just this folder has left it over.
+fn Drive.is_stuck(self, folder: Str) -> Bool {
+  @leftovers().any(leftover => leftover.folder == folder)
+}
+
+fn Drive.leftovers_outside(self, folder: Str) -> List<Leftover> {
+  @leftovers().filter(leftover => not is_within(leftover.folder, folder))
+}
+
+// Notices the leftovers that have been deleted or edited, and removes any that can be by now.
+fn Drive.clear_leftovers(edit self) {
+  claim before Drive.clear(_, departure) {
+    any leftover in (old self).leftovers() {
+      leftover.parcel == departure.origin.parcel_id()
+        and leftover.folder == departure.folder
+        and identical(leftover.delivered, departure.delivered)
+    }
   }
 
-  remedy: Str = if is_new { "a new name and a return" } else { "another return" }
-  "{folder} changed on {drive} after it came home, and needs {remedy}"
+  for leftover in copy @leftovers() {
+    _ = @clear(Departure {
+      origin: Origin(leftover.parcel),
+      folder: leftover.folder,
+      delivered: leftover.delivered,
+      passed_to: leftover.passed_to,
+    })
+  }
 }
 
 // Whether all of `tree` was delivered, either now or before it was left over.
-pub spec fn is_safe(tree: Tree, delivered: Tree, leftovers: [Leftover]) -> Bool {
+spec fn is_safe(tree: Tree, delivered: Tree, leftovers: [Leftover]) -> Bool {
   every path, content in tree {
     delivered.get(path) == content
       or any leftover in leftovers { leftover.delivered.get(path) == content }
@@ -38,7 +66,7 @@ pub spec fn is_safe(tree: Tree, delivered: Tree, leftovers: [Leftover]) -> Bool 
 }
 
 // A reel is delivered without the leftovers inside it, but they go when it does.
-pub fn with_leftovers(delivered: Tree, folder: Str, leftovers: [Leftover]) -> Tree {
+fn with_leftovers(delivered: Tree, folder: Str, leftovers: [Leftover]) -> Tree {
   claim is_safe(result, delivered, leftovers)
 
   var tree = copy delivered
@@ -48,36 +76,4 @@ pub fn with_leftovers(delivered: Tree, folder: Str, leftovers: [Leftover]) -> Tr
   }
 
   tree
-}
-
-pub type Removal = removed | changed | changed_meanwhile | stuck(obstacle: Text)
-
-// Removes a folder durably, unless something in it isn't in `expected`. The empty folders above it
-// go too, unless it `is_part` of a copy.
-pub fn remove_folder(top: io.Folder, folder: Str, expected: Tree, is_part: Bool) -> Removal {
-  claim succeeds
-
-  {
-    if not trees.remove_if_unchanged(top, folder, expected) { return :changed }
-    if not is_part { remove_empty_ancestors(top, folder) }
-    trees.sync_ancestors(top, folder)
-  } catch failure {
-    return match failure {
-      io.Error { reason: :changed | :not_empty, .. } => :changed_meanwhile
-      io.Error(error) => :stuck(error.unquoted())
-      Refusal(refusal) => :stuck(refusal.message)
-    }
-  }
-
-  :removed
-}
-
-fn remove_empty_ancestors(top: io.Folder, folder: Str) {
-  for above in branches.ancestors(folder) {
-    _ = top.remove_folder_if_empty(above, durable: false) catch error {
-      // One that can't be removed is no reason to hold up the return.
-      if error.reason is :denied | :busy | :not_folder { return }
-      fail error
-    }
-  }
 }

@@ -1,7 +1,7 @@
 // What a studio and a drive settle between them whenever a command has both.
 import io
 import ./contents { Tree }
-import ./drives { Drive, Parcel }
+import ./drives { Departure, Drive, Origin, Parcel }
 import ./ledger { Ledger, continues }
 import ./merge { Standing }
 import ./output { say }
@@ -124,20 +124,20 @@ fn settle_arrivals(ledger: Ledger, edit drive: Drive) {
 
 // Removes from the drive what the studio has receipts for.
 pub fn clear_returned(edit studio: Studio, edit drive: Drive) {
-  claim before Drive.clear(_, id, folder, tree, _) {
+  claim before Drive.clear(_, departure) {
     any receipt in old studio.state.receipts {
       receipt.drive == (old drive).name()
-        and receipt.parcel == id
-        and receipt.folder == folder
-        and identical(receipt.tree, tree)
+        and receipt.parcel == departure.origin.parcel_id()
+        and receipt.folder == departure.folder
+        and identical(receipt.tree, departure.delivered)
     }
   }
 
   // Whatever a receipt says, a folder that's on loan to this drive stays on it.
-  claim before Drive.clear(holder, _, folder, _, _) {
-    if holder.parcel_with(folder) is some(parcel)
+  claim before Drive.clear(holder, departure) {
+    if holder.parcel_with(departure.folder) is some(parcel)
         and standing_of(parcel, old studio.state.ledger) is :current(loan) {
-      not loan.covers(folder)
+      not loan.covers(departure.folder)
     }
   }
 
@@ -150,8 +150,16 @@ pub fn clear_returned(edit studio: Studio, edit drive: Drive) {
     // A run was killed after it had left this to the drive, which has just tried it again.
     if drive.is_left_over(receipt.folder) { continue }
     ends_loan = drive.parcel_with(receipt.folder)?.role == :returning
-    is_unchanged = drive.clear(receipt.parcel, receipt.folder, receipt.tree, passed_to: none)
-    if is_unchanged and ends_loan and receipt.parcel is some(loan) { studio.forget_check_ins(loan) }
+    removal = drive.clear(Departure {
+      origin: Origin(receipt.parcel),
+      folder: receipt.folder,
+      delivered: receipt.tree,
+      passed_to: none,
+    })
+
+    if ends_loan and not removal.found_newer_work() and receipt.parcel is some(loan) {
+      studio.forget_check_ins(loan)
+    }
   }
 
   studio.forget_receipts(drive.name())

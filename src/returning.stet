@@ -49,8 +49,10 @@ pub fn bring_home(edit studio: Studio, edit drive: Drive, named: [Branch]) {
   }
 
   if named.is_empty() and folders.is_empty() {
+    drive.mention_leftovers()
+
     // Someone who reads this may wipe the drive.
-    has_any = drive.mention_leftovers() or not staying.is_empty() or not drive.arriving().is_empty()
+    has_any = drive.has_leftovers() or not staying.is_empty() or not drive.arriving().is_empty()
     if not has_any { say("{drive.name()} carries nothing") }
   }
 

@@ -53,7 +53,7 @@ fn show_drive(drive: Drive, today: Date) {
   }
 
   for handover in drive.handovers() { say("{handover.folder} was passed to {handover.receiver()}") }
-  _ = drive.mention_leftovers()
+  drive.mention_leftovers()
 }
 
 fn origin(route: Route) -> Text {
