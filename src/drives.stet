@@ -220,16 +220,28 @@ fn Drive.overlaps_copy(self, folder: Str) -> Bool {
   @state.parcels.any(parcel => overlap(parcel.folder, folder))
 }
 
-// Makes a hidden copy of a folder, and returns what it holds. The copy has its whole path within
-// the batch, so that a name that this drive can't store fails now, before anything is given away.
-pub fn Drive.stage(
+// Makes a hidden copy of a studio's folder, and returns what it holds.
+pub fn Drive.stage_lent(
+  self,
+  batch: Uuid,
+  studio: io.Folder,
+  folder: Str,
+  role: Role,
+  old_modes: Map<Text, Int> = Map(),
+) -> Tree {
+  @stage(batch, studio, folder, role, old_modes, skipped: [])
+}
+
+// The copy has its whole path within the batch, so that a name that this drive can't store fails
+// now, before anything is given away.
+fn Drive.stage(
   self,
   batch: Uuid,
   from: io.Folder,
   folder: Str,
   role: Role,
-  old_modes: Map<Text, Int> = Map(),
-  skipped: [Text] = [],
+  old_modes: Map<Text, Int>,
+  skipped: [Text],
 ) -> Tree {
   claim if succeeds {
     any trees.copy_tree(_, source, to, _, _) returned tree {

@@ -389,7 +389,7 @@ fn start_pass_to_blue() {
   red = Drive.open("red")
   var blue = Drive.open("blue")
   parcel = red.carried()[0]
-  _ = blue.stage(uuid.nil, red.top, parcel.folder, :editing)
+  _ = blue.stage_passed(uuid.nil, red, parcel)
   blue.announce([Parcel { ..parcel, route: ["red", "blue"], batch: uuid.nil }])
 }
 

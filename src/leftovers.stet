@@ -37,6 +37,19 @@ fn Drive.leftovers_outside(self, folder: Str) -> List<Leftover> {
   @leftovers().filter(leftover => not is_within(leftover.folder, folder))
 }
 
+// What a copy holds in `folder`. A reel may have a cue's leftovers in it, which are no part of it
+// any more, so these three are the only ways to read one.
+pub fn Drive.scan(self, folder: Str) -> Tree { trees.scan(@top, folder, @leftover_folders()) }
+
+pub fn Drive.refuse_if_in_use(self, folder: Str) {
+  trees.refuse_if_in_use(@top, folder, @leftover_folders())
+}
+
+// Makes a hidden copy of another drive's parcel, and returns what it holds.
+pub fn Drive.stage_passed(self, batch: Uuid, giver: Drive, parcel: Parcel) -> Tree {
+  @stage(batch, giver.top, parcel.folder, parcel.role, Map(), skipped: giver.leftover_folders())
+}
+
 // Notices the leftovers that have been deleted or edited, and removes any that can be by now.
 fn Drive.clear_leftovers(edit self) {
   claim before Drive.clear(_, departure) {

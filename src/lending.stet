@@ -120,7 +120,7 @@ fn hand_out(
   var parcels = List<Parcel>()
   for loan in loans {
     prove folders.has(loan.folder)
-    lent = drive.stage(batch, studio.top, loan.folder, :editing, old_modes)
+    lent = drive.stage_lent(batch, studio.top, loan.folder, :editing, old_modes)
     parcels.push(Parcel {
       id: loan.id,
       folder: loan.folder,
@@ -135,7 +135,7 @@ fn hand_out(
   for folder in references {
     invariant every parcel in parcels { parcel.role is :reference or is_on_loan(parcel, ledger) }
 
-    lent = drive.stage(batch, studio.top, folder, :reference)
+    lent = drive.stage_lent(batch, studio.top, folder, :reference)
     id = uuid.v4(Random.bytes(16))
     parcels.push(Parcel {
       id,

@@ -44,6 +44,10 @@ claim never uses io.Folder.remove except [
   delivery.Delivery.remove_delivered,
 ]
 
+// A drive's copy is only read through Drive, which leaves out its leftovers. A new folder has none.
+claim never uses trees.scan except [Drive.scan, new_folders.return_new_folder]
+claim never uses trees.copy_tree except [Drive.stage_lent, Drive.stage_passed]
+
 // The only step that replaces a file is one that has just been checked.
 claim never uses delivery.change_path except [delivery.take_step]
 claim never uses io.Folder.rename except [delivery.change_path]

@@ -37,7 +37,7 @@ fn pass_loans(edit giver: Drive, edit receiver: Drive, loans: [Parcel]) {
       fail Refusal("{parcel.folder} is missing from {giver.name()}")
     }
 
-    trees.refuse_if_in_use(giver.top, parcel.folder, giver.leftover_folders())
+    giver.refuse_if_in_use(parcel.folder)
   }
 
   references = references_to_share(giver, receiver)
@@ -156,13 +156,7 @@ fn hand_over(edit giver: Drive, edit receiver: Drive, parcels: [Parcel]) {
   batch = uuid.v4(Random.bytes(16))
   var copies = List<Parcel>(), handovers = List<Handover>()
   for parcel in parcels {
-    delivered = receiver.stage(
-      batch,
-      giver.top,
-      parcel.folder,
-      parcel.role,
-      skipped: giver.leftover_folders(),
-    )
+    delivered = receiver.stage_passed(batch, giver, parcel)
     route = parcel.route + [receiver.name()]
     copies.push(Parcel { ..parcel, route, batch })
     if parcel.role is :editing {

@@ -21,8 +21,8 @@ pub fn find(studio: Studio, drive: Drive, parcel: Parcel, standing: Standing, fo
     require_both_in_place(studio, drive, parcel, folder)
   }
 
-  trees.refuse_if_in_use(drive.top, folder, drive.leftover_folders())
-  found = trees.scan(drive.top, folder, drive.leftover_folders())
+  drive.refuse_if_in_use(folder)
+  found = drive.scan(folder)
   baseline = studio.baseline_for(parcel, standing, folder, found)
   steps = merge.plan(standing, baseline, found)
   Work { baseline, found, steps }
