@@ -73,7 +73,7 @@ pub fn check_in(edit studio: Studio, edit drive: Drive, named: [Branch], is_dry_
     }
   }
 
-  strays.report(strays.beside(checked_in, drive, with_top: false), drive)
+  strays.report(strays.find(:beside_below_top, checked_in, drive, studio.top), drive)
   if not drive.carried()
       .any(parcel => meeting.standing_of(parcel, studio.state.ledger) is :current(_)) {
     say("{drive.name()} has nothing to check in")

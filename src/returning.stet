@@ -13,7 +13,7 @@ import ./meeting
 import ./merge { Standing, Step }
 import ./new_folders
 import ./output { report_steps, say }
-import ./strays
+import ./strays { Scope }
 import ./studios { Receipt, Studio }
 import ./trees
 import ./work { Work }
@@ -42,22 +42,20 @@ pub fn bring_home(edit studio: Studio, edit drive: Drive, named: [Branch]) {
     }
   }
 
-  staying = if named.is_empty() {
-    strays.everywhere(folders, drive, studio.top)
-  } else {
-    strays.beside(folders, drive, with_top: true)
-  }
-
-  if named.is_empty() and folders.is_empty() {
-    drive.mention_leftovers()
-
-    // Someone who reads this may wipe the drive.
-    has_any = drive.has_leftovers() or not staying.is_empty() or not drive.arriving().is_empty()
-    if not has_any { say("{drive.name()} carries nothing") }
-  }
-
+  scope: Scope = if named.is_empty() { :whole_drive } else { :beside }
+  staying = strays.find(scope, folders, drive, studio.top)
+  if named.is_empty() and folders.is_empty() { explain_empty_return(drive, staying) }
   strays.report(staying.sorted(), drive)
   drive.require_cleared(named)
+}
+
+// For a drive that had no copies to return.
+fn explain_empty_return(drive: Drive, staying: [Text]) {
+  drive.mention_leftovers()
+
+  // Someone who reads this may wipe the drive.
+  is_bare = staying.is_empty() and not drive.has_leftovers() and drive.arriving().is_empty()
+  if is_bare { say("{drive.name()} carries nothing") }
 }
 
 fn return_copy(edit studio: Studio, edit drive: Drive, folder: Str, today: Date) {
