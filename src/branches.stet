@@ -1,7 +1,7 @@
 // Paths in a studio's tree. They're relative to its top, and are the same on a drive.
 
 // The folder at the top of a studio or a drive that holds the program's records.
-pub const records_folder = ".takeaway"
+pub const records_folder: Literal = ".takeaway"
 
 // A folder that can be lent. It has only one spelling, so that two can be compared as text.
 pub type Branch = Text where is_branch(it)

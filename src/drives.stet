@@ -42,6 +42,8 @@ pub data Parcel {
   batch: Uuid?,
 
   // A mark from each check-in that brought work from its drive. A backup lacks the later ones.
+  // It's none rather than empty until the first, which leaves it out of the saved records. Versions
+  // from before stamps refuse a field that they don't know, and can read the drive until then.
   stamps: List<Uuid>? = none,
 }
 
@@ -289,13 +291,8 @@ pub fn Drive.announce(edit self, parcels: [Parcel]) {
 
 // Moves an announced copy to where people can work on it. After a Refusal it's still arriving.
 pub fn Drive.accept(edit self, parcel: Parcel) {
-  @put_in_place(parcel) catch failure {
-    reason = match failure {
-      Refusal(refusal) => refusal.message
-      io.Error(error) => error.unquoted()
-    }
-
-    fail Refusal("{parcel.folder} can't be put in its place on {@name()}: {reason}")
+  refusal.in_words(() => @put_in_place(parcel)) catch Refusal { message } {
+    fail Refusal("{parcel.folder} can't be put in its place on {@name()}: {message}")
   }
 
   for edit carried in @state.parcels {

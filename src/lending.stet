@@ -83,7 +83,7 @@ fn hand_out(
   // A copy for editing only appears on the drive once the saved ledger has its loan.
   claim before Drive.accept(_, parcel) {
     parcel.role is :reference
-      or any Studio.save(saved) returned _ { is_on_loan(parcel, saved.state.ledger) }
+      or any Studio.save(saved) returned _ { is_in_ledger(parcel, saved.state.ledger) }
   }
 
   loans = folders.map(folder => Loan {
@@ -133,7 +133,7 @@ fn hand_out(
   }
 
   for folder in references {
-    invariant every parcel in parcels { parcel.role is :reference or is_on_loan(parcel, ledger) }
+    invariant every parcel in parcels { parcel.role is :reference or is_in_ledger(parcel, ledger) }
 
     lent = drive.stage_lent(batch, studio.top, folder, :reference)
     id = uuid.v4(Random.bytes(16))
@@ -156,7 +156,7 @@ fn hand_out(
   drive.sweep()
 }
 
-spec fn is_on_loan(parcel: Parcel, ledger: Ledger) -> Bool {
+spec fn is_in_ledger(parcel: Parcel, ledger: Ledger) -> Bool {
   any loan in ledger.loans {
     (loan.id, loan.folder, loan.route) == (parcel.id, parcel.folder, parcel.route)
   }

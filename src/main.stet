@@ -161,13 +161,8 @@ fn run(command: Command) {
 
 fn main() -> u8 {
   command = cli.read<Command>("takeaway") catch e { return cli.report(e) }
-  run(command) catch failure {
-    message = match failure {
-      Refusal(refusal) => refusal.message
-      io.Error(error) => error.unquoted()
-      else => "{failure}"
-    }
-
+  refusal.in_words(() => run(command)) catch failure {
+    message = if failure is Refusal(refused) { refused.message } else { "{failure}" }
     io.print_error("takeaway: {printf.replace_control_chars(message)}")
     return 1
   }

@@ -2,7 +2,7 @@
 import io
 import ./contents { Tree }
 import ./drives { Departure, Drive, Origin, Parcel }
-import ./ledger { Ledger, continues }
+import ./ledger { Ledger, Loan, continues }
 import ./merge { Standing }
 import ./output { say }
 import ./refusal { Refusal }
@@ -24,7 +24,7 @@ pub fn catch_up(edit studio: Studio, edit drive: Drive, must_write: Bool) {
 fn update_drive(edit studio: Studio, edit drive: Drive) {
   // This comes first, since a check-in goes by it even if it can't be saved.
   for parcel in drive.carried() {
-    if parcel.role is :returning and has_loan(parcel, studio.state.ledger) {
+    if parcel.role is :returning and loan_of(parcel, studio.state.ledger) is not none {
       drive.set_role([parcel.id], :editing)
     }
   }
@@ -34,14 +34,15 @@ fn update_drive(edit studio: Studio, edit drive: Drive) {
   clear_returned(edit studio, edit drive)
   drive.copy_due_dates(studio.state.ledger)
   for parcel in drive.carried() {
-    if parcel.role is :editing | :returning and not has_loan(parcel, studio.state.ledger) {
+    if parcel.role is :editing | :returning and loan_of(parcel, studio.state.ledger) is none {
       drive.set_role([parcel.id], :lapsed)
     }
   }
 }
 
-fn has_loan(parcel: Parcel, ledger: Ledger) -> Bool {
-  standing_of(Parcel { ..parcel, role: :editing }, ledger) is :current(_)
+// The loan that this copy was made for, if it hasn't ended or moved on to another drive.
+fn loan_of(parcel: Parcel, ledger: Ledger) -> Loan? {
+  ledger.loans.first_where(loan => loan.id == parcel.id and loan.route == parcel.route)
 }
 
 pub fn standing_of(parcel: Parcel, ledger: Ledger) -> Standing {
@@ -53,10 +54,7 @@ pub fn standing_of(parcel: Parcel, ledger: Ledger) -> Standing {
   match parcel.role {
     :reference => :reference
     :lapsed | :returning => :lapsed
-    :editing => {
-      found = ledger.loans.first_where(loan => loan.id == parcel.id and loan.route == parcel.route)
-      if found is some(loan) { :current(loan) } else { :lapsed }
-    }
+    :editing => if loan_of(parcel, ledger) is some(loan) { :current(loan) } else { :lapsed }
   }
 }
 
@@ -145,7 +143,7 @@ pub fn clear_returned(edit studio: Studio, edit drive: Drive) {
   if receipts.is_empty() { return }
   for receipt in receipts {
     // The receipt for a stale copy can outlast it, and the loan itself can then be passed here.
-    if is_on_loan(receipt.folder, drive, studio.state.ledger) { continue }
+    if is_for_editing(receipt.folder, drive, studio.state.ledger) { continue }
 
     // A run was killed after it had left this to the drive, which has just tried it again.
     if drive.is_left_over(receipt.folder) { continue }
@@ -165,7 +163,8 @@ pub fn clear_returned(edit studio: Studio, edit drive: Drive) {
   studio.forget_receipts(drive.name())
 }
 
-fn is_on_loan(folder: Str, drive: Drive, ledger: Ledger) -> Bool {
+// Whether the drive carries `folder` under a loan that still covers it.
+fn is_for_editing(folder: Str, drive: Drive, ledger: Ledger) -> Bool {
   drive.parcel_with(folder) is some(parcel)
     and standing_of(parcel, ledger) is :current(loan)
     and loan.covers(folder)

@@ -17,8 +17,7 @@ pub fn pass(edit giver: Drive, edit receiver: Drive, named: [Branch]) {
   }
 
   if giver.name() == receiver.name() { fail Refusal("both drives are labeled {giver.name()}") }
-  resume(giver, edit receiver, folder => is_chosen(folder, named))
-  resume(receiver, edit giver, _ => false)
+  resume_either_way(edit giver, edit receiver, named)
 
   loans = chosen_loans(giver, receiver, named)
   if loans.is_empty() {
@@ -55,9 +54,18 @@ fn pass_loans(edit giver: Drive, edit receiver: Drive, loans: [Parcel]) {
   }
 }
 
-// Finishes or undoes a pass between these drives that was interrupted. A copy that's stuck only
-// stops the command if it `was_asked_for`.
-fn resume(giver: Drive, edit receiver: Drive, was_asked_for: fn(Str) -> Bool) {
+// A pass between these drives may have been interrupted, whichever way it was going. This command
+// only asks for copies to reach `receiver`, so one that's stuck on its way to `giver` doesn't stop
+// it.
+fn resume_either_way(edit giver: Drive, edit receiver: Drive, named: [Branch]) {
+  hidden = receiver.arriving().map(parcel => parcel.folder)
+  resume(giver, edit receiver, must_arrive: hidden.filter(folder => is_chosen(folder, named)))
+  resume(receiver, edit giver, must_arrive: [])
+}
+
+// Finishes or undoes an interrupted pass from `giver`. A copy that's stuck is only mentioned,
+// unless it `must_arrive`.
+fn resume(giver: Drive, edit receiver: Drive, must_arrive: [Text]) {
   // A hidden copy is only shown if the giver gave it up, and only dropped if the giver still has
   // it, and isn't a backup that's known to be older.
   claim before Drive.accept(_, parcel) {
@@ -75,7 +83,7 @@ fn resume(giver: Drive, edit receiver: Drive, was_asked_for: fn(Str) -> Bool) {
   for parcel in receiver.arriving() {
     if giver.handovers().any(given => (given.id, given.route) == (parcel.id, parcel.route)) {
       receiver.accept(parcel) catch Refusal(refusal) {
-        if was_asked_for(parcel.folder) { fail refusal }
+        if must_arrive.has(parcel.folder) { fail refusal }
         say(refusal.message)
       }
     } else if loans_on(giver).any(kept => kept.id == parcel.id and supersedes(kept, parcel)) {

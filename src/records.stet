@@ -23,7 +23,7 @@ pub fn save<T: Json>(top: io.Folder, name: Str, state: T) {
 
 // A studio inside another could lend the same folders, and a drive inside one could be lent itself.
 pub fn refuse_nesting(place: Path) {
-  found = file_details.find_upward("{place}/..", [".takeaway"]) else return
+  found = file_details.find_upward("{place}/..", [records_folder]) else return
   fail Refusal("{place} is inside {io.real_path(found.folder)}, which is a studio or a drive")
 }
 

@@ -106,19 +106,13 @@ fn Drive.remove_files(self, departure: Departure) -> Removal {
 
   is_part = index is some(at) and @state.parcels[at].folder != folder
   expected = with_leftovers(departure.delivered, folder, @leftovers())
-  remove_folder(@top, folder, expected, is_part) catch failure {
-    obstacle = match failure {
-      io.Error { reason: :changed | :not_empty, .. } => return :changed_meanwhile
-      io.Error(error) => error.unquoted()
-      Refusal(refusal) => refusal.message
-    }
-
+  refusal.in_words(() => remove_folder(@top, folder, expected, is_part)) catch Refusal { message } {
     :stuck(Leftover {
       parcel: departure.origin.parcel_id(),
       folder,
       delivered: expected,
       passed_to: departure.passed_to,
-      obstacle,
+      obstacle: message,
     })
   }
 }
@@ -126,9 +120,14 @@ fn Drive.remove_files(self, departure: Departure) -> Removal {
 // Removes a folder durably, unless something in it isn't in `expected`. The empty folders above it
 // go too, unless it `is_part` of a copy.
 fn remove_folder(top: io.Folder, folder: Str, expected: Tree, is_part: Bool) -> Removal {
-  if not trees.remove_if_unchanged(top, folder, expected) { return :changed }
-  if not is_part { remove_empty_ancestors(top, folder) }
-  trees.sync_ancestors(top, folder)
+  {
+    if not trees.remove_if_unchanged(top, folder, expected) { return :changed }
+    if not is_part { remove_empty_ancestors(top, folder) }
+    trees.sync_ancestors(top, folder)
+  } catch io.Error { reason: :changed | :not_empty, .. } {
+    return :changed_meanwhile
+  }
+
   :removed
 }
 
