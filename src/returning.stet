@@ -136,8 +136,9 @@ fn return_copy(edit studio: Studio, edit drive: Drive, folder: Str, today: Date)
 
   // The copy is about to leave the drive, so this stages more than the steps need, for review.
   cue: Str = if standing is :current(_) { folder } else { parcel.folder }
-  wanted =
-    with_folders_between(cue, folder, wanted_entries(studio, folder, standing, baseline, found))
+  entries = wanted_entries(studio, folder, standing, baseline, found)
+  prove every step in steps { step.to is none or entries.get(step.path) == step.to }
+  wanted = with_folders_between(cue, folder, entries)
 
   staging = staging_for(studio.top, cue)
   delivery = Delivery { folder: cue, staging, drive: drive.name(), steps, wanted }

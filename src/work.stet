@@ -16,6 +16,16 @@ pub data Work {
 
 // `folder` is all or part of `parcel`.
 pub fn find(studio: Studio, drive: Drive, parcel: Parcel, standing: Standing, folder: Str) -> Work {
+  // Each step brings what the drive holds, at a path that has changed and is still on loan.
+  claim if succeeds {
+    every step in result.steps {
+      standing is :current(loan)
+        and loan.covers(step.path)
+        and result.baseline.get(step.path) != result.found.get(step.path)
+        and (step.to is none or step.to == result.found.get(step.path))
+    }
+  }
+
   if standing is :current(_) {
     require_up_to_date(studio, drive, parcel)
     require_both_in_place(studio, drive, parcel, folder)
