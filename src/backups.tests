@@ -3,8 +3,9 @@ import file_details
 import io
 import random
 import server/scenarios { run_command, write_file }
-import ./main { in_studio }
-import ./scene { back_up, files_in, kill_after, listing_of, output_of, refusal_of, succeed }
+import ./scene {
+  back_up, files_in, in_studio, kill_after, listing_of, output_of, refusal_of, succeed,
+}
 
 test "a backup that missed a check-in is refused, and goes for review once it's written off"
     with scenarios {

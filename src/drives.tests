@@ -1,7 +1,6 @@
 // The simulated disks share their free space, so these tests go by which place a failure names.
 import server/scenarios { main_host, read_file, run_command, write_file }
-import ./main { in_studio }
-import ./scene { succeed }
+import ./scene { in_studio, succeed }
 
 test "a drive that turns up full isn't refused for that" with scenarios {
   in_studio(() => {

@@ -4,8 +4,10 @@ import io
 import uuid
 import server/scenarios { check_concurrent, power_loss, read_file, run_command, write_file }
 import ./drives { Drive, Parcel }
-import ./main { in_studio }
-import ./scene { files_in, kill_after, listing_of, mode_of, output_of, read_only_paths, succeed }
+import ./scene {
+  files_in, in_studio, kill_after, kill_once_committed, listing_of, mode_of, output_of,
+  read_only_paths, stays, succeed,
+}
 
 const cue_as_lent: List<Text> = ["score=theme", "takes/a=take a"]
 const cue_with_work: List<Text> = ["mix/left=mix", "score=new theme"]
@@ -370,10 +372,7 @@ test "work whose staging folder is tidied away after a kill stays on its drive" 
   in_studio(() => {
     lend_and_work()
     if each(false, true) { succeed("write-off studio red") }
-    simulate(replay: "crash(FileControl.rename_new_in, 1)", () => {
-      _ = run_command("return studio red")
-    })
-
+    kill_once_committed("return studio red")
     expect io.exists("studio/reel1/.takeaway-incoming/mix/left")
     io.remove_tree("studio/reel1/.takeaway-incoming")
 
@@ -458,10 +457,7 @@ test "a drive that's pulled during its return can't pass on a cue that has gone 
     with scenarios {
   in_studio(() => {
     lend_and_work()
-    simulate(replay: "crash(FileControl.rename_new_in, 1)", () => {
-      _ = run_command("return studio red")
-    })
-
+    kill_once_committed("return studio red")
     for command in ["label studio green green", "lend studio blue reel1/1m1", "pass red green"] {
       succeed(command)
     }
@@ -490,7 +486,6 @@ fn write_on_the_road(cue: Str) {
   write_file("red/{cue}/takes/a", "first")
 }
 
-const demos_stays = "demos isn't in any lent folder, and stays on red"
 const new_cue: List<Text> = ["score=sting", "takes/a=first"]
 
 test "interrupted or not, a new folder comes home whole before any of it leaves the drive"
@@ -515,7 +510,7 @@ test "a new folder whose return didn't take effect only comes home if it's named
     write_on_the_road("demos")
     interrupt("return studio red demos")
     expect output_of("return studio red")
-      == [if io.exists("red/demos") { demos_stays } else { "red carries nothing" }]
+      == [if io.exists("red/demos") { stays("demos") } else { "red carries nothing" }]
     expect io.exists("studio/demos") != io.exists("red/demos")
     expect files_in(if io.exists("red/demos") { "red/demos" } else { "studio/demos" }) == new_cue
     expect io.list_names("studio").all(name => not name.contains("-"))
@@ -553,18 +548,16 @@ test "a copy that's passed to where a new folder was isn't removed in its place"
   })
 }
 
-fn kill_once_committed(command: Str) {
-  simulate(replay: "crash(FileControl.rename_new_in, 1)", () => { _ = run_command(command) })
-}
-
 test "a new folder that's edited after a killed return stays, and can come under another name"
     with scenarios {
   in_studio(() => {
     write_on_the_road("demos")
     kill_once_committed("return studio red demos")
     write_file("red/demos/score", "newest")
-    expect output_of("return studio red")
-      == ["demos changed on red after it came home, and needs a new name and a return", demos_stays]
+    expect output_of("return studio red") == [
+      "demos changed on red after it came home, and needs a new name and a return",
+      stays("demos"),
+    ]
     io.rename("red/demos", "red/later")
     finish("return studio red later")
     expect files_in("studio/demos") == new_cue
@@ -693,10 +686,7 @@ test "a killed check-in's work comes next time, if it's tidied away or its cue i
   is_renamed = each(false, true)
   in_studio(() => {
     lend_and_work()
-    simulate(replay: "crash(FileControl.rename_new_in, 1)", () => {
-      _ = run_command("check-in studio red")
-    })
-
+    kill_once_committed("check-in studio red")
     if is_renamed {
       io.rename("studio/reel1/1m1", "studio/reel1/opening")
     } else {

@@ -1,7 +1,6 @@
 import file_details
 import server/scenarios { main_host, read_file, write_file }
-import ./main { in_studio }
-import ./scene { output_of, succeed }
+import ./scene { in_studio, output_of, succeed }
 
 // Runs a dry run, which has to change nothing, and then the check-in that it has to foretell.
 fn expect_foretold(arguments: Str) {

@@ -2,8 +2,7 @@
 import io
 import random
 import server/scenarios { run_command, write_file }
-import ./main { in_studio }
-import ./scene { files_in, kill_after, output_of, read_only_paths, succeed }
+import ./scene { files_in, in_studio, kill_after, output_of, read_only_paths, succeed }
 
 const drives: List<Text> = ["red", "blue", "green"]
 

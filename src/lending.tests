@@ -1,7 +1,8 @@
 import file_details
 import server/scenarios { main_host, run_command, write_file }
-import ./main { in_studio }
-import ./scene { files_in, listing_of, mode_of, output_of, read_only_paths, refusal_of, succeed }
+import ./scene {
+  files_in, in_studio, listing_of, mode_of, output_of, read_only_paths, refusal_of, succeed,
+}
 
 test "a cue is copied with its sounds, and only its originals become read-only" with scenarios {
   in_studio(() => {

@@ -1,64 +1,6 @@
 // These tests run the real main on a simulated machine.
-import system { OpenFile }
-import unix { FileControl, FileInfo }
-import server/scenarios { main_host, run_command, write_file }
-import ./scene { files_in, output_of, read_only_paths, refusal_of, succeed }
-
-// Runs `steps` in a studio with two reels and some shared sounds, beside the drives red and blue.
-// Each drive is a disk of its own, so nothing can be renamed or linked from one place to another.
-pub fn in_studio(steps: fn()) { in_studio_with(main, steps) }
-
-pub fn in_studio_with(program: concurrent fn() -> u8, steps: fn()) {
-  scenarios.run(
-    program,
-    autostart: false,
-    files: [
-      ("studio/reel1/1m1/score", "theme"),
-      ("studio/reel1/1m1/takes/a", "take a"),
-      ("studio/reel1/1m2/score", "chase"),
-      ("studio/reel2/2m1/score", "finale"),
-      ("studio/sounds/harp", "harp"),
-      ("studio/sounds/horn", "horn"),
-      ("red/own", ""),
-      ("blue/own", ""),
-      ("green/own", ""),
-    ],
-    () => {
-      main_host().edit_disk(disk => {
-        for drive in ["red", "blue", "green"] { disk.mount(drive) }
-      })
-
-      succeed("init studio")
-      for name in ["red", "blue"] { succeed("label studio {name} {name}") }
-      steps()
-    },
-  )
-}
-
-pub const engineer = 500
-
-// The simulated disk doesn't enforce other people's modes, so this keeps the program from removing
-// the engineer's files, or giving them any.
-pub fn main_as_composer() -> u8 {
-  with FileControl = Composer {} { main() }
-}
-
-type Composer {}
-
-Composer is FileControl {
-  fn remove_in(self, folder: OpenFile, name: [u8]) -> FileControl.remove_in {
-    :ok(details) = FileInfo.stat_of(folder) else return :failed(:other)
-    if details.user == engineer { :failed(:denied) } else { FileControl.remove_in(folder, name) }
-  }
-
-  fn chown_in(self, at: OpenFile, name: [u8], user: Int?, group: Int?) -> FileControl.chown_in {
-    if user == engineer { :failed(:denied) } else { FileControl.chown_in(at, name, user, group) }
-  }
-
-  forward reopen, check_write_access_in, open_append, append, set_crash_log, set_crash_file
-  forward make_pipe_in, remove_folder_in, rename_new_in, swap_in, link_in, symlink_in, any_link_in
-  forward chmod_in, set_times_in, flock, sync_filesystem, send_to_drive, set_attribute, clone_file
-}
+import server/scenarios { run_command, write_file }
+import ./scene { files_in, in_studio, output_of, read_only_paths, refusal_of, succeed }
 
 test "a wrong command line exits with 2" with scenarios {
   in_studio(() => {

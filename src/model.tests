@@ -5,8 +5,7 @@ import file_details
 import io
 import random { Rng }
 import server/scenarios { run_command, write_file }
-import ./main { in_studio }
-import ./scene { listing_of, mode_of, output_of, read_only_paths, succeed }
+import ./scene { in_studio, listing_of, mode_of, output_of, path_of, read_only_paths, succeed }
 
 type Drive = red | blue | green
 
@@ -92,10 +91,7 @@ fn part_of(items: Items, folder: Str) -> Items {
   )
 }
 
-fn on_disk(place: Str, path: Str) -> Path {
-  top: Path = "./{place}"
-  top.inside(path) else panic("it's relative")
-}
+fn on_disk(place: Str, path: Str) -> Path { path_of("{place}/{path}") }
 
 fn expect_exit(command: Str, named: Folder?, is_allowed: Bool) {
   expect run_command("{command} {named?.path else ""}").exit_code == if is_allowed { 0 } else { 1 }

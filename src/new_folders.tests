@@ -1,8 +1,10 @@
 import file_details
 import io
 import server/scenarios { main_host, read_file, run_command, write_file }
-import ./main { in_studio }
-import ./scene { files_in, listing_of, mode_of, output_of, read_only_paths, refusal_of, succeed }
+import ./scene {
+  files_in, in_studio, listing_of, mode_of, output_of, path_of, read_only_paths, refusal_of, stays,
+  succeed,
+}
 
 test "a new folder comes home whole from a drive with no loans, and can then be lent"
     with scenarios {
@@ -65,8 +67,7 @@ test "a new folder that isn't named stays on the drive" with scenarios {
     named = each("", "reel1")
     staying: List<Text> = if named == "" { ["demos", "reel1/1m3"] } else { ["reel1/1m3"] }
     expect output_of("return studio red {named}")
-      == ["returned reel1/1m1 from red"]
-        + staying.map(path => "{path} isn't in any lent folder, and stays on red")
+      == ["returned reel1/1m1 from red"] + staying.map(path => stays(path))
     expect refusal_of("return studio red reel1").starts_with("the studio already has reel1.")
     expect files_in("studio") == before
     expect files_in("red") == ["demos/score=new", "own=", "reel1/1m3/score=new"]
@@ -99,18 +100,12 @@ test "a new folder has the modes and group of the folder that it goes into, unle
   })
 }
 
-fn path_of(name: Str) -> Path {
-  top: Path = "."
-  top.inside(name) else panic("it's relative")
-}
-
 // The refusal has to change nothing, and leave nothing that a later return would act on.
 fn refusal_to_take(folder: Str) -> Text {
   before = (listing_of("studio"), listing_of("red"))
   refusal = refusal_of("return studio red {folder}")
   lines = output_of("return studio red")
-  staying =
-    lines.filter_map(line => line.strip_suffix(" isn't in any lent folder, and stays on red"))
+  staying = lines.filter_map(line => line.strip_suffix(stays("")))
   expect staying.size == lines.size and staying.count(path => branches.overlap(path, folder)) == 1
   expect (listing_of("studio"), listing_of("red")) == before
   refusal

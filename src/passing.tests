@@ -1,7 +1,6 @@
 import io
 import server/scenarios { read_file, write_file }
-import ./main { in_studio }
-import ./scene { files_in, output_of, read_only_paths, refusal_of, succeed }
+import ./scene { back_up, files_in, in_studio, output_of, read_only_paths, refusal_of, succeed }
 
 test "a cue is passed on without the studio, and the work of both drives comes home"
     with scenarios {
@@ -67,8 +66,7 @@ test "a pass doesn't get work from a written-off drive into the cue" with scenar
 test "a drive's backup doesn't count as the loan once that has moved on" with scenarios {
   in_studio(() => {
     succeed("lend studio red reel2")
-    here = io.Folder.open_to_edit(".")
-    _ = trees.copy_tree(here, "red", here, "backup", false)
+    back_up("red", "backup")
     write_file("backup/reel2/2m1/score", "stale")
     for command in ["pass red blue", "return studio red", "return studio backup"] {
       succeed(command)
@@ -90,8 +88,7 @@ test "a loan that's missing from its drive isn't passed on as empty" with scenar
 
 test "a loan can't be passed to a copy of its own drive" with scenarios {
   in_studio(() => {
-    here = io.Folder.open_to_edit(".")
-    _ = trees.copy_tree(here, "red", here, "backup", false)
+    back_up("red", "backup")
     succeed("lend studio red reel2")
     expect refusal_of("pass red backup") == "both drives are labeled red"
   })

@@ -1,8 +1,7 @@
 // However a file or a folder reaches the studio, it's closed to whoever couldn't read it before.
 import file_details
 import server/scenarios { write_file }
-import ./main { in_studio }
-import ./scene { mode_of, succeed }
+import ./scene { in_studio, kill_once_committed, mode_of, succeed }
 
 type Way = added | conflict | written_off | written_off_part | reference
 
@@ -98,10 +97,7 @@ test "an edit keeps its original's mode, but is private if a late conflict sends
     succeed("lend studio red reel2/2m1")
     for name in ["part", "score"] { write_file("red/reel2/2m1/{name}", "away") }
     file_details.chmod("red/reel2/2m1/score", on_drive)
-    simulate(replay: "crash(FileControl.rename_new_in, 1)", () => {
-      _ = scenarios.run_command("return studio red")
-    })
-
+    kill_once_committed("return studio red")
     if is_conflict { write_file("studio/reel2/2m1/score", "home") }
     expect scenarios.run_command("status studio").exit_code == 0
     expect mode_of("studio/reel2/2m1/score") == at_home

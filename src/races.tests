@@ -4,8 +4,7 @@ import io
 import sim
 import tasks
 import server/scenarios { read_file, run_command, start_command, write_file }
-import ./main { in_studio }
-import ./scene { files_in, read_only_paths, succeed }
+import ./scene { copies_of, files_in, in_studio, read_only_paths, succeed }
 
 fn lend_afresh() {
   io.remove_tree("studio/reel2")
@@ -15,7 +14,7 @@ fn lend_afresh() {
   write_file("red/reel2/2m1/score", "recorded")
 }
 
-fn holds(place: Path, text: Str) -> Bool { files_in(place).any(line => line.ends_with("={text}")) }
+fn holds(place: Path, text: Str) -> Bool { copies_of(text, place) > 0 }
 
 // Some tag editors do this.
 fn edit_keeping_time(path: Str, text: Str) {

@@ -1,8 +1,9 @@
 import file_details
 import io
 import server/scenarios { main_host, read_file, run_command, write_file }
-import ./main { in_studio }
-import ./scene { files_in, listing_of, mode_of, output_of, read_only_paths, refusal_of, succeed }
+import ./scene {
+  files_in, in_studio, listing_of, mode_of, output_of, read_only_paths, refusal_of, succeed,
+}
 
 test "edits, additions and deletions come home, and the old modes are back" with scenarios {
   in_studio(() => {

@@ -1,8 +1,67 @@
 // Helpers for the tests that run commands on a simulated machine.
 import file_details
 import io
+import system { OpenFile }
+import unix { FileControl, FileInfo }
 import server/scenarios { main_host, run_command, start_command }
+import ./main
 import ./trees
+
+// Runs `steps` in a studio with two reels and some shared sounds, beside the drives red and blue.
+// Each drive is a disk of its own, so nothing can be renamed or linked from one place to another.
+pub fn in_studio(steps: fn()) { in_studio_with(main.main, steps) }
+
+pub fn in_studio_with(program: concurrent fn() -> u8, steps: fn()) {
+  scenarios.run(
+    program,
+    autostart: false,
+    files: [
+      ("studio/reel1/1m1/score", "theme"),
+      ("studio/reel1/1m1/takes/a", "take a"),
+      ("studio/reel1/1m2/score", "chase"),
+      ("studio/reel2/2m1/score", "finale"),
+      ("studio/sounds/harp", "harp"),
+      ("studio/sounds/horn", "horn"),
+      ("red/own", ""),
+      ("blue/own", ""),
+      ("green/own", ""),
+    ],
+    () => {
+      main_host().edit_disk(disk => {
+        for drive in ["red", "blue", "green"] { disk.mount(drive) }
+      })
+
+      succeed("init studio")
+      for name in ["red", "blue"] { succeed("label studio {name} {name}") }
+      steps()
+    },
+  )
+}
+
+pub const engineer = 500
+
+// The simulated disk doesn't enforce other people's modes, so this keeps the program from removing
+// the engineer's files, or giving them any.
+pub fn main_as_composer() -> u8 {
+  with FileControl = Composer {} { main.main() }
+}
+
+type Composer {}
+
+Composer is FileControl {
+  fn remove_in(self, folder: OpenFile, name: [u8]) -> FileControl.remove_in {
+    :ok(details) = FileInfo.stat_of(folder) else return :failed(:other)
+    if details.user == engineer { :failed(:denied) } else { FileControl.remove_in(folder, name) }
+  }
+
+  fn chown_in(self, at: OpenFile, name: [u8], user: Int?, group: Int?) -> FileControl.chown_in {
+    if user == engineer { :failed(:denied) } else { FileControl.chown_in(at, name, user, group) }
+  }
+
+  forward reopen, check_write_access_in, open_append, append, set_crash_log, set_crash_file
+  forward make_pipe_in, remove_folder_in, rename_new_in, swap_in, link_in, symlink_in, any_link_in
+  forward chmod_in, set_times_in, flock, sync_filesystem, send_to_drive, set_attribute, clone_file
+}
 
 pub fn output_of(arguments: Str) -> List<Text> {
   outcome = run_command(arguments)
@@ -34,6 +93,12 @@ pub fn kill_after(saves: Int, arguments: Str) {
   _ = process.wait_for_exit(1s)
 }
 
+// Kills a return or a check-in that has committed to its work, as it first moves something into
+// place.
+pub fn kill_once_committed(command: Str) {
+  simulate(replay: "crash(FileControl.rename_new_in, 1)", () => { _ = run_command(command) })
+}
+
 fn all_records() -> Map<Text, List<u8>> {
   main_host().edit_disk(disk => disk.files.filter((path, _) => path.ends_with(".json")))
 }
@@ -42,6 +107,12 @@ fn all_records() -> Map<Text, List<u8>> {
 pub fn back_up(drive: Str, backup: Str) {
   here = io.Folder.open_to_edit(".")
   _ = trees.copy_tree(here, drive, here, backup, false)
+}
+
+// For a path that's built from text, which may hold slashes.
+pub fn path_of(name: Str) -> Path {
+  top: Path = "."
+  top.inside(name) else panic("it's relative")
 }
 
 pub fn mode_of(path: Path) -> Int {
@@ -55,6 +126,10 @@ pub fn files_in(folder: Path) -> List<Text> {
     .walk(folder, below => below != ".takeaway")
     .filter(entry => entry.stat.kind is :file)
     .map(entry => "{entry.name}={io.read_text(entry.path)}")
+}
+
+pub fn copies_of(text: Str, place: Path) -> Int {
+  files_in(place).count(line => line.ends_with("={text}"))
 }
 
 // The paths in the studio that nobody may write.
@@ -75,3 +150,6 @@ pub fn listing_of(folder: Path) -> List<Text> {
       "{mode_of(entry.path).to_radix(8, 3)} {entry.name}{rest}"
     })
 }
+
+// The line that points out a stray.
+pub fn stays(path: Str) -> Text { "{path} isn't in any lent folder, and stays on red" }

@@ -1,6 +1,5 @@
 import server/scenarios
-import ./main { in_studio }
-import ./scene { refusal_of, succeed }
+import ./scene { in_studio, refusal_of, succeed }
 
 test "setting up twice is harmless, and a name belongs to one drive" with scenarios {
   in_studio(() => {

@@ -1,7 +1,6 @@
 import file_details
 import server/scenarios { move_clock, read_file, run_command, write_file }
-import ./main { in_studio }
-import ./scene { output_of, refusal_of, succeed }
+import ./scene { in_studio, output_of, refusal_of, succeed }
 
 // The simulated machine starts on 1 March 2027.
 test "an overdue cue stays out, and still comes home as usual" with scenarios {

@@ -1,11 +1,8 @@
 import file_details
 import io
 import server/scenarios { run_command, write_file }
-import ./main { in_studio }
-import ./scene { files_in, kill_after, output_of, succeed }
+import ./scene { files_in, in_studio, kill_after, output_of, stays, succeed }
 import ./branches
-
-fn stays(path: Str) -> Text { "{path} isn't in any lent folder, and stays on red" }
 
 test "new folders are pointed out, at the top of the drive and after its loans have gone"
     with scenarios {

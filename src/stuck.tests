@@ -2,8 +2,10 @@
 import file_details
 import io
 import server/scenarios { main_host, read_file, run_command, write_file }
-import ./main { engineer, in_studio_with, main_as_composer }
-import ./scene { files_in, kill_after, output_of, refusal_of, succeed }
+import ./scene {
+  copies_of, engineer, files_in, in_studio_with, kill_after, main_as_composer, output_of, path_of,
+  refusal_of, succeed,
+}
 
 // Red has reel2, with new work, and the program runs without root's powers.
 fn on_the_road(steps: fn()) {
@@ -14,15 +16,10 @@ fn on_the_road(steps: fn()) {
   })
 }
 
-fn on_red(path: Str) -> Path {
-  top: Path = "red"
-  top.inside(path) else panic("it's relative")
-}
-
 fn add_engineers_folder(path: Str) {
   write_file("red/{path}/horns", "horns")
-  file_details.chown(on_red(path), engineer, none)
-  io.sync(on_red(path))
+  file_details.chown(path_of("red/{path}"), engineer, none)
+  io.sync(path_of("red/{path}"))
 }
 
 fn expect_other_work_goes_on() {
@@ -64,9 +61,7 @@ fn Leaving.get_stuck(self) {
   expect output_of("status red").has(@notice())
 }
 
-fn copies_of(text: Str) -> Int {
-  (files_in("studio") + files_in("blue")).count(line => line.ends_with("={text}"))
-}
+fn copies_kept(text: Str) -> Int { copies_of(text, "studio") + copies_of(text, "blue") }
 
 test "whatever is stuck leaving a drive, it's safe elsewhere and the other work goes on"
     with scenarios {
@@ -75,7 +70,7 @@ test "whatever is stuck leaving a drive, it's safe elsewhere and the other work 
     leaving.get_stuck()
     if leaving is :part { expect run_command("return studio red reel1").exit_code == 1 }
     expect_other_work_goes_on()
-    expect copies_of("horns") == 1
+    expect copies_kept("horns") == 1
     [line] = output_of("return studio red") else panic("there's one folder to mention")
     expect line.contains("couldn't be removed")
   })
@@ -93,7 +88,7 @@ test "so it does if that command is killed at any save" with scenarios {
 
     // Once the studio has heard of a pass from its giver, it's the studio that finishes it.
     succeed("check-in studio blue --dry-run")
-    expect output_of("status red").has(leaving.notice()) and copies_of("horns") == 1
+    expect output_of("status red").has(leaving.notice()) and copies_kept("horns") == 1
     succeed("return studio red reel2")
   })
 }
@@ -104,7 +99,7 @@ test "or if it meets a power cut or a failing disk" with scenarios {
     leaving.prepare()
     expect simulate(() => run_command(leaving.command).exit_code) != 0
     _ = run_command(leaving.command)
-    expect output_of("status red").has(leaving.notice()) and copies_of("horns") == 1
+    expect output_of("status red").has(leaving.notice()) and copies_kept("horns") == 1
     expect_other_work_goes_on()
   })
 }
@@ -121,13 +116,13 @@ test "what's left can't be passed or lent over until it's deleted or can be remo
     expect not io.exists("green/reel1")
 
     if is_deleted {
-      io.remove_tree(on_red(leaving.cue))
+      io.remove_tree(path_of("red/{leaving.cue}"))
     } else {
-      file_details.chown(on_red("{leaving.cue}/stems"), 0, none)
+      file_details.chown(path_of("red/{leaving.cue}/stems"), 0, none)
     }
 
     succeed("return studio red")
-    expect files_in("red") == ["own="] and copies_of("horns") == 1
+    expect files_in("red") == ["own="] and copies_kept("horns") == 1
     succeed("lend studio red {leaving.cue}")
   })
 }
@@ -140,9 +135,9 @@ test "an edit to what's left is kept" with scenarios {
     expect output_of(first)[0].starts_with("{leaving.cue} changed on red after it")
     expect not output_of("status red").has(leaving.notice())
 
-    if leaving is :new_folder { io.rename(on_red(leaving.cue), "red/later") }
+    if leaving is :new_folder { io.rename(path_of("red/{leaving.cue}"), "red/later") }
     outcome = run_command("return studio red {if leaving is :new_folder { "later" } else { "" }}")
-    expect outcome.exit_code == 1 and copies_of("late") == 1
+    expect outcome.exit_code == 1 and copies_kept("late") == 1
   })
 }
 

@@ -1,7 +1,6 @@
 import io
 import server/scenarios { read_file, write_file }
-import ./main { in_studio }
-import ./scene { files_in, mode_of, output_of, read_only_paths, refusal_of, succeed }
+import ./scene { files_in, in_studio, mode_of, output_of, read_only_paths, refusal_of, succeed }
 
 fn lose_red_with_work() {
   succeed("lend studio red reel1/1m1 reel2")
