@@ -3,7 +3,7 @@ import file_details
 import io
 import system { OpenFile }
 import unix { FileControl, FileInfo }
-import server/scenarios { main_host, run_command, start_command }
+import server/scenarios { main_host, power_loss, run_command, start_command }
 import ./main
 import ./trees
 
@@ -75,6 +75,23 @@ pub fn refusal_of(arguments: Str) -> Text {
   outcome = run_command(arguments)
   expect (outcome.exit_code, outcome.stdout) == (1, "")
   outcome.stderr.trim_prefix("takeaway: ").trim_end()
+}
+
+// Runs a command many times, with a kill, a power cut or a failing disk at its file operations.
+pub fn interrupt(command: Str) {
+  simulate(() => { _ = run_command(command) })
+}
+
+// What a command has reported as done has to outlast a power cut.
+pub fn finish(command: Str) {
+  expect run_command(command).exit_code == 0
+  power_loss()
+}
+
+// The drives that say that they have something to edit.
+pub fn editors() -> List<Text> {
+  names: List<Text> = ["red", "blue", "green"]
+  names.filter(drive => run_command("status {drive}").stdout.contains("for editing"))
 }
 
 // Kills a command just after it has changed any records `saves` times, if it gets that far. Unlike
