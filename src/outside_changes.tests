@@ -24,39 +24,55 @@ fn edit_keeping_time(path: Str, text: Str) {
   file_details.set_metadata(file, modified: modified)
 }
 
+// Runs `command` afresh for each of its file operations, with `meddle` just before that one. Then
+// `check` gets what `meddle` returned, or none after the last run, which nothing disturbs.
+fn at_each_moment<T>(command: Str, prepare: fn(), meddle: concurrent fn() -> T, check: fn(T?)) {
+  var operation = 0
+  loop {
+    operation += 1
+    prepare()
+    (_, meddled) =
+      sim.pause_at_file_operation(operation, 1m, () => run_command(command), _ => meddle())
+    check(meddled)
+    if meddled is none { break }
+  }
+
+  expect operation > 100
+}
+
+fn remove_top_reviews() {
+  for name in io.list_names("studio") {
+    if name.contains(".review-") { io.remove_tree("studio/{name}") }
+  }
+}
+
 // Counts the moments during `command` at which a save to `path` is lost.
 fn moments_of_loss(command: Str, path: Str, is_disguised: Bool = false) -> Int {
   text: Str = if is_disguised { "RECORDED" } else { "late" }
-  var operation = 0, lost = 0
-  loop {
-    operation += 1
-    lend_afresh()
-    (_, saved_over_work) = sim.pause_at_file_operation(
-      operation,
-      1m,
-      () => run_command(command),
-      _ => {
-        is_over_work = read_file(path) == "recorded"
-        if is_disguised and is_over_work {
-          edit_keeping_time(path, text)
-        } else {
-          write_file(path, text)
-        }
+  var lost = 0
+  at_each_moment(
+    command,
+    prepare: () => lend_afresh(),
+    meddle: () => {
+      is_over_work = read_file(path) == "recorded"
+      if is_disguised and is_over_work {
+        edit_keeping_time(path, text)
+      } else {
+        write_file(path, text)
+      }
 
-        is_over_work
-      },
-    )
+      is_over_work
+    },
+    check: saved_over_work => {
+      for drive in ["red", "blue"] { succeed("return studio {drive}") }
+      expect read_only_paths() == []
+      if saved_over_work != true { expect holds("studio", "recorded") }
+      if saved_over_work is none { return }
+      if not holds("studio", text) and not holds("red", text) { lost += 1 }
+    },
+  )
 
-    for drive in ["red", "blue"] { succeed("return studio {drive}") }
-    expect read_only_paths() == []
-    if saved_over_work != true { expect holds("studio", "recorded") }
-    if saved_over_work is none {
-      expect operation > 100
-      return lost
-    }
-
-    if not holds("studio", text) and not holds("red", text) { lost += 1 }
-  }
+  lost
 }
 
 test "a file that's added on the drive during a return or a pass is never lost" with scenarios {
@@ -89,31 +105,19 @@ test "a file that's saved on the drive during a check-in comes home with the ret
     with scenarios {
   set_time_limit(120s)
   name = each("score", "idea")
-  in_studio(() => {
-    var operation = 0
-    loop {
-      operation += 1
-      lend_afresh()
-      (_, saved) = sim.pause_at_file_operation(
-        operation,
-        1m,
-        () => run_command("check-in studio red"),
-        _ => {
-          write_file("red/reel2/2m1/{name}", "late")
-          name
-        },
-      )
-
-      if saved is none {
-        expect operation > 100
-        return
-      }
-
-      succeed("return studio red")
-      expect read_file("studio/reel2/2m1/{name}") == "late"
-      expect io.list_names("studio/reel2") == ["2m1"] and read_only_paths() == []
-    }
-  })
+  in_studio(
+    () => at_each_moment(
+      "check-in studio red",
+      prepare: () => lend_afresh(),
+      meddle: () => write_file("red/reel2/2m1/{name}", "late"),
+      check: saved => {
+        if saved is none { return }
+        succeed("return studio red")
+        expect read_file("studio/reel2/2m1/{name}") == "late"
+        expect io.list_names("studio/reel2") == ["2m1"] and read_only_paths() == []
+      },
+    )
+  )
 }
 
 type Meddling = tidy_staging | rename_reel
@@ -122,47 +126,34 @@ test "work that's moved or deleted on its way into the studio isn't lost" with s
   set_time_limit(120s)
   (meddling, is_written_off) = (each(Meddling.all), each(false, true))
   staging: Path = "studio/reel2/.takeaway-incoming"
-  in_studio(() => {
-    var operation = 0
-    loop {
-      operation += 1
-      lend_afresh()
-      if is_written_off { succeed("write-off studio red") }
-      (_, meddled) = sim.pause_at_file_operation(
-        operation,
-        1m,
-        () => run_command("return studio red"),
-        _ => {
-          match meddling {
-            :tidy_staging => io.remove_tree(staging)
-            :rename_reel => io.rename("studio/reel2", "studio/last")
-          }
+  in_studio(
+    () => at_each_moment(
+      "return studio red",
+      prepare: () => {
+        lend_afresh()
+        if is_written_off { succeed("write-off studio red") }
+      },
+      meddle: () => match meddling {
+        :tidy_staging => io.remove_tree(staging)
+        :rename_reel => io.rename("studio/reel2", "studio/last")
+      },
+      check: meddled => {
+        if meddled is none { return }
+        if meddling is :rename_reel {
+          expect run_command("status studio").exit_code == 0
+          io.rename("studio/last", "studio/reel2")
+          io.remove_tree(staging)
+        }
 
-          meddling
-        },
-      )
+        expect run_command("return studio red").exit_code == 0
+        expect holds("studio", "recorded") and files_in("red") == ["own="]
 
-      if meddled is none {
-        expect operation > 100
-        return
-      }
-
-      if meddling is :rename_reel {
-        expect run_command("status studio").exit_code == 0
-        io.rename("studio/last", "studio/reel2")
-        io.remove_tree(staging)
-      }
-
-      expect run_command("return studio red").exit_code == 0
-      expect holds("studio", "recorded") and files_in("red") == ["own="]
-
-      // A cue whose loan ends while it's renamed stays read-only, as README.md says.
-      file_details.chmod("studio/reel2/2m1", 0o755)
-      for name in io.list_names("studio") {
-        if name.contains(".review-") { io.remove_tree("studio/{name}") }
-      }
-    }
-  })
+        // A cue whose loan ends while it's renamed stays read-only, as README.md says.
+        file_details.chmod("studio/reel2/2m1", 0o755)
+        remove_top_reviews()
+      },
+    )
+  )
 }
 
 test "a session that's opened while its cue is being removed keeps its file" with scenarios {
@@ -199,45 +190,34 @@ type Surprise = new_file | same_cue_at_home | tidy_staging | rename_reel
 test "whatever happens during a new folder's return, no work is lost" with scenarios {
   set_time_limit(120s)
   surprise = each(Surprise.all)
-  in_studio(() => {
-    var operation = 0
-    loop {
-      operation += 1
-      for place in ["studio", "red"] { io.remove_tree("./{place}/extras") }
-      io.make_folders("studio/extras")
-      write_file("red/extras/1m3/score", "sting")
-      (_, happened) = sim.pause_at_file_operation(
-        operation,
-        1m,
-        () => run_command("return studio red extras/1m3"),
-        _ => {
-          has_arrived = io.exists("studio/extras/1m3")
-          match surprise {
-            :new_file => write_file("red/extras/1m3/idea", "late")
-            :same_cue_at_home => if not has_arrived {
-              write_file("studio/extras/1m3/score", "late")
-            }
-            :tidy_staging => io.remove_tree("studio/extras/.takeaway-incoming")
-            :rename_reel => io.rename("studio/extras", "studio/last")
-          }
+  in_studio(
+    () => at_each_moment(
+      "return studio red extras/1m3",
+      prepare: () => {
+        for place in ["studio", "red"] { io.remove_tree("./{place}/extras") }
+        io.make_folders("studio/extras")
+        write_file("red/extras/1m3/score", "sting")
+      },
+      meddle: () => {
+        has_arrived = io.exists("studio/extras/1m3")
+        match surprise {
+          :new_file => write_file("red/extras/1m3/idea", "late")
+          :same_cue_at_home => if not has_arrived { write_file("studio/extras/1m3/score", "late") }
+          :tidy_staging => io.remove_tree("studio/extras/.takeaway-incoming")
+          :rename_reel => io.rename("studio/extras", "studio/last")
+        }
 
-          surprise is :new_file or (surprise is :same_cue_at_home and not has_arrived)
-        },
-      )
-
-      has_late_work = happened else {
-        expect operation > 100
-        return
-      }
-
-      expect run_command("return studio red").exit_code == 0
-      if surprise is :rename_reel { io.rename("studio/last", "studio/extras") }
-      io.remove_tree("studio/extras/.takeaway-incoming")
-      expect holds("studio", "sting") or holds("red", "sting")
-      expect (holds("studio", "late") or holds("red", "late")) == has_late_work
-      for name in io.list_names("studio") {
-        if name.contains(".review-") { io.remove_tree("studio/{name}") }
-      }
-    }
-  })
+        surprise is :new_file or (surprise is :same_cue_at_home and not has_arrived)
+      },
+      check: happened => {
+        has_late_work = happened else return
+        expect run_command("return studio red").exit_code == 0
+        if surprise is :rename_reel { io.rename("studio/last", "studio/extras") }
+        io.remove_tree("studio/extras/.takeaway-incoming")
+        expect holds("studio", "sting") or holds("red", "sting")
+        expect (holds("studio", "late") or holds("red", "late")) == has_late_work
+        remove_top_reviews()
+      },
+    )
+  )
 }
