@@ -4,7 +4,8 @@ import io
 import random
 import server/scenarios { run_command, write_file }
 import ./scene {
-  back_up, files_in, in_studio, kill_after, listing_of, output_of, refusal_of, succeed,
+  Save, back_up, files_in, in_studio, kill_after, kill_after_saves, listing_of, output_of,
+  refusal_of, succeed,
 }
 
 test "a backup that missed a check-in is refused, and goes for review once it's written off"
@@ -51,7 +52,7 @@ test "no backup undoes a check-in, and only one that missed a check-in is refuse
       match rng.below(10) {
         0..=2 => write_file("{drive}/{cue}/{name}", "{number}")
         3..=4 => succeed("check-in studio {drive} {if rng.below(2) == 0 { cue } else { "" }}")
-        5..=6 => kill_after(1 + rng.below(6), "check-in studio {drive}")
+        5..=6 => kill_after_saves(1 + rng.below(6), "check-in studio {drive}")
         7 => {
           succeed("pass {drive} {other}")
           swap(edit drive, edit other)
@@ -100,7 +101,7 @@ test "a backup can't take the place of the copy that a killed pass left hidden" 
     succeed(if is_checked_in { "check-in studio red" } else { "pass red green" })
     giver: Str = if is_checked_in { "red" } else { "green" }
     write_file("{giver}/reel2/2m1/score", "newest")
-    kill_after(2, "pass {giver} blue")
+    kill_after(:loan_given_up, "pass {giver} blue")
     succeed("status {giver}")
     expect files_in("./{giver}") == ["own="] and files_in("blue") == ["own="]
 
@@ -129,7 +130,7 @@ test "a drive whose check-in was killed is the older copy once its backup has be
     succeed("lend studio red reel2")
     back_up("red", "backup")
     for place in ["red", "backup"] { write_file("{place}/reel2/2m1/score", place) }
-    kill_after(1, "check-in studio red")
+    kill_after(:drive_stamped, "check-in studio red")
     succeed("check-in studio backup")
     expect refusal_of("return studio red").contains("older than its last check-in")
   })
@@ -137,14 +138,15 @@ test "a drive whose check-in was killed is the older copy once its backup has be
 
 test "a check-in works on a drive whose records can't be changed, whatever they have to catch up on"
     with scenarios {
-  (saves, earlier) = each(
-    (9, "status red"),
-    (9, "pass red blue reel1"),
-    (2, "pass red blue reel1"),
-    (9, "write-off studio red reel1"),
-    (2, "lend studio red reel1 --due 2099-04-01"),
-    (2, "return studio red reel2"),
-    (3, "return studio red reel1"),
+  (earlier, killed_after): (Str, Save?) = each(
+    ("status red", none),
+    ("pass red blue reel1", none),
+    ("pass red blue reel1", :loan_given_up),
+    ("write-off studio red reel1", none),
+    ("lend studio red reel1 --due 2099-04-01", :drive_dated),
+    ("return studio red reel2", :folder_opened),
+    ("return studio red reel2", :copy_returning),
+    ("return studio red reel1", :work_committed),
   )
   in_studio(() => {
     succeed("lend studio red reel1 reel2")
@@ -152,7 +154,7 @@ test "a check-in works on a drive whose records can't be changed, whatever they 
     write_file("red/reel2/2m1/score", "first")
     succeed("check-in studio red")
     io.remove("red/reel2/2m1/score")
-    kill_after(saves, earlier)
+    if killed_after is some(save) { kill_after(save, earlier) } else { succeed(earlier) }
 
     file_details.chmod("red/.takeaway", 0o555)
     outcome = run_command("check-in studio red reel2")

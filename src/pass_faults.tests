@@ -80,16 +80,16 @@ test "a cue that's being passed back isn't taken for the stale copy that was ret
     with scenarios {
   in_studio(() => {
     succeed("lend studio red reel1/1m1")
-    kill_after(2, "pass red blue")  // Red has given the cue up, but blue's copy is hidden.
+    kill_after(:loan_given_up, "pass red blue")  // Blue's copy is still hidden.
     write_file("red/reel1/1m1/late", "late")
     succeed("pass red blue")
-    kill_after(6, "return studio red")  // The stale copy has gone, but its receipt hasn't.
+    kill_after(:copy_removed, "return studio red")  // The studio still has its receipt.
     expect not io.exists("red/reel1/1m1")
       and read_file("studio/reel1/1m1.review-red/late") == "late"
     expect read_file("studio/.takeaway/studio.json")?.contains(`"receipts":[]`) == false
 
     write_file("blue/reel1/1m1/score", "PRECIOUS")
-    kill_after(2, "pass blue red")
+    kill_after(:loan_given_up, "pass blue red")
     expect not io.exists("red/reel1/1m1")
     for command in ["check-in studio red", "pass blue red"] { succeed(command) }
     expect read_file("red/reel1/1m1/score") == "PRECIOUS" and editors() == ["red"]

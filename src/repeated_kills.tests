@@ -2,7 +2,10 @@
 import io
 import random
 import server/scenarios { run_command, write_file }
-import ./scene { files_in, in_studio, kill_after, output_of, read_only_paths, succeed }
+import ./scene {
+  count_saves, files_in, in_studio, kill_after, kill_after_saves, output_of, read_only_paths,
+  succeed,
+}
 
 const drives: List<Text> = ["red", "blue", "green"]
 
@@ -39,17 +42,32 @@ fn expect_no_take_is_lost(travel: fn(edit Trip)) {
   })
 }
 
+// A pass has nothing left to do after its last save. The return is of a copy that was passed on.
+const saves_in_pass = 4
+const saves_in_return = 7
+
+test "a pass and a stale copy's return save as often as the tests of kills assume" with scenarios {
+  in_studio(() => {
+    succeed("lend studio blue reel2")
+    expect count_saves("pass blue red") == saves_in_pass
+    kill_after(:loan_given_up, "pass red blue")
+    write_file("red/reel2/2m1/late", "late")
+    succeed("pass red blue")
+    expect count_saves("return studio red") == saves_in_return
+  })
+}
+
 test "a cue goes there and back, with a kill at any save on the way" with scenarios {
   set_time_limit(240s)
-  (there, home, back) = (each(1..=3), each(1..=7), each(1..=3))
+  (there, home, back) = (each(1..saves_in_pass), each(1..=saves_in_return), each(1..saves_in_pass))
   expect_no_take_is_lost((edit trip) => {
-    kill_after(there, "pass red blue")
+    kill_after_saves(there, "pass red blue")
     trip.record()
     succeed("pass red blue")
-    kill_after(home, "return studio red")
+    kill_after_saves(home, "return studio red")
     trip.record()
-    kill_after(back, "pass blue red")
-    kill_after(all_saves, "check-in studio red")
+    kill_after_saves(back, "pass blue red")
+    kill_after_saves(all_saves, "check-in studio red")
   })
 }
 
@@ -70,7 +88,10 @@ test "no work is lost, however many commands are killed" (seed: u64) with scenar
         else => "lend studio {anywhere} reel2"
       }
 
-      kill_after(1 + rng.below(if command.starts_with("pass") { 5 } else { all_saves }), command)
+      kill_after_saves(
+        1 + rng.below(if command.starts_with("pass") { saves_in_pass + 1 } else { all_saves }),
+        command,
+      )
       if rng.below(2) == 0 { trip.record() }
     }
   })

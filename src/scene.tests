@@ -94,15 +94,74 @@ pub fn editors() -> List<Text> {
   names.filter(drive => run_command("status {drive}").stdout.contains("for editing"))
 }
 
-// Kills a command just after it has changed any records `saves` times, if it gets that far. Unlike
-// a simulated fault, this can be done many times in one test.
-pub fn kill_after(saves: Int, arguments: Str) {
-  var seen = all_records(), count = 0
-  process = start_command(arguments)
+// The saves that a test can stop a command after. Each is known by the `mark` that it adds to the
+// records in `file`, or else takes out, so it stays the same moment if a command gains a save.
+pub table Save   | file: Str     | mark: Str     | is_added: Bool {
+  modes_noted    | "studio.json" | `"inode"`     | true
+  copy_hidden    | "drive.json"  | `"batch"`     | true
+  loan_made      | "studio.json" | `"route"`     | true
+  drive_dated    | "drive.json"  | `"due"`       | true
+  loan_given_up  | "drive.json"  | `"delivered"` | true
+  drive_stamped  | "drive.json"  | `"stamps"`    | true
+  folder_opened  | "studio.json" | `"opened":{"` | true
+  copy_returning | "drive.json"  | `"returning"` | true
+  work_committed | "studio.json" | `"delivery"`  | true
+  work_delivered | "studio.json" | `"delivery"`  | false
+  copy_removed   | "drive.json"  | `"lent"`      | false
+}
+
+type Records = Map<Text, List<u8>>
+
+fn Save.marks_in(self, records: Records) -> Int {
+  var marks = 0
+  for path, saved in records {
+    if path.ends_with(@file) { marks += saved.utf8_lossy().count(@mark) }
+  }
+
+  marks
+}
+
+// Kills a command just after `save`, which it has to make. Unlike a simulated fault, this can be
+// done many times in one test.
+pub fn kill_after(save: Save, command: Str) {
+  var is_reached = false
+  kill_when(command, (before, now) => {
+    (had, has) = (save.marks_in(before), save.marks_in(now))
+    is_reached = if save.is_added { has > had } else { has < had }
+    is_reached
+  })
+
+  expect is_reached
+}
+
+// For a test that tries each save in turn, or any at random. A command that makes fewer than
+// `saves` runs to its end.
+pub fn kill_after_saves(saves: Int, command: Str) {
+  var count = 0
+  kill_when(command, (_, _) => {
+    count += 1
+    count == saves
+  })
+}
+
+// Runs a command to its end.
+pub fn count_saves(command: Str) -> Int {
+  var count = 0
+  kill_when(command, (_, _) => {
+    count += 1
+    false
+  })
+
+  count
+}
+
+// `is_time` is asked after each change to any records, and gets them as they were and are.
+fn kill_when(command: Str, is_time: fn(Records, Records) -> Bool) {
+  var seen = all_records()
+  process = start_command(command)
   while process.wait_for_exit(1ms) is none {
     now = all_records()
-    if now != seen { count += 1 }
-    if count == saves { break }
+    if now != seen and is_time(seen, now) { break }
     seen = now
   }
 
@@ -116,7 +175,7 @@ pub fn kill_once_committed(command: Str) {
   simulate(replay: "crash(FileControl.rename_new_in, 1)", () => { _ = run_command(command) })
 }
 
-fn all_records() -> Map<Text, List<u8>> {
+fn all_records() -> Records {
   main_host().edit_disk(disk => disk.files.filter((path, _) => path.ends_with(".json")))
 }
 

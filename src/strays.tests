@@ -116,7 +116,7 @@ test "a folder that can't be read is pointed out, and stops nothing" with scenar
 test "a drive with a hidden copy isn't said to carry nothing" with scenarios {
   in_studio(() => {
     succeed("lend studio blue reel2")
-    kill_after(2, "pass blue red")
+    kill_after(:loan_given_up, "pass blue red")
     expect output_of("return studio red")
       == ["reel2 was being passed to red. Run that pass again to finish it"]
   })

@@ -3,8 +3,8 @@ import file_details
 import io
 import server/scenarios { main_host, read_file, run_command, write_file }
 import ./scene {
-  copies_of, engineer, files_in, in_studio_with, kill_after, main_as_composer, output_of, path_of,
-  refusal_of, succeed,
+  Save, copies_of, count_saves, engineer, files_in, in_studio_with, kill_after, kill_after_saves,
+  main_as_composer, output_of, path_of, refusal_of, succeed,
 }
 
 // Red has reel2, with new work, and the program runs without root's powers.
@@ -76,12 +76,23 @@ test "whatever is stuck leaving a drive, it's safe elsewhere and the other work 
   })
 }
 
-test "so it does if that command is killed at any save" with scenarios {
-  set_time_limit(120s)
-  (leaving, saves) = (each(Leaving.all), each(1..=7))
+const most_saves = 7
+
+test "no command that gets stuck saves more often than the test of kills allows for"
+    with scenarios {
+  leaving = each(Leaving.all)
   on_the_road(() => {
     leaving.prepare()
-    kill_after(saves, leaving.command)
+    expect count_saves(leaving.command) <= most_saves
+  })
+}
+
+test "so it does if that command is killed at any save" with scenarios {
+  set_time_limit(120s)
+  (leaving, saves) = (each(Leaving.all), each(1..=most_saves))
+  on_the_road(() => {
+    leaving.prepare()
+    kill_after_saves(saves, leaving.command)
     expect run_command("status studio").exit_code == 0  // This may mention a review folder.
     expect output_of("check-in studio red reel2").has("  edited reel2/2m1/score")
     _ = run_command(leaving.command)
@@ -171,7 +182,7 @@ test "a pass goes on to its other loans, and so does a return past a file that's
     expect outcome.exit_code == 1 and outcome.stdout.count("from red to blue") == 3
     expect not io.exists("red/reel1")
 
-    kill_after(5, "return studio blue reel1/1m1")
+    kill_after(:work_delivered, "return studio blue reel1/1m1")
     _session = io.open_to_write("blue/reel1/1m1/score")
     expect output_of("return studio blue reel2")[0].ends_with("is open for writing. Close it first")
     expect read_file("studio/reel2/2m1/score") == "recorded"
@@ -192,11 +203,11 @@ fn Obstacle.put_in_way(self) {
   }
 }
 
-// Each of these is killed after this many saves, when its copy is just about to appear.
-table Arriving | command: Str                      | saves: Int {
-  lent         | "lend studio red reel1/1m1"       | 3
-  reference    | "lend studio red --ref reel1/1m1" | 1
-  passed       | "pass blue red"                   | 2
+// After its `last_save`, each of these is just about to make its copy appear.
+table Arriving | command: Str                      | last_save: Save {
+  lent         | "lend studio red reel1/1m1"       | :loan_made
+  reference    | "lend studio red --ref reel1/1m1" | :copy_hidden
+  passed       | "pass blue red"                   | :loan_given_up
 }
 
 fn Arriving.prepare(self) {
@@ -209,7 +220,7 @@ test "a copy that can't be put in its place waits, and the other work goes on" w
   (arriving, obstacle) = (each(Arriving.all), each(Obstacle.all))
   on_the_road(() => {
     arriving.prepare()
-    kill_after(arriving.saves, arriving.command)
+    kill_after(arriving.last_save, arriving.command)
     obstacle.put_in_way()
     again = run_command(arriving.command)
     expect again.exit_code == 1 and (again.stdout + again.stderr).contains("is in the way")
@@ -236,9 +247,9 @@ test "an obstacle that's there from the start is refused, with nothing given awa
 }
 
 test "a hidden copy that can't be looked at or swept away holds up nothing" with scenarios {
-  saves = each(1, 2, 3)
+  save = each(Save.modes_noted, Save.copy_hidden, Save.loan_made)
   on_the_road(() => {
-    kill_after(saves, "lend studio red reel1/1m1")
+    kill_after(save, "lend studio red reel1/1m1")
     io.make_folders("red/.takeaway/incoming/abandoned")
     for name in io.list_names("red/.takeaway/incoming") {
       main_host().edit_disk(disk => disk.denied.push("red/.takeaway/incoming/{name}"))
