@@ -36,7 +36,7 @@ test "work comes home, and the loan and the drive's copy stay as they are" with 
   })
 }
 
-test "next time brings only what has changed since, on whichever drive" with scenarios {
+test "after a check-in, only what has changed since comes home, on whichever drive" with scenarios {
   (drive, (command, done)) =
     (each("red", "blue"), each(("check-in", "checked in"), ("return", "returned")))
   in_studio(() => {
@@ -310,7 +310,8 @@ test "a lost copy is unchanged only if it's as it was last checked in" with scen
   })
 }
 
-test "nor does it count as changed because a part has been returned" with scenarios {
+test "a checked-in copy that's lost doesn't count as changed because a part was returned"
+    with scenarios {
   (first, second) = ("return studio red reel1/1m1/mix", "write-off studio red")
   in_studio(() => {
     succeed("lend studio red reel1/1m1")

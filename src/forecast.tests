@@ -52,7 +52,7 @@ test "a dry run foretells a check-in, whatever has changed on each side" with sc
   })
 }
 
-test "so it does for a link that became a folder, an open file and a change of case"
+test "a dry run foretells a link that became a folder, an open file and a change of case"
     with scenarios {
   in_studio(() => {
     main_host().edit_disk(disk => { disk.ignores_case = true })

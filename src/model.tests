@@ -637,7 +637,7 @@ fn Model.likely_event(self, edit rng: Rng) -> Event {
   }
 }
 
-test "so does a long and busy history" (seed: u64) with scenarios {
+test "a long and busy history matches the model" (seed: u64) with scenarios {
   set_time_limit(120s)
   var rng = random.new(seed)
   compare((edit model) => {
@@ -658,7 +658,8 @@ fn Model.composing_event(self, edit rng: Rng) -> Event {
   }
 }
 
-test "so does a history with folders that are made on the road" (seed: u64) with scenarios {
+test "a history with folders that are made on the road matches the model" (seed: u64)
+    with scenarios {
   set_time_limit(120s)
   var rng = random.new(seed)
   compare((edit model) => {
@@ -684,7 +685,7 @@ fn clashing_event(edit rng: Rng) -> Event {
   }
 }
 
-test "so does a history of check-ins with many conflicts" (seed: u64) with scenarios {
+test "a history of check-ins with many conflicts matches the model" (seed: u64) with scenarios {
   set_time_limit(120s)
   var rng = random.new(seed)
   compare((edit model) => {

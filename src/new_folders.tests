@@ -121,7 +121,7 @@ test "a new folder never mixes with what the studio has at its path" with scenar
   })
 }
 
-test "nor does it replace a link, or go through one or a file" with scenarios {
+test "a new folder never replaces a link, or goes through a link or a file" with scenarios {
   in_studio(() => {
     file_details.make_symlink(each("reel2", "nowhere", "sounds/harp"), "studio/demos")
     for cue in ["demos/waltz", "demos/old/waltz", "sounds/harp/solo", "sounds/harp/old/solo"] {

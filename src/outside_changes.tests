@@ -93,7 +93,8 @@ test "an edit during a return or a pass is kept, up to the last look at its file
   in_studio(() => { expect moments_of_loss(command, path) <= calls_between })
 }
 
-test "so is an edit that keeps the file's size and time" with scenarios {
+test "an edit that keeps its file's size and time survives a return or a pass, up to the last look"
+    with scenarios {
   set_time_limit(120s)
   command = each("return studio red", "pass red blue")
   in_studio(() => {

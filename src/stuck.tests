@@ -87,7 +87,7 @@ test "no command that gets stuck saves more often than the test of kills allows 
   })
 }
 
-test "so it does if that command is killed at any save" with scenarios {
+test "a stuck folder is safe and holds up nothing, after a kill at any save" with scenarios {
   set_time_limit(120s)
   (leaving, saves) = (each(Leaving.all), each(1..=most_saves))
   on_the_road(() => {
@@ -104,7 +104,8 @@ test "so it does if that command is killed at any save" with scenarios {
   })
 }
 
-test "or if it meets a power cut or a failing disk" with scenarios {
+test "a stuck folder is safe and holds up nothing, after a power cut or a failing disk"
+    with scenarios {
   leaving = each(Leaving.loan, Leaving.given)
   on_the_road(() => {
     leaving.prepare()
